@@ -1,0 +1,26 @@
+// Chooses the voltage and the bus width that a card and a slot will use.
+import ../protocol { Abilities, Voltage, Width }
+
+// Returns the lowest voltage that the slot has and the card offers, since it draws the least power.
+pub fn choose_voltage(slot: Abilities, offer: u32) -> Voltage? {
+  claim (result is none) == slot.voltages.all(voltage => (offer & voltage.bit) == 0)
+  claim if result is some(chosen) { slot.voltages.has(chosen) and (offer & chosen.bit) != 0 }
+  claim if result is some(chosen) {
+    every other in slot.voltages {
+      (offer & other.bit) == 0 or chosen.millivolts <= other.millivolts
+    }
+  }
+
+  slot.voltages.filter(voltage => (offer & voltage.bit) != 0).min_by(voltage => voltage.millivolts)
+}
+
+// Returns the widest bus that the slot has and the card offers.
+pub fn choose_width(slot: Abilities, offer: u32) -> Width? {
+  claim (result is none) == slot.widths.all(width => (offer & width.bit) == 0)
+  claim if result is some(chosen) { slot.widths.has(chosen) and (offer & chosen.bit) != 0 }
+  claim if result is some(chosen) {
+    every other in slot.widths { (offer & other.bit) == 0 or chosen.lanes >= other.lanes }
+  }
+
+  slot.widths.filter(width => (offer & width.bit) != 0).max_by(width => width.lanes)
+}

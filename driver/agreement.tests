@@ -1,0 +1,13 @@
+const slot = Abilities { voltages: [:v3_3, :v1_8], widths: [:four, :one], delay_count: 32 }
+
+test "the lowest voltage that both sides have is chosen" {
+  expect choose_voltage(slot, 0x007) == :v1_8
+  expect choose_voltage(slot, 0x005) == :v3_3
+  expect choose_voltage(slot, 0x704) is none
+}
+
+test "the widest bus that both sides have is chosen" {
+  expect choose_width(slot, 0x700) == :four
+  expect choose_width(slot, 0x500) == :one
+  expect choose_width(slot, 0x407) is none
+}
