@@ -1,7 +1,10 @@
 // A card of any generation, as seen from its pins. It panics if the driver breaks the protocol. It
 // works out addresses by itself, so that a slip in the driver's addressing shows up in tests.
 import crc
-import ../protocol { Command, Generation, StartUp, Voltage, Width, block_size, tuning_pattern }
+import ../protocol {
+  Command, Generation, Link, StartUp, Voltage, Width, block_size, tuning_pattern,
+}
+import ./eye { Eye }
 
 // The card acknowledges a block at once, but only stores blocks this many at a time.
 const buffer_blocks = 4
@@ -13,6 +16,7 @@ pub data Model {
   block_count: Size,
   voltages: List<Voltage>,
   widths: List<Width>,
+  eye: Eye = Eye {},
   start_up_time: Duration = 20ms,
   storing_time: Duration = 500us,  // How long it's busy after a write transfer.
 }
@@ -80,7 +84,7 @@ pub fn SimulatedCard.block(self, number: Int) -> List<u8> {
   if @blocks.get(number) is some(block) { block.list() } else { List.filled(block_size, u8(0)) }
 }
 
-internal fn SimulatedCard.lose_power(edit self) {
+pub fn SimulatedCard.lose_power(edit self) {
   @phase = :asleep
   @voltage = :v3_3
   @width = :one
@@ -90,12 +94,14 @@ internal fn SimulatedCard.lose_power(edit self) {
   @busy_until = 0
 }
 
-internal fn SimulatedCard.is_linked_at(self, voltage: Voltage, width: Width) -> Bool {
-  @voltage == voltage and @width == width
+pub fn SimulatedCard.is_linked_at(self, link: Link) -> Bool {
+  link.voltage == @voltage
+    and link.width == @width
+    and link.kilohertz <= @model.generation.kilohertz
 }
 
 // Returns the reply, or none if the card ignores the command.
-internal fn SimulatedCard.hear(edit self, command: Command, argument: u32, now: Int) -> u32? {
+pub fn SimulatedCard.hear(edit self, command: Command, argument: u32, now: Int) -> u32? {
   match @phase {
     :asleep => {
       if command != :wake { return none }
@@ -208,7 +214,7 @@ fn SimulatedCard.store_buffer(edit self, first: Int) {
 }
 
 // Sends the next block and returns its checksum, or returns none if it has nothing to send.
-internal fn SimulatedCard.give_block(edit self, edit block: [u8]) -> u32? {
+pub fn SimulatedCard.give_block(edit self, edit block: [u8]) -> u32? {
   match @phase {
     :sending_pattern => {
       block.copy_from(tuning_pattern)
@@ -227,7 +233,7 @@ internal fn SimulatedCard.give_block(edit self, edit block: [u8]) -> u32? {
 
 // Returns whether the card acknowledges the block, or none if it isn't taking any. A bad checksum
 // also costs it the blocks in its buffer, which it has already acknowledged.
-internal fn SimulatedCard.take_block(edit self, block: [u8], checksum: u32) -> Bool? {
+pub fn SimulatedCard.take_block(edit self, block: [u8], checksum: u32) -> Bool? {
   :writing(first) = @phase else return none
   if first + @stored_in_transfer + @buffer.size >= @model.block_count {
     panic("a write past the end of the card")

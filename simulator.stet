@@ -1,0 +1,180 @@
+// A simulated slot and its cards, for running the driver without hardware. Things can be made to go
+// wrong at any bus operation, which is a command or a block. Nothing is random, and time is only
+// counted, so a run is quick and repeats exactly.
+
+pub module
+
+import ./protocol { Abilities, Command, Link, Slot, Voltage, Width, waking_link }
+import ./simulation/card
+import ./simulation/eye
+
+pub type Eye = eye.Eye
+pub type Model = card.Model
+pub type SimulatedCard = card.SimulatedCard
+
+const clocks_per_command = 112
+const clocks_around_block = 24
+
+// How long a card takes to find the first block of a read transfer.
+const seek_nanoseconds = 100_000
+
+// Noise spoils one bus operation, on its way out to the card or on its way back.
+pub type Noise = lost_out | damaged_out | lost_back | damaged_back
+
+pub type Event =
+  | noise(Noise)
+  | warm_to(i16)  // In °C.
+  | brown_out     // The card loses power for a moment.
+  | remove
+  | insert(SimulatedCard)  // Removes any card that's there first.
+
+pub type SimulatedSlot {
+  features: Abilities,
+  pub readonly card: SimulatedCard? = none,
+  pub readonly removed: List<SimulatedCard> = [],  // Oldest first.
+  pub readonly link: Link = waking_link,
+  pub readonly delay: Size = 0,
+  pub readonly operations: Size = 0,
+  power_cycles: Int = 0,
+  celsius: i16 = 25,
+  nanoseconds: Int = 0,
+  marginal_samples: Size = 0,
+  noise: Noise? = none,
+  events: Map<Int, List<Event>> = Map(),  // By the operation that they come before.
+}
+
+// Returns an empty slot at 25 °C. By default it has every voltage and width, and 64 delays.
+pub fn SimulatedSlot.new(
+  take abilities: Abilities = Abilities {
+    voltages: Voltage.all.list(),
+    widths: Width.all.list(),
+    delay_count: 64,
+  },
+) -> SimulatedSlot {
+  SimulatedSlot { features: abilities }
+}
+
+// Returns such a slot with a blank card in it.
+pub fn SimulatedSlot.holding(take model: Model) -> SimulatedSlot {
+  var slot = SimulatedSlot()
+  slot.apply(:insert(SimulatedCard(model)))
+  slot
+}
+
+// How long the operations and pauses so far would have taken.
+pub fn SimulatedSlot.elapsed(self) -> Duration { 1us * (@nanoseconds / 1000) }
+
+// Makes something happen now. Noise spoils the next operation.
+pub fn SimulatedSlot.apply(edit self, take event: Event) {
+  match take event {
+    :noise(noise) => @noise = noise
+    :warm_to(celsius) => @celsius = celsius
+    :brown_out => if edit @card is some(inserted) { inserted.lose_power() }
+    :remove => @remove_card()
+    :insert(replacement) => {
+      @remove_card()
+      @card = replacement
+      if edit @card is some(inserted) { inserted.lose_power() }
+    }
+  }
+}
+
+// Makes something happen once `after` more bus operations have been made, as the next one starts.
+pub fn SimulatedSlot.schedule(edit self, after: Size, take event: Event) {
+  @events.get_or_insert(@operations + after, []).push(event)
+}
+
+fn SimulatedSlot.remove_card(edit self) {
+  if @card.take() is some(taken) { @removed.push(taken) }
+}
+
+// Applies the events that are due, counts the operation's time, and returns its noise.
+fn SimulatedSlot.begin_operation(edit self, clocks: Int) -> Noise? {
+  if @events.swap_remove(@operations) is some(due) {
+    for event in due { @apply(event) }
+  }
+
+  @operations += 1
+  @nanoseconds += clocks * 1_000_000 / @link.kilohertz
+  @noise.take()
+}
+
+fn SimulatedSlot.block_clocks(self, block: [u8]) -> Int {
+  block.size * 8 / @link.width.lanes + clocks_around_block
+}
+
+// Whether what the card has just sent is read correctly. A marginal delay fails every third time.
+fn SimulatedSlot.samples_well(edit self, noise: Noise?) -> Bool {
+  if noise == :damaged_back { return false }
+  if @link == waking_link { return true }
+  inserted = @card else return false
+  phase = @delay * 256 / @features.delay_count
+  match eye.signal_at(inserted.model.eye, phase, @celsius) {
+    :steady => true
+    :unreadable => false
+    :marginal => {
+      @marginal_samples += 1
+      @marginal_samples % 3 != 0
+    }
+  }
+}
+
+pub SimulatedSlot is Slot {
+  fn abilities(self) -> Abilities { @features }
+  fn has_card(self) -> Bool { @card is not none }
+  fn session(self) -> Int { @power_cycles }
+  fn pause(edit self, time: Duration) { @nanoseconds += time.micros() * 1000 }
+
+  fn power_cycle(edit self) {
+    @apply(:brown_out)
+    @link = waking_link
+    @power_cycles += 1
+  }
+
+  fn set_link(edit self, link: Link) {
+    if not @features.voltages.has(link.voltage) or not @features.widths.has(link.width) {
+      panic("the slot doesn't have that voltage or width")
+    }
+
+    if link.kilohertz <= 0 { panic("the clock has to run") }
+    @link = link
+  }
+
+  fn set_delay(edit self, delay: Size) {
+    if delay >= @features.delay_count { panic("the slot doesn't have that delay") }
+    @delay = delay
+  }
+
+  fn command(edit self, command: Command, argument: u32) -> Slot.command {
+    noise = @begin_operation(clocks_per_command)
+    if noise is some(:lost_out | :damaged_out) { return :silent }
+    edit inserted = @card else return :silent
+    if not inserted.is_linked_at(@link) { return :silent }
+    reply = inserted.hear(command, argument, @nanoseconds) else return :silent
+    if command == :read { @nanoseconds += seek_nanoseconds }
+    if noise == :lost_back { return :silent }
+    if @samples_well(noise) { :answered(reply) } else { :garbled }
+  }
+
+  fn receive(edit self, edit block: [u8]) -> u32? {
+    noise = @begin_operation(@block_clocks(block))
+    edit inserted = try @card
+    if not inserted.is_linked_at(@link) { return none }
+    checksum = try inserted.give_block(edit block)
+    if noise == :lost_back { return none }
+    if not @samples_well(noise) { block[@operations % block.size] ^= 0x10 }
+    checksum
+  }
+
+  fn send(edit self, block: [u8], checksum: u32) -> Slot.send {
+    noise = @begin_operation(@block_clocks(block))
+    if noise == :lost_out { return :silent }
+    edit inserted = @card else return :silent
+    if not inserted.is_linked_at(@link) { return :silent }
+    checksum_heard = if noise == :damaged_out { checksum ^ 0x10 } else { checksum }
+    is_taken = inserted.take_block(block, checksum_heard) else return :silent
+    if noise == :lost_back { return :silent }
+    if not @samples_well(noise) { return :garbled }
+    if is_taken { :acknowledged } else { :rejected }
+  }
+}

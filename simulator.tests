@@ -1,0 +1,71 @@
+import ./protocol { tuning_pattern }
+
+// Returns a slot whose card is configured and at full speed.
+fn running(eye: Eye) -> SimulatedSlot {
+  var slot = SimulatedSlot(Abilities { voltages: [:v3_3], widths: [:one], delay_count: 16 })
+  slot.apply(:insert(SimulatedCard(Model { ..Model.typical(:first, 7), eye })))
+  with Slot = edit slot {
+    _ = Slot.command(:wake, 0)
+    Slot.pause(1s)
+    _ = Slot.command(:start_up, 0)
+    _ = Slot.command(:configure, 0x101)
+    Slot.set_link(Link { ..waking_link, kilohertz: 25_000 })
+    Slot.set_delay(8)
+  }
+
+  slot
+}
+
+// Draws each delay as # if three replies in a row were readable, ~ if some were, and . if none was.
+fn picture(eye: Eye, celsius: i16) -> Text {
+  var slot = running(eye), marks = ""
+  slot.apply(:warm_to(celsius))
+  with Slot = edit slot {
+    for delay in 0..16 {
+      Slot.set_delay(delay)
+      readable = List.filled_by(3, _ => Slot.command(:serial, 0)).count(it => it is :answered(7))
+      marks.add(match readable {
+        0 => "."
+        3 => "#"
+        else => "~"
+      })
+    }
+  }
+
+  marks
+}
+
+test "the eye has marginal edges, and moves around the period as the card warms" {
+  expect picture(Eye {}, 25) == ".....~#####~...."
+  expect picture(Eye {}, 33) == "......~#####~..."
+  expect picture(Eye {}, 81) == "##~.........~###"
+  expect picture(Eye { echo_width: 40 }, 25) == "##...~#####~...#"
+}
+
+test "noise spoils just the operation that it's scheduled for" {
+  (noise, spoiled) =
+    each((Noise.lost_out, Slot.command.silent), (:lost_back, :silent), (:damaged_back, :garbled))
+  var slot = running(Eye {})
+  slot.schedule(1, :noise(noise))
+  replies = with Slot = edit slot { List.filled_by(3, _ => Slot.command(:serial, 0)) }
+  expect replies == [:answered(7), spoiled, :answered(7)]
+}
+
+test "a block that's sampled badly arrives damaged" {
+  var slot = running(Eye {}), block = [u8(0); 64]
+  delay = each(0, 8)
+  with Slot = edit slot {
+    Slot.set_delay(delay)
+    _ = Slot.command(:pattern, 0)
+    expect Slot.receive(edit block) is not none
+  }
+
+  expect (block[..] == tuning_pattern[..]) == (delay == 8)
+}
+
+test "a card that's put in is asleep, even if it was awake when it was taken out" {
+  var slot = running(Eye {})
+  slot.apply(:remove)
+  slot.apply(:insert(slot.removed[0]))
+  expect (with Slot = edit slot { Slot.command(:serial, 0) }) == :silent
+}
