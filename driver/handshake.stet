@@ -1,0 +1,87 @@
+// Wakes whatever card is in the slot, finds out what it is, and agrees on how to talk to it.
+import ../protocol { Abilities, Command, Generation, Link, Slot, StartUp }
+import ./agreement
+import ./problem { Problem }
+
+// Noise can swallow a command, so one silence doesn't mean that the card ignores it.
+const tries_per_command = 4
+
+const start_up_polls = 1000
+const start_up_poll_gap = 1ms
+
+pub data Identity { generation: Generation, serial: u32, block_count: Size }
+  where 1 <= block_count <= generation.addressing.reach
+
+// Leaves the card and the slot on the link that it returns. After a failure the card may be in any
+// state, so the only way on is to start again.
+pub fn shake_hands(slot: Abilities) -> (Identity, Link) {
+  Slot.power_cycle()
+  if not Slot.has_card() { fail Problem.no_card }
+
+  // Nothing after this wakes a card, so all the answers below come from the same one.
+  _ = ask(:wake)
+  generation = find_generation()
+  start_up(generation)
+  identity = identify(generation)
+  (identity, agree_on_link(slot, generation))
+}
+
+fn find_generation() -> Generation {
+  if is_ignored(:probe_second) { return :first }
+  if is_ignored(:probe_third) { :second } else { :third }
+}
+
+fn is_ignored(probe: Command) -> Bool {
+  for _ in 0..tries_per_command {
+    if Slot.command(probe, 0) is not :silent { return false }
+  }
+
+  true
+}
+
+// The card has to accept the addressing. So if noise hid every probe, and the generation is wrong,
+// that ends here and not in a write to the wrong block.
+fn start_up(generation: Generation) {
+  for _ in 0..start_up_polls {
+    answer = ask(:start_up, u32(Int(generation.addressing)))
+    match StartUp.all.get(answer) else fail Problem.bad_answer {
+      :starting => Slot.pause(start_up_poll_gap)
+      :ready => return
+      :wrong_addressing => fail Problem.bad_answer
+    }
+  }
+
+  fail Problem.too_slow
+}
+
+fn identify(generation: Generation) -> Identity {
+  serial = ask(:serial)
+  block_count = (u64(ask(:size_high)) << 32) | u64(ask(:size_low))
+
+  // If a card claims more than its addressing reaches, its last blocks would overwrite its first.
+  if not 1 <= block_count <= generation.addressing.reach { fail Problem.bad_answer }
+  Identity { generation, serial, block_count: Int(block_count) }
+}
+
+fn agree_on_link(slot: Abilities, generation: Generation) -> Link {
+  offer = ask(:offer)
+  voltage = agreement.choose_voltage(slot, offer) else fail Problem.no_common_voltage
+  width = agreement.choose_width(slot, offer) else fail Problem.no_common_width
+
+  // This is sent only once: if just the reply was lost, the card has left this voltage.
+  choice = voltage.bit | width.bit
+  :answered(echo) = Slot.command(:configure, choice) else fail Problem.no_answer
+  if echo != choice { fail Problem.bad_answer }
+
+  link = Link { voltage, width, kilohertz: generation.kilohertz }
+  Slot.set_link(link)
+  link
+}
+
+fn ask(command: Command, argument: u32 = 0) -> u32 {
+  for _ in 0..tries_per_command {
+    if Slot.command(command, argument) is :answered(answer) { return answer }
+  }
+
+  fail Problem.no_answer
+}
