@@ -2,9 +2,7 @@
 import ../protocol { Abilities, Command, Generation, Link, Slot, StartUp }
 import ./agreement
 import ./problem { Problem }
-
-// Noise can swallow a command, so one silence doesn't mean that the card ignores it.
-const tries_per_command = 4
+import ./silence { is_ignored, tries_per_command }
 
 const start_up_polls = 1000
 const start_up_poll_gap = 1ms
@@ -29,14 +27,6 @@ pub fn shake_hands(slot: Abilities) -> (Identity, Link) {
 fn find_generation() -> Generation {
   if is_ignored(:probe_second) { return :first }
   if is_ignored(:probe_third) { :second } else { :third }
-}
-
-fn is_ignored(probe: Command) -> Bool {
-  for _ in 0..tries_per_command {
-    if Slot.command(probe, 0) is not :silent { return false }
-  }
-
-  true
 }
 
 // The card has to accept the addressing. So if noise hid every probe, and the generation is wrong,

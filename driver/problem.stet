@@ -1,16 +1,26 @@
 // The one type that the driver fails with.
 
-pub type Problem = no_card | no_answer | bad_answer | too_slow | no_common_voltage | no_common_width
+pub type Problem =
+  | no_card
+  | card_changed  // The card in the slot is asleep, so it was swapped, put back or lost power.
+  | no_answer
+  | bad_answer
+  | too_slow
+  | no_common_voltage
+  | no_common_width
+  | no_window
 
 Problem is Shown {
   fn text(self) -> Text {
     match self {
       :no_card => "there's no card in the slot"
+      :card_changed => "the card was swapped or lost power, so it has to be mounted again"
       :no_answer => "the card doesn't answer clearly"
       :bad_answer => "the card gave an answer that can't be right"
       :too_slow => "the card stayed busy for too long"
       :no_common_voltage => "the card needs a voltage that the slot doesn't have"
       :no_common_width => "the card needs a bus width that the slot doesn't have"
+      :no_window => "the card can't be read at any sampling delay"
     }
   }
 }

@@ -1,0 +1,43 @@
+// Sweeps the sampling delay, and sets it to the middle of the widest window.
+import crc
+import ../protocol { DelayCount, Slot, tuning_pattern }
+import ./problem { Problem }
+import ./silence
+import ./window { Window }
+
+// A marginal delay works some of the time, so it has to work this many times in a row to pass.
+const trials_per_delay = 8
+
+// A burst of noise can hide a narrow window from one sweep.
+const max_sweeps = 3
+
+// The card has to be configured, and not in a transfer.
+pub fn tune(delay_count: DelayCount) -> Window {
+  for _ in 0..max_sweeps {
+    found = window.widest(sweep(delay_count)) else continue
+    Slot.set_delay(found.middle)
+    return found
+  }
+
+  if silence.is_ignored(:serial) { fail silence.why_silent() }
+  fail Problem.no_window
+}
+
+// Returns whether each delay passed.
+fn sweep(delay_count: DelayCount) -> List<Bool> {
+  var passes = List<Bool>()
+  for delay in 0..delay_count { passes.push(is_reliable(delay)) }
+  passes
+}
+
+fn is_reliable(delay: Size) -> Bool {
+  Slot.set_delay(delay)
+  var block = [u8(0); 64]
+  for _ in 0..trials_per_delay {
+    if Slot.command(:pattern, 0) is not :answered(_) { return false }
+    checksum = Slot.receive(edit block) else return false
+    if checksum != crc.crc32c(0, block) or block[..] != tuning_pattern[..] { return false }
+  }
+
+  true
+}
