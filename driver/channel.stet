@@ -1,0 +1,42 @@
+// Gets commands through to a configured card, despite noise and drift.
+import ../protocol { Command, DelayCount, Slot }
+import ./problem { Problem }
+import ./silence
+import ./tuning
+import ./window { Window }
+
+const max_garbled_replies = 4
+
+pub type Channel {
+  delay_count: DelayCount,
+  pub readonly window: Window,
+  pub readonly tunings: Size,
+}
+
+pub fn Channel.open(delay_count: DelayCount) -> Channel {
+  Channel { delay_count, window: tuning.tune(delay_count), tunings: 1 }
+}
+
+// Repeats a command until it's answered, so it mustn't be one that starts a transfer.
+pub fn Channel.ask(edit self, command: Command, argument: u32 = 0) -> u32 {
+  var silences = 0, garbled = 0
+  while silences < silence.tries_per_command {
+    match Slot.command(command, argument) {
+      :answered(answer) => return answer
+      :silent => silences += 1
+      :garbled => {
+        garbled += 1
+        if garbled == max_garbled_replies { fail Problem.no_answer }
+        silences = 0
+        @tune()
+      }
+    }
+  }
+
+  fail silence.why_silent()
+}
+
+fn Channel.tune(edit self) {
+  @window = tuning.tune(@delay_count)
+  @tunings += 1
+}
