@@ -6,13 +6,17 @@ pub module
 import ./driver/channel { Channel }
 import ./driver/handshake
 import ./driver/problem
+import ./driver/request
+import ./driver/transfer
 import ./driver/window
 import ./protocol { Link, Slot }
 
 pub const block_size = protocol.block_size
 
+pub type Direction = request.Direction
 pub type Identity = handshake.Identity
 pub type Problem = problem.Problem
+pub type Request = request.Request
 pub type Window = window.Window
 
 const mount_tries = 3
@@ -50,3 +54,38 @@ pub fn Card.window(self) -> Window { @channel.window }
 
 // How many times the card has been tuned, counting the time when it was mounted.
 pub fn Card.tunings(self) -> Size { @channel.tunings }
+
+// Returns `count` blocks, from `first_block` on.
+pub fn Card.read(edit self, first_block: Int, count: Int) -> List<u8> fails Problem uses Slot {
+  var requests: List<Request> = [@read_request(first_block, count)]
+  @run(edit requests)
+  requests.remove(0).into_data()
+}
+
+// Returns once the card has stored all of the data.
+pub fn Card.write(edit self, first_block: Int, take data: List<u8>) fails Problem uses Slot {
+  var requests = [@write_request(first_block, data)]
+  @run(edit requests)
+}
+
+pub fn Card.read_request(self, first_block: Int, count: Int) -> Request fails Problem uses nothing {
+  if not @has_blocks(first_block, count) { fail Problem.out_of_range }
+  request.new(:read, first_block, List.filled(count * block_size, u8(0)))
+}
+
+pub fn Card.write_request(self, first_block: Int, take data: List<u8>) -> Request fails Problem
+    uses nothing {
+  if data.size % block_size != 0 { fail Problem.partial_block }
+  if not @has_blocks(first_block, data.size / block_size) { fail Problem.out_of_range }
+  request.new(:write, first_block, data)
+}
+
+fn Card.has_blocks(self, first_block: Int, count: Int) -> Bool {
+  first_block >= 0 and 0 <= count <= @identity.block_count - first_block
+}
+
+// Carries out the requests in order. Where one starts at the block after the last one's end, and
+// goes the same way, they share a transfer.
+pub fn Card.run(edit self, edit requests: [Request]) fails Problem uses Slot {
+  transfer.run(edit @channel, @identity.generation.addressing, edit requests)
+}

@@ -6,6 +6,8 @@ import ./tuning
 import ./window { Window }
 
 const max_garbled_replies = 4
+const busy_polls = 20_000
+const busy_poll_gap = 100us
 
 pub type Channel {
   delay_count: DelayCount,
@@ -34,6 +36,16 @@ pub fn Channel.ask(edit self, command: Command, argument: u32 = 0) -> u32 {
   }
 
   fail silence.why_silent()
+}
+
+// Ends any transfer, and waits until the card has stored what it was sent.
+pub fn Channel.settle(edit self) {
+  for _ in 0..busy_polls {
+    if @ask(:stop) == 0 { return }
+    Slot.pause(busy_poll_gap)
+  }
+
+  fail Problem.too_slow
 }
 
 fn Channel.tune(edit self) {

@@ -9,6 +9,8 @@ pub type Problem =
   | no_common_voltage
   | no_common_width
   | no_window
+  | out_of_range
+  | partial_block
 
 Problem is Shown {
   fn text(self) -> Text {
@@ -21,6 +23,8 @@ Problem is Shown {
       :no_common_voltage => "the card needs a voltage that the slot doesn't have"
       :no_common_width => "the card needs a bus width that the slot doesn't have"
       :no_window => "the card can't be read at any sampling delay"
+      :out_of_range => "those blocks aren't all on the card"
+      :partial_block => "the data isn't a whole number of blocks"
     }
   }
 }

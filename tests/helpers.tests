@@ -1,4 +1,5 @@
-import ../cardhost { Card }
+import random
+import ../cardhost { Card, Request }
 import ../protocol { Generation, Slot }
 import ../simulator { Event, Model, SimulatedCard, SimulatedSlot }
 
@@ -12,4 +13,36 @@ pub fn insertion(generation: Generation, serial: u32) -> Event {
 
 pub fn mount_in(edit slot: SimulatedSlot) -> Card {
   with Slot = edit slot { cardhost.mount() }
+}
+
+pub fn run_in(edit slot: SimulatedSlot, edit card: Card, edit requests: [Request]) {
+  with Slot = edit slot { card.run(edit requests) }
+}
+
+pub fn write_in(edit slot: SimulatedSlot, edit card: Card, first_block: Int, data: [u8]) {
+  with Slot = edit slot { card.write(first_block, copy data) }
+}
+
+pub fn read_in(
+  edit slot: SimulatedSlot,
+  edit card: Card,
+  first_block: Int,
+  count: Int,
+) -> List<u8> {
+  with Slot = edit slot { card.read(first_block, count) }
+}
+
+// Returns blocks that differ from each other, and from those of another seed.
+pub fn blocks(count: Size, seed: Int = 0) -> List<u8> {
+  var rng = random.new(seed)
+  rng.bytes(count * 512)
+}
+
+pub fn card_in(slot: SimulatedSlot) -> read SimulatedCard {
+  slot.card else panic("the slot is empty")
+}
+
+// Returns what a card holds, without going through the driver.
+pub fn stored_on(card: SimulatedCard, first_block: Int, count: Size) -> List<u8> {
+  List.filled_by(count, at => card.block(first_block + at)).flatten()
 }

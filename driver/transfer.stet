@@ -1,0 +1,89 @@
+// Carries out requests in order, joining adjacent ones into long transfers.
+import crc
+import ../protocol { Command, Slot }
+import ./addressing { Addressing, address_of, block_size }
+import ./channel { Channel }
+import ./problem { Problem }
+import ./request { Request }
+
+pub fn run(edit channel: Channel, addressing: Addressing, edit requests: [Request]) {
+  for at in 0..requests.size {
+    while not requests[at].is_done() {
+      moved = match requests[at].direction {
+        :read => read(edit channel, addressing, edit requests[at..])
+        :write => write(edit channel, addressing, edit requests[at..])
+      }
+
+      if moved == 0 { fail Problem.no_answer }
+    }
+  }
+}
+
+// Makes one transfer, from the first request on, and returns how many blocks it read.
+fn read(edit channel: Channel, addressing: Addressing, edit requests: [Request]) -> Size {
+  has_begun = begin(edit channel, :read, addressing, requests[0].next_block())
+  received = if has_begun { receive_blocks(edit requests) } else { 0 }
+  request.advance(edit requests, received)
+  channel.settle()
+  received
+}
+
+// Makes one transfer, from the first request on, and returns how many blocks the card stored.
+fn write(edit channel: Channel, addressing: Addressing, edit requests: [Request]) -> Size {
+  if not begin(edit channel, :write, addressing, requests[0].next_block()) {
+    // The card's count may still be that of an earlier transfer, so it mustn't be asked for.
+    channel.settle()
+    return 0
+  }
+
+  sent = send_blocks(requests)
+  channel.settle()
+  stored = channel.ask(:count)
+  if stored > sent { fail Problem.bad_answer }
+  request.advance(edit requests, stored)
+  stored
+}
+
+// Returns whether the card has certainly begun a transfer at this block. If not, it still may have.
+fn begin(edit channel: Channel, command: Command, addressing: Addressing, block: Int) -> Bool {
+  address = address_of(addressing, block)
+  if address.page is some(page) { _ = channel.ask(:set_page, page) }
+  Slot.command(command, address.offset) is :answered(_)
+}
+
+// Returns how many blocks arrived intact, before the first that didn't.
+fn receive_blocks(edit requests: [Request]) -> Size {
+  first = requests[0].next_block()
+  var received = 0
+  for edit each_request in requests {
+    if each_request.is_done() { continue }
+    if not each_request.continues(:read, first + received) { break }
+    edit bytes = each_request.bytes_left()
+    for at in 0..bytes.size by block_size {
+      checksum = Slot.receive(edit bytes[at..at + block_size]) else return received
+      if checksum != crc.crc32c(0, bytes[at..at + block_size]) { return received }
+      received += 1
+    }
+  }
+
+  received
+}
+
+// Returns the most blocks that the card can have taken.
+fn send_blocks(requests: [Request]) -> Size {
+  first = requests[0].next_block()
+  var sent = 0
+  for each_request in requests {
+    if each_request.is_done() { continue }
+    if not each_request.continues(:write, first + sent) { break }
+    for block in each_request.bytes_left().chunks(block_size) {
+      match Slot.send(block, crc.crc32c(0, block)) {
+        :acknowledged => sent += 1
+        :rejected => return sent
+        :garbled | :silent => return sent + 1
+      }
+    }
+  }
+
+  sent
+}
