@@ -85,7 +85,9 @@ fn Card.has_blocks(self, first_block: Int, count: Int) -> Bool {
 }
 
 // Carries out the requests in order. Where one starts at the block after the last one's end, and
-// goes the same way, they share a transfer.
+// goes the same way, they share a transfer. After a failure, each request's `blocks_done` says how
+// far it's known to have got, and running the same requests again goes on from there.
 pub fn Card.run(edit self, edit requests: [Request]) fails Problem uses Slot {
+  @channel.settle()  // A run that failed may have left a transfer open.
   transfer.run(edit @channel, @identity.generation.addressing, edit requests)
 }

@@ -13,6 +13,7 @@ pub type Channel {
   delay_count: DelayCount,
   pub readonly window: Window,
   pub readonly tunings: Size,
+  needs_tuning: Bool = false,
 }
 
 pub fn Channel.open(delay_count: DelayCount) -> Channel {
@@ -38,10 +39,18 @@ pub fn Channel.ask(edit self, command: Command, argument: u32 = 0) -> u32 {
   fail silence.why_silent()
 }
 
-// Ends any transfer, and waits until the card has stored what it was sent.
+// A card can't be tuned in the middle of a transfer, so that waits for `settle`.
+pub fn Channel.note_checksum_error(edit self) { @needs_tuning = true }
+
+// Ends any transfer, waits until the card has stored what it was sent, and tunes again if there has
+// been a checksum error.
 pub fn Channel.settle(edit self) {
   for _ in 0..busy_polls {
-    if @ask(:stop) == 0 { return }
+    if @ask(:stop) == 0 {
+      if @needs_tuning { @tune() }
+      return
+    }
+
     Slot.pause(busy_poll_gap)
   }
 
@@ -49,6 +58,8 @@ pub fn Channel.settle(edit self) {
 }
 
 fn Channel.tune(edit self) {
+  @needs_tuning = true  // A tuning that fails leaves the delay anywhere.
   @window = tuning.tune(@delay_count)
+  @needs_tuning = false
   @tunings += 1
 }

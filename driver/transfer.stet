@@ -6,7 +6,12 @@ import ./channel { Channel }
 import ./problem { Problem }
 import ./request { Request }
 
+// The driver gives up after this many transfers in a row that move nothing.
+const max_setbacks = 8
+
+// An interrupted transfer is followed by another, from the first block that isn't done.
 pub fn run(edit channel: Channel, addressing: Addressing, edit requests: [Request]) {
+  var setbacks = 0
   for at in 0..requests.size {
     while not requests[at].is_done() {
       moved = match requests[at].direction {
@@ -14,7 +19,8 @@ pub fn run(edit channel: Channel, addressing: Addressing, edit requests: [Reques
         :write => write(edit channel, addressing, edit requests[at..])
       }
 
-      if moved == 0 { fail Problem.no_answer }
+      setbacks = if moved == 0 { setbacks + 1 } else { 0 }
+      if setbacks == max_setbacks { fail Problem.stuck_at(requests[at].next_block()) }
     }
   }
 }
@@ -22,7 +28,7 @@ pub fn run(edit channel: Channel, addressing: Addressing, edit requests: [Reques
 // Makes one transfer, from the first request on, and returns how many blocks it read.
 fn read(edit channel: Channel, addressing: Addressing, edit requests: [Request]) -> Size {
   has_begun = begin(edit channel, :read, addressing, requests[0].next_block())
-  received = if has_begun { receive_blocks(edit requests) } else { 0 }
+  received = if has_begun { receive_blocks(edit channel, edit requests) } else { 0 }
   request.advance(edit requests, received)
   channel.settle()
   received
@@ -36,7 +42,7 @@ fn write(edit channel: Channel, addressing: Addressing, edit requests: [Request]
     return 0
   }
 
-  sent = send_blocks(requests)
+  sent = send_blocks(edit channel, requests)
   channel.settle()
   stored = channel.ask(:count)
   if stored > sent { fail Problem.bad_answer }
@@ -48,11 +54,13 @@ fn write(edit channel: Channel, addressing: Addressing, edit requests: [Request]
 fn begin(edit channel: Channel, command: Command, addressing: Addressing, block: Int) -> Bool {
   address = address_of(addressing, block)
   if address.page is some(page) { _ = channel.ask(:set_page, page) }
-  Slot.command(command, address.offset) is :answered(_)
+  reply = Slot.command(command, address.offset)
+  if reply is :garbled { channel.note_checksum_error() }
+  reply is :answered(_)
 }
 
 // Returns how many blocks arrived intact, before the first that didn't.
-fn receive_blocks(edit requests: [Request]) -> Size {
+fn receive_blocks(edit channel: Channel, edit requests: [Request]) -> Size {
   first = requests[0].next_block()
   var received = 0
   for edit each_request in requests {
@@ -61,7 +69,11 @@ fn receive_blocks(edit requests: [Request]) -> Size {
     edit bytes = each_request.bytes_left()
     for at in 0..bytes.size by block_size {
       checksum = Slot.receive(edit bytes[at..at + block_size]) else return received
-      if checksum != crc.crc32c(0, bytes[at..at + block_size]) { return received }
+      if checksum != crc.crc32c(0, bytes[at..at + block_size]) {
+        channel.note_checksum_error()
+        return received
+      }
+
       received += 1
     }
   }
@@ -70,14 +82,16 @@ fn receive_blocks(edit requests: [Request]) -> Size {
 }
 
 // Returns the most blocks that the card can have taken.
-fn send_blocks(requests: [Request]) -> Size {
+fn send_blocks(edit channel: Channel, requests: [Request]) -> Size {
   first = requests[0].next_block()
   var sent = 0
   for each_request in requests {
     if each_request.is_done() { continue }
     if not each_request.continues(:write, first + sent) { break }
     for block in each_request.bytes_left().chunks(block_size) {
-      match Slot.send(block, crc.crc32c(0, block)) {
+      reply = Slot.send(block, crc.crc32c(0, block))
+      if reply is :rejected | :garbled { channel.note_checksum_error() }
+      match reply {
         :acknowledged => sent += 1
         :rejected => return sent
         :garbled | :silent => return sent + 1

@@ -64,6 +64,7 @@ type Phase =
 pub type SimulatedCard {
   pub readonly model: Model,
   blocks: Map<Int, Block> = Map(),
+  worn: Set<Int> = Set(),
   phase: Phase = :asleep,
   voltage: Voltage = :v3_3,
   width: Width = :one,
@@ -83,6 +84,9 @@ pub fn SimulatedCard.block(self, number: Int) -> List<u8> {
 
   if @blocks.get(number) is some(block) { block.list() } else { List.filled(block_size, u8(0)) }
 }
+
+// From now on, the card rejects writes to this block, and reads it with a bad checksum.
+pub fn SimulatedCard.wear_out(edit self, number: Int) { @worn.add(number) }
 
 pub fn SimulatedCard.lose_power(edit self) {
   @phase = :asleep
@@ -224,6 +228,7 @@ pub fn SimulatedCard.give_block(edit self, edit block: [u8]) -> u32? {
       if number >= @model.block_count { panic("a read past the end of the card") }
       if @blocks.get(number) is some(stored) { block.copy_from(stored) } else { block.fill(0) }
       @phase = :reading(number + 1)
+      if @worn.has(number) { return ~crc.crc32c(0, block) }
     }
     else => return none
   }
@@ -235,11 +240,12 @@ pub fn SimulatedCard.give_block(edit self, edit block: [u8]) -> u32? {
 // also costs it the blocks in its buffer, which it has already acknowledged.
 pub fn SimulatedCard.take_block(edit self, block: [u8], checksum: u32) -> Bool? {
   :writing(first) = @phase else return none
-  if first + @stored_in_transfer + @buffer.size >= @model.block_count {
-    panic("a write past the end of the card")
-  }
+  number = first + @stored_in_transfer + @buffer.size
+  if number >= @model.block_count { panic("a write past the end of the card") }
 
-  if checksum != crc.crc32c(0, block) {
+  is_worn = @worn.has(number)
+  if is_worn { @store_buffer(first) }
+  if is_worn or checksum != crc.crc32c(0, block) {
     @buffer.clear()
     @phase = :refusing
     return false

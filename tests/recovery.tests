@@ -1,0 +1,136 @@
+import ../cardhost { Card, Request }
+import ../protocol { Command, Generation, Slot }
+import ../simulator { Eye, Model, Noise, SimulatedCard, SimulatedSlot }
+import ./helpers { blocks, card_in, mount_in, read_in, run_in, slot_with, stored_on, write_in }
+
+// Three adjacent writes of 10 blocks in all, and then a read of them.
+fn writes_then_read(card: Card, data: [u8]) -> List<Request> {
+  [
+    card.write_request(20, copy data[..3 * 512]),
+    card.write_request(23, copy data[3 * 512..4 * 512]),
+    card.write_request(24, copy data[4 * 512..]),
+    card.read_request(20, 10),
+  ]
+}
+
+test "whichever operation noise spoils, each block is stored exactly once and read back" {
+  var mounted = slot_with(each(Generation.all))
+  noise = each(Noise.all)
+  var first_card = mount_in(edit mounted)
+
+  // This leaves a count on the card, which a careless driver would take for the next write's.
+  write_in(edit mounted, edit first_card, 0, blocks(2))
+  data = blocks(10)
+  for at in 0..40 {
+    var slot = copy mounted, card = copy first_card, requests = writes_then_read(card, data)
+    slot.schedule(at, :noise(noise))
+    run_in(edit slot, edit card, edit requests)
+    expect stored_on(card_in(slot), 20, 10) == data and requests[3].data() == data[..]
+    expect card_in(slot).stores == 2 + 10
+  }
+}
+
+test "warmth at any point brings one new tuning, to the middle of the window that has moved" {
+  var mounted = slot_with(each(Generation.all))
+  first_card = mount_in(edit mounted)
+  data = blocks(10)
+  for at in 0..30 {
+    var slot = copy mounted, card = copy first_card, requests = writes_then_read(card, data)
+    slot.schedule(at, :warm_to(81))
+    run_in(edit slot, edit card, edit requests)
+    expect requests[3].data() == data[..] and card_in(slot).stores == 10
+
+    // 56 degrees move the eye by 28 delays, so that it wraps around.
+    expect card.tunings() == 2 and slot.delay == 60
+    expect card.window().start == 49 and card.window().width == 23
+  }
+}
+
+test "a delay that has become marginal is tuned again, and one that's still steady is left alone" {
+  (celsius, delay, tunings) = each((i16(45), 32, 1), (i16(51), 45, 2))
+  var slot = slot_with(:second)
+  var card = mount_in(edit slot)
+  slot.apply(:warm_to(celsius))
+  expect read_in(edit slot, edit card, 0, 8) == List.filled(8 * 512, u8(0))
+  expect slot.delay == delay and card.tunings() == tunings
+}
+
+test "a long write gets through any number of interruptions, as long as it's moving" {
+  var slot = slot_with(:third)
+  var card = mount_in(edit slot)
+  for at in 1..=2000 { slot.schedule(at * 23, :noise(:lost_back)) }
+  write_in(edit slot, edit card, 0, blocks(500))
+  expect stored_on(card_in(slot), 0, 500) == blocks(500) and card_in(slot).stores == 500
+}
+
+test "a worn block is named, and all that comes before it is done" {
+  var worn = SimulatedCard(Model.typical(:second, 7)), slot = SimulatedSlot()
+  worn.wear_out(26)
+  slot.apply(:insert(worn))
+  var card = mount_in(edit slot)
+  data = blocks(10)
+  var requests = writes_then_read(card, data)
+  expect run_in(edit slot, edit card, edit requests) fails :stuck_at(26)
+  expect requests.map(request => request.blocks_done) == [3, 1, 2, 0]
+  expect run_in(edit slot, edit card, edit requests[3..]) fails :stuck_at(26)
+  expect requests[3].data() == data[..6 * 512]
+  expect requests.remove(3).into_data() == copy data[..6 * 512]
+}
+
+test "a run that failed goes on from where it was, once the card can be read again" {
+  // This eye is so narrow that at 26 °C it falls between two delays.
+  var slot = SimulatedSlot.holding(Model { ..Model.typical(:second, 7), eye: Eye { width: 1 } })
+  var card = mount_in(edit slot)
+  data = blocks(10)
+  var requests = writes_then_read(card, data)
+  slot.schedule(each(0..24), :warm_to(26))
+  expect run_in(edit slot, edit card, edit requests) fails :no_window
+  slot.apply(:warm_to(27))
+  run_in(edit slot, edit card, edit requests)
+  expect requests[3].data() == data[..] and slot.delay == 33
+}
+
+test "a card has two seconds to store a write" {
+  storing_time = each(2s, 3s)
+  var slot = SimulatedSlot.holding(Model { ..Model.typical(:first, 7), storing_time })
+  var card = mount_in(edit slot)
+  if storing_time == 2s {
+    expect write_in(edit slot, edit card, 0, blocks(1)) succeeds
+  } else {
+    expect write_in(edit slot, edit card, 0, blocks(1)) fails :too_slow
+    expect read_in(edit slot, edit card, 0, 1) == blocks(1)
+  }
+}
+
+// Passes everything on, but gives its own reply to one command.
+type Tamper { command_to_change: Command, reply: Slot.command }
+
+Tamper is Slot {
+  forward abilities, has_card, power_cycle, session, set_link, set_delay, pause, receive, send
+
+  fn command(self, command: Command, argument: u32) -> Slot.command {
+    reply = Slot.command(command, argument)
+    if command == @command_to_change { @reply } else { reply }
+  }
+}
+
+test "nothing counts as written unless the card gives a count that can be right" {
+  var slot = slot_with(:second)
+  var card = mount_in(edit slot)
+  var requests = [card.write_request(5, blocks(2))]
+  with Slot = edit slot {
+    with Slot = (Tamper { command_to_change: :count, reply: :answered(3) }) {
+      expect card.run(edit requests) fails :bad_answer
+    }
+
+    with Slot = (Tamper { command_to_change: :count, reply: :answered(0) }) {
+      expect card.run(edit requests) fails :stuck_at(5)
+    }
+
+    with Slot = (Tamper { command_to_change: :count, reply: :garbled }) {
+      expect card.run(edit requests) fails :no_answer
+    }
+  }
+
+  expect requests[0].blocks_done == 0
+}
