@@ -7,6 +7,7 @@ import ./driver/channel { Channel }
 import ./driver/handshake
 import ./driver/problem
 import ./driver/request
+import ./driver/silence
 import ./driver/transfer
 import ./driver/window
 import ./protocol { Link, Slot }
@@ -15,6 +16,7 @@ pub const block_size = protocol.block_size
 
 pub type Direction = request.Direction
 pub type Identity = handshake.Identity
+pub type Mount = request.Mount
 pub type Problem = problem.Problem
 pub type Request = request.Request
 pub type Window = window.Window
@@ -22,7 +24,12 @@ pub type Window = window.Window
 const mount_tries = 3
 
 // One card, for as long as it stays in the slot and has power.
-pub type Card { pub readonly identity: Identity, pub readonly link: Link, channel: Channel }
+pub type Card {
+  pub readonly identity: Identity,
+  pub readonly link: Link,
+  session: Int,
+  channel: Channel,
+}
 
 // Restarts whichever card is in the slot, identifies it, agrees on a link and tunes it.
 pub fn mount() -> Card fails Problem uses Slot {
@@ -46,8 +53,11 @@ fn mount_once() -> Card {
 
   // A sweep finds a window even if the card left partway through it.
   if channel.ask(:serial) != identity.serial { fail Problem.bad_answer }
-  Card { identity, link, channel }
+  Card { identity, link, session: Slot.session(), channel }
 }
+
+// What its requests have as `meant_for`. Mounting the same card again gives another.
+pub fn Card.mount(self) -> Mount { Mount { session: @session, identity: @identity } }
 
 // The window that the latest tuning found. The sampling delay is its middle.
 pub fn Card.window(self) -> Window { @channel.window }
@@ -70,14 +80,14 @@ pub fn Card.write(edit self, first_block: Int, take data: List<u8>) fails Proble
 
 pub fn Card.read_request(self, first_block: Int, count: Int) -> Request fails Problem uses nothing {
   if not @has_blocks(first_block, count) { fail Problem.out_of_range }
-  request.new(:read, first_block, List.filled(count * block_size, u8(0)))
+  request.new(@mount(), :read, first_block, List.filled(count * block_size, u8(0)))
 }
 
 pub fn Card.write_request(self, first_block: Int, take data: List<u8>) -> Request fails Problem
     uses nothing {
   if data.size % block_size != 0 { fail Problem.partial_block }
   if not @has_blocks(first_block, data.size / block_size) { fail Problem.out_of_range }
-  request.new(:write, first_block, data)
+  request.new(@mount(), :write, first_block, data)
 }
 
 fn Card.has_blocks(self, first_block: Int, count: Int) -> Bool {
@@ -88,6 +98,13 @@ fn Card.has_blocks(self, first_block: Int, count: Int) -> Bool {
 // goes the same way, they share a transfer. After a failure, each request's `blocks_done` says how
 // far it's known to have got, and running the same requests again goes on from there.
 pub fn Card.run(edit self, edit requests: [Request]) fails Problem uses Slot {
+  if requests.any(request => request.meant_for != @mount()) { fail Problem.wrong_card }
+
+  // A card that has been put in since the mount is asleep, unless a later mount has woken it.
+  if Slot.session() != @session { fail silence.why_silent() }
   @channel.settle()  // A run that failed may have left a transfer open.
+
+  // Another slot can have the same session number.
+  if @channel.ask(:serial) != @identity.serial { fail Problem.card_changed }
   transfer.run(edit @channel, @identity.generation.addressing, edit requests)
 }

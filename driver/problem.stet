@@ -11,6 +11,7 @@ pub type Problem =
   | no_window
   | out_of_range
   | partial_block
+  | wrong_card     // A request was made by the Card of another mount.
   | stuck_at(Int)  // Transfer after transfer failed to move this block.
 
 Problem is Shown {
@@ -26,6 +27,7 @@ Problem is Shown {
       :no_window => "the card can't be read at any sampling delay"
       :out_of_range => "those blocks aren't all on the card"
       :partial_block => "the data isn't a whole number of blocks"
+      :wrong_card => "a request is meant for another card"
       :stuck_at(block) => "block {block} can't be transferred"
     }
   }

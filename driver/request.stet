@@ -1,9 +1,14 @@
 // A read or a write of consecutive blocks, and how far it has got.
 import ./addressing { block_size }
+import ./handshake { Identity }
 
 pub type Direction = read | write
 
+// One mount of one card. An identity alone wouldn't do, since counterfeit cards share theirs.
+pub data Mount { session: Int, identity: Identity }
+
 pub type Request {
+  pub readonly meant_for: Mount,
   pub readonly direction: Direction,
   pub readonly first_block: Size,
   bytes: List<u8>,
@@ -12,10 +17,15 @@ pub type Request {
   pub readonly blocks_done: Size = 0,
 } where bytes.size % block_size == 0 and blocks_done * block_size <= bytes.size
 
-pub fn new(direction: Direction, first_block: Size, take bytes: List<u8>) -> Request {
+pub fn new(
+  meant_for: Mount,
+  direction: Direction,
+  first_block: Size,
+  take bytes: List<u8>,
+) -> Request {
   require bytes.size % block_size == 0
 
-  Request { direction, first_block, bytes }
+  Request { meant_for, direction, first_block, bytes }
 }
 
 pub fn Request.block_count(self) -> Size { @bytes.size / block_size }

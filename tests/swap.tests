@@ -1,0 +1,91 @@
+import ../cardhost { Card, Request }
+import ../protocol { Abilities, Generation }
+import ../simulator { Noise, SimulatedSlot }
+import ./helpers {
+  blocks, card_in, insertion, mount_in, read_in, run_in, slot_with, stored_on, write_in,
+}
+
+// This slot never leaves the voltage and the width that cards wake at, so a replacement hears all
+// that's sent.
+fn plain_slot_with(generation: Generation) -> SimulatedSlot {
+  var slot = SimulatedSlot(Abilities { voltages: [:v3_3], widths: [:one], delay_count: 8 })
+  slot.apply(insertion(generation, 7))
+  slot
+}
+
+fn two_writes_and_a_read(card: Card) -> List<Request> {
+  [
+    card.write_request(0, blocks(6, 1)),
+    card.write_request(9, blocks(2, 2)),
+    card.read_request(0, 3),
+  ]
+}
+
+test "a swap at any point of a run is noticed, and even a twin of the card is left blank" {
+  generation = each(Generation.all)
+  replacement = each(insertion(generation, 7), insertion(:third, 8))
+
+  // With noise early on, the swap also comes at each point of a recovery and its tuning.
+  noise = each(none, some(Noise.damaged_out), some(Noise.lost_back))
+  var mounted = plain_slot_with(generation)
+  first_card = mount_in(edit mounted)
+  if noise is some(kind) { mounted.schedule(8, :noise(kind)) }
+
+  var unswapped = copy mounted, same_card = copy first_card
+  var all_requests = two_writes_and_a_read(same_card)
+  run_in(edit unswapped, edit same_card, edit all_requests)
+
+  for at in 0..unswapped.operations - mounted.operations {
+    var slot = copy mounted, card = copy first_card, requests = two_writes_and_a_read(card)
+    slot.schedule(at, replacement)
+    expect run_in(edit slot, edit card, edit requests) fails :card_changed
+    expect run_in(edit slot, edit card, edit requests) fails :card_changed
+    expect card_in(slot).stores == 0
+
+    // Whatever was reported as done really was, on the card that left.
+    for request in requests {
+      done = request.data()[..request.blocks_done * 512]
+      expect stored_on(slot.removed[0], request.first_block, request.blocks_done)[..] == done
+    }
+  }
+}
+
+test "an empty slot is told apart from a card that lost power" {
+  var slot = slot_with(:second)
+  var card = mount_in(edit slot)
+  slot.schedule(5, :brown_out)
+  expect write_in(edit slot, edit card, 0, blocks(8)) fails :card_changed
+
+  card = mount_in(edit slot)
+  slot.schedule(5, :remove)
+  expect read_in(edit slot, edit card, 0, 8) fails :no_card
+}
+
+test "once a twin is mounted, neither the old Card nor its requests reach it" {
+  var slot = plain_slot_with(:first)
+  var old_card = mount_in(edit slot)
+  var old_requests = two_writes_and_a_read(old_card)
+  slot.apply(insertion(:first, 7))
+  var twin = mount_in(edit slot)
+  expect twin.identity == old_card.identity
+
+  expect run_in(edit slot, edit old_card, edit old_requests) fails :card_changed
+  expect run_in(edit slot, edit twin, edit old_requests) fails :wrong_card
+
+  // One stale request keeps the whole run from starting.
+  var mixed = [twin.write_request(0, blocks(1)), old_requests[1]]
+  expect run_in(edit slot, edit twin, edit mixed) fails :wrong_card
+  expect card_in(slot).stores == 0
+
+  write_in(edit slot, edit twin, 0, blocks(1))
+  expect card_in(slot).stores == 1
+}
+
+test "a Card doesn't write to the card in a camera's other slot" {
+  var left = slot_with(:second), right = SimulatedSlot()
+  right.apply(insertion(:second, 8))
+  var left_card = mount_in(edit left)
+  _ = mount_in(edit right)
+  expect write_in(edit right, edit left_card, 0, blocks(1)) fails :card_changed
+  expect card_in(right).stores == 0
+}
