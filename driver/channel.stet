@@ -5,7 +5,7 @@ import ./silence
 import ./tuning
 import ./window { Window }
 
-const max_garbled_replies = 4
+const max_garbled_replies = 16
 const busy_polls = 20_000
 const busy_poll_gap = 100us
 
@@ -26,7 +26,10 @@ pub fn Channel.ask(edit self, command: Command, argument: u32 = 0) -> u32 {
   while silences < silence.tries_per_command {
     match Slot.command(command, argument) {
       :answered(answer) => return answer
-      :silent => silences += 1
+      :silent => {
+        silences += 1
+        Slot.pause(silence.retry_gap)
+      }
       :garbled => {
         garbled += 1
         if garbled == max_garbled_replies { fail Problem.no_answer }

@@ -2,7 +2,7 @@
 import ../protocol { Abilities, Command, Generation, Link, Slot, StartUp }
 import ./agreement
 import ./problem { Problem }
-import ./silence { is_ignored, tries_per_command }
+import ./silence { is_ignored, retry_gap, tries_per_command }
 
 const start_up_polls = 1000
 const start_up_poll_gap = 1ms
@@ -71,6 +71,7 @@ fn agree_on_link(slot: Abilities, generation: Generation) -> Link {
 fn ask(command: Command, argument: u32 = 0) -> u32 {
   for _ in 0..tries_per_command {
     if Slot.command(command, argument) is :answered(answer) { return answer }
+    Slot.pause(retry_gap)
   }
 
   fail Problem.no_answer

@@ -36,12 +36,12 @@ test "an old slot takes a new card, unless they have nothing in common" {
   expect shake(edit slot) fails :no_common_width
 }
 
-test "three lost probes don't make a card look older, and a fourth is found out" {
-  lost = each(1..=4)
+test "15 lost probes don't make a card look older, and a 16th is found out" {
+  lost = each(1..=16)
   first_probe = each(1, 2)
   var slot = SimulatedSlot.holding(Model.typical(:third, 7))
   for at in 0..lost { slot.schedule(first_probe + at, :noise(:lost_out)) }
-  if lost < 4 {
+  if lost < 16 {
     expect shake(edit slot).0.generation == :third
   } else {
     expect shake(edit slot) fails :bad_answer

@@ -7,7 +7,7 @@ import ./problem { Problem }
 import ./request { Request }
 
 // The driver gives up after this many transfers in a row that move nothing.
-const max_setbacks = 8
+const max_setbacks = 16
 
 // An interrupted transfer is followed by another, from the first block that isn't done.
 pub fn run(edit channel: Channel, addressing: Addressing, edit requests: [Request]) {

@@ -62,5 +62,5 @@ test "a card that never answers is given up on" {
   var slot = slot_with(:first)
   for at in 0..100 { slot.schedule(at, :noise(:lost_out)) }
   expect mount_in(edit slot) fails :no_answer
-  expect slot.operations == 12
+  expect slot.operations == 3 * 16
 }

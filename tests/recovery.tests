@@ -30,6 +30,19 @@ test "whichever operation noise spoils, each block is stored exactly once and re
   }
 }
 
+test "a burst of noise isn't taken for a swap, or for a worn block" {
+  var mounted = slot_with(:third)
+  first_card = mount_in(edit mounted)
+  (noise, length) = (each(Noise.all), each(4, 15))
+  data = blocks(10)
+  for start in 0..36 {
+    var slot = copy mounted, card = copy first_card, requests = writes_then_read(card, data)
+    for at in start..start + length { slot.schedule(at, :noise(noise)) }
+    run_in(edit slot, edit card, edit requests)
+    expect requests[3].data() == data[..] and card_in(slot).stores == 10
+  }
+}
+
 test "warmth at any point brings one new tuning, to the middle of the window that has moved" {
   var mounted = slot_with(each(Generation.all))
   first_card = mount_in(edit mounted)

@@ -1,0 +1,110 @@
+// Compares the driver with a plain array of blocks, on generated requests and troubles.
+import random
+import ../cardhost { Card, Request }
+import ../protocol { Abilities, Generation }
+import ../simulator { Event, Noise, SimulatedSlot }
+import ./helpers { blocks, card_in, insertion, mount_in, run_in, slot_with, stored_on }
+
+// With so few blocks, requests often overlap and are often adjacent.
+type Start = Int where 0 <= it < 8
+type Count = Int where 0 <= it <= 6
+const blocks_used = 14
+
+data Plan { is_write: Bool, start: Start, count: Count }
+type Plans = List<Plan> where it.size <= 8
+
+type Trouble = noise(Noise) | warm_to(i8)
+type Delay = Int where 0 <= it < 50
+type Troubles = List<(Delay, Trouble)> where it.size <= 2
+type Rounds = List<(Plans, Troubles)> where it.size <= 4
+
+fn requests_for(card: Card, plans: [Plan], seed: Int) -> List<Request> {
+  List.filled_by(plans.size, at => {
+    plan = plans[at]
+    if plan.is_write {
+      card.write_request(plan.start, blocks(plan.count, seed * 100 + at))
+    } else {
+      card.read_request(plan.start, plan.count)
+    }
+  })
+}
+
+// Applies the writes to the array, and expects each read to have found what it held by then. Only
+// the blocks that are reported as done count.
+fn replay(edit array: [u8], requests: [Request]) {
+  for request in requests {
+    from = request.first_block * 512
+    size = request.blocks_done * 512
+    match request.direction {
+      :write => array[from..from + size].copy_from(request.data()[..size])
+      :read => expect request.data() == array[from..from + size]
+    }
+  }
+}
+
+test "a card with a few troubles acts as a plain array" (generation: Generation, rounds: Rounds) {
+  var slot = slot_with(generation), array = List.filled(blocks_used * 512, u8(0)), written = 0
+  var card = mount_in(edit slot)
+  for round, (plans, troubles) in rounds {
+    for (delay, trouble) in troubles {
+      slot.schedule(delay, match trouble {
+        :noise(noise) => :noise(noise)
+        :warm_to(celsius) => :warm_to(celsius)
+      })
+    }
+
+    var requests = requests_for(card, plans, round)
+    run_in(edit slot, edit card, edit requests)
+    expect requests.all(request => request.is_done())
+    replay(edit array, requests)
+    written += plans.filter(plan => plan.is_write).sum(plan => Int(plan.count))
+    expect stored_on(card_in(slot), 0, blocks_used) == array and card_in(slot).stores == written
+  }
+}
+
+// Spoils about one operation in `rarity`, for the next 1,000.
+fn schedule_storm(edit slot: SimulatedSlot, edit rng: random.Rng, rarity: Int) {
+  for at in 0..1000 {
+    if rng.below(rarity) != 0 { continue }
+    event: Event = match rng.below(5) {
+      4 => :warm_to(i16(rng.between(-40, 125)))
+      kind => :noise(Noise.all[kind])
+    }
+
+    slot.schedule(at, event)
+  }
+}
+
+test "a storm can fail a run, but running it again and again gives a plain array's results" (
+  seed: u32,
+) {
+  var rng = random.new(seed)
+  var slot = SimulatedSlot(Abilities { voltages: [:v3_3], widths: [:four], delay_count: 8 })
+  slot.apply(insertion(Generation.all[rng.below(3)], 7))
+  var card = mount_in(edit slot)
+  plans = List.filled_by(12, _ => Plan {
+    is_write: rng.chance(0.5),
+    start: rng.below(8),
+    count: rng.below(7),
+  })
+
+  var requests = requests_for(card, plans, 0)
+  rarity = rng.between(1, 30)
+  schedule_storm(edit slot, edit rng, rarity)
+
+  storm_end = slot.operations + 1000
+  loop {
+    is_calm = slot.operations >= storm_end
+    run_in(edit slot, edit card, edit requests) catch e {
+      expect not is_calm and e is :card_changed | :no_answer | :no_window | :stuck_at(_)
+      continue
+    }
+
+    break
+  }
+
+  var array = List.filled(blocks_used * 512, u8(0))
+  expect requests.all(request => request.is_done())
+  replay(edit array, requests)
+  expect stored_on(card_in(slot), 0, blocks_used) == array
+}
