@@ -21,6 +21,9 @@ pub type Problem = problem.Problem
 pub type Request = request.Request
 pub type Window = window.Window
 
+// Every block that's sent goes through the checks in `Card.run`.
+claim never uses Slot.send except [Card.run]
+
 const mount_tries = 3
 
 // One card, for as long as it stays in the slot and has power.
@@ -98,6 +101,21 @@ fn Card.has_blocks(self, first_block: Int, count: Int) -> Bool {
 // goes the same way, they share a transfer. After a failure, each request's `blocks_done` says how
 // far it's known to have got, and running the same requests again goes on from there.
 pub fn Card.run(edit self, edit requests: [Request]) fails Problem uses Slot {
+  // A block is only sent if every request is this Card's, and no mount has come after its own.
+  claim before Slot.send(_, _) {
+    every request in old requests { request.meant_for == (old self).mount() }
+  }
+
+  claim before Slot.send(_, _) {
+    last Slot.session returned session and session == old @session
+  }
+
+  // A card that arrives after those checks is asleep, and stays so.
+  claim before Slot.command(command, _) { command != :wake }
+  claim never uses Slot.power_cycle
+
+  claim if succeeds { requests.all(request => request.is_done()) }
+
   if requests.any(request => request.meant_for != @mount()) { fail Problem.wrong_card }
 
   // A card that has been put in since the mount is asleep, unless a later mount has woken it.

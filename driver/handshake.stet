@@ -54,6 +54,14 @@ fn identify(generation: Generation) -> Identity {
 }
 
 fn agree_on_link(slot: Abilities, generation: Generation) -> Link {
+  claim before Slot.set_link(link) {
+    slot.voltages.has(link.voltage)
+      and slot.widths.has(link.width)
+      and any Slot.command(command, _) returned :answered(offer) {
+        command == :offer and (offer & link.voltage.bit) != 0 and (offer & link.width.bit) != 0
+      }
+  }
+
   offer = ask(:offer)
   voltage = agreement.choose_voltage(slot, offer) else fail Problem.no_common_voltage
   width = agreement.choose_width(slot, offer) else fail Problem.no_common_width

@@ -36,6 +36,14 @@ fn read(edit channel: Channel, addressing: Addressing, edit requests: [Request])
 
 // Makes one transfer, from the first request on, and returns how many blocks the card stored.
 fn write(edit channel: Channel, addressing: Addressing, edit requests: [Request]) -> Size {
+  // Only the card's count marks blocks as written, and only if the card began this transfer.
+  claim before request.advance(_, count) {
+    last begin returned true
+      and last Slot.command(command, _) returned :answered(stored)
+      and command == :count
+      and count == stored
+  }
+
   if not begin(edit channel, :write, addressing, requests[0].next_block()) {
     // The card's count may still be that of an earlier transfer, so it mustn't be asked for.
     channel.settle()
@@ -52,6 +60,17 @@ fn write(edit channel: Channel, addressing: Addressing, edit requests: [Request]
 
 // Returns whether the card has certainly begun a transfer at this block. If not, it still may have.
 fn begin(edit channel: Channel, command: Command, addressing: Addressing, block: Int) -> Bool {
+  // The card has accepted the block's page, if there is one, just before it's given the rest.
+  claim if succeeds and result {
+    last Slot.command(sent, offset) returned :answered(_)
+      and sent == command
+      and offset == address_of(addressing, block).offset
+  }
+
+  claim if succeeds and address_of(addressing, block).page is some(page) {
+    Slot.command(:set_page, page) returned :answered(_)
+  }
+
   address = address_of(addressing, block)
   if address.page is some(page) { _ = channel.ask(:set_page, page) }
   reply = Slot.command(command, address.offset)

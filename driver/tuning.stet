@@ -13,6 +13,15 @@ const max_sweeps = 3
 
 // The card has to be configured, and not in a transfer.
 pub fn tune(delay_count: DelayCount) -> Window {
+  // The delay is left at the middle of the widest run in the latest sweep.
+  claim if succeeds {
+    last sweep returned passes and window.widest(passes) == result
+  }
+
+  claim if succeeds {
+    last Slot.set_delay(delay) returned _ and delay == result.middle
+  }
+
   for _ in 0..max_sweeps {
     found = window.widest(sweep(delay_count)) else continue
     Slot.set_delay(found.middle)

@@ -106,6 +106,10 @@ pub fn SimulatedCard.is_linked_at(self, link: Link) -> Bool {
 
 // Returns the reply, or none if the card ignores the command.
 pub fn SimulatedCard.hear(edit self, command: Command, argument: u32, now: Int) -> u32? {
+  claim if old @phase is :asleep and command != :wake {
+    result is none and identical(self, old self)
+  }
+
   match @phase {
     :asleep => {
       if command != :wake { return none }
@@ -177,9 +181,9 @@ fn SimulatedCard.hear_once_configured(
     :count => return u32(@stored_in_transfer)
     :pattern => @phase = :sending_pattern
     :set_page if @model.generation == :third => @page = argument
-    :read => @phase = :reading(@block_at(argument))
+    :read => @phase = :reading(block_at(@model.generation, @page, argument))
     :write => {
-      @phase = :writing(@block_at(argument))
+      @phase = :writing(block_at(@model.generation, @page, argument))
       @stored_in_transfer = 0
     }
     else => return none
@@ -188,15 +192,15 @@ fn SimulatedCard.hear_once_configured(
   0
 }
 
-fn SimulatedCard.block_at(self, address: u32) -> Int {
-  match @model.generation {
+pub fn block_at(generation: Generation, page: u32, address: u32) -> Int {
+  match generation {
     :first => if address % 512 == 0 {
       Int(address) / 512
     } else {
       panic("not the start of a block")
     }
     :second => Int(address)
-    :third => Int(@page) * 4_294_967_296 + Int(address)
+    :third => Int(page) * 4_294_967_296 + Int(address)
   }
 }
 
@@ -239,6 +243,8 @@ pub fn SimulatedCard.give_block(edit self, edit block: [u8]) -> u32? {
 // Returns whether the card acknowledges the block, or none if it isn't taking any. A bad checksum
 // also costs it the blocks in its buffer, which it has already acknowledged.
 pub fn SimulatedCard.take_block(edit self, block: [u8], checksum: u32) -> Bool? {
+  claim if old @phase is :asleep { result is none and identical(self, old self) }
+
   :writing(first) = @phase else return none
   number = first + @stored_in_transfer + @buffer.size
   if number >= @model.block_count { panic("a write past the end of the card") }
