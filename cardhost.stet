@@ -3,6 +3,9 @@
 
 pub module
 
+// No answer from a card, however wrong, can crash the driver.
+must only panic explicitly
+
 import ./driver/channel { Channel }
 import ./driver/handshake
 import ./driver/problem
@@ -36,6 +39,8 @@ pub type Card {
 
 // Restarts whichever card is in the slot, identifies it, agrees on a link and tunes it.
 pub fn mount() -> Card fails Problem uses Slot {
+  claim terminates
+
   for _ in 1..mount_tries {
     return mount_once() catch e {
       if may_be_passing(e) { continue }
@@ -115,6 +120,7 @@ pub fn Card.run(edit self, edit requests: [Request]) fails Problem uses Slot {
   claim never uses Slot.power_cycle
 
   claim if succeeds { requests.all(request => request.is_done()) }
+  claim terminates
 
   if requests.any(request => request.meant_for != @mount()) { fail Problem.wrong_card }
 
@@ -124,5 +130,5 @@ pub fn Card.run(edit self, edit requests: [Request]) fails Problem uses Slot {
 
   // Another slot can have the same session number.
   if @channel.ask(:serial) != @identity.serial { fail Problem.card_changed }
-  transfer.run(edit @channel, @identity.generation.addressing, edit requests)
+  transfer.run(edit @channel, edit requests)
 }

@@ -32,7 +32,7 @@ pub fn Channel.ask(edit self, command: Command, argument: u32 = 0) -> u32 {
       }
       :garbled => {
         garbled += 1
-        if garbled == max_garbled_replies { fail Problem.no_answer }
+        if garbled >= max_garbled_replies { fail Problem.no_answer }
         silences = 0
         @tune()
       }
