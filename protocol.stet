@@ -94,10 +94,12 @@ pub port Slot {
   // `:silent`, the card may or may not have heard it.
   command(command: Command, argument: u32) -> answered(u32) | garbled | silent
 
-  // Fills `block`, and returns the checksum that came with it, or none if nothing came.
+  // Fills `block`, which has `block_size` bytes or the tuning pattern's 64, and returns the
+  // checksum that came with it, or none if nothing came.
   receive(edit block: [u8]) -> u32?
 
   // A block that's `:acknowledged` is only in the card's buffer, and can still be lost. One whose
   // acknowledgment is `:garbled` may still be stored. Only `:count` says what was.
   send(block: [u8], checksum: u32) -> acknowledged | rejected | garbled | silent
+    require block.size == block_size
 }

@@ -124,7 +124,9 @@ fn send_blocks(edit channel: Channel, requests: [Request]) -> Int {
   for request in requests {
     if request.is_done() { continue }
     if not request.continues(:write, first + sent) { break }
-    for block in request.bytes_left().chunks(block_size) {
+    bytes = request.bytes_left()
+    for at in 0..bytes.size by block_size {
+      block = bytes[at..at + block_size]
       reply = Slot.send(block, crc.crc32c(0, block))
       if reply is :rejected | :garbled { channel.note_checksum_error() }
       match reply {

@@ -243,6 +243,8 @@ pub fn SimulatedCard.give_block(edit self, edit block: [u8]) -> u32? {
 // Returns whether the card acknowledges the block, or none if it isn't taking any. A bad checksum
 // also costs it the blocks in its buffer, which it has already acknowledged.
 pub fn SimulatedCard.take_block(edit self, block: [u8], checksum: u32) -> Bool? {
+  require block.size == block_size
+
   claim if old @phase is :asleep { result is none and identical(self, old self) }
 
   :writing(first) = @phase else return none

@@ -1,6 +1,6 @@
 import random
 import ../cardhost { Card, Request }
-import ../protocol { Generation, Slot }
+import ../protocol { Command, Generation, Slot }
 import ../simulator { Event, Model, SimulatedCard, SimulatedSlot }
 
 pub fn slot_with(generation: Generation) -> SimulatedSlot {
@@ -45,4 +45,16 @@ pub fn card_in(slot: SimulatedSlot) -> read SimulatedCard {
 // Returns what a card holds, without going through the driver.
 pub fn stored_on(card: SimulatedCard, first_block: Int, count: Size) -> List<u8> {
   List.filled_by(count, at => card.block(first_block + at)).flatten()
+}
+
+// Passes everything on, but gives its own reply to one command.
+pub data Tamper { command_to_change: Command, reply: Slot.command }
+
+pub Tamper is Slot {
+  forward abilities, has_card, power_cycle, session, set_link, set_delay, pause, receive, send
+
+  fn command(self, command: Command, argument: u32) -> Slot.command {
+    reply = Slot.command(command, argument)
+    if command == @command_to_change { @reply } else { reply }
+  }
 }

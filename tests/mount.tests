@@ -1,7 +1,7 @@
 import ../cardhost { Identity, Window }
-import ../protocol { Generation }
+import ../protocol { Command, Generation, Slot }
 import ../simulator { Noise, SimulatedSlot }
-import ./helpers { insertion, mount_in, slot_with }
+import ./helpers { Tamper, insertion, mount_in, slot_with }
 
 fn operations_to_mount(generation: Generation) -> Int {
   var slot = slot_with(generation)
@@ -63,4 +63,12 @@ test "a card that never answers is given up on" {
   for at in 0..100 { slot.schedule(at, :noise(:lost_out)) }
   expect mount_in(edit slot) fails :no_answer
   expect slot.operations == 3 * 16
+}
+
+test "a card that answers nonsense isn't mounted" {
+  var slot = slot_with(:third)
+  command_to_change = each(Command.start_up, Command.size_high, Command.configure)
+  with Slot = edit slot, Slot = (Tamper { command_to_change, reply: :answered(0xffff_ffff) }) {
+    expect cardhost.mount() fails :bad_answer
+  }
 }

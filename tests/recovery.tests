@@ -1,7 +1,9 @@
 import ../cardhost { Card, Request }
-import ../protocol { Command, Generation, Slot }
+import ../protocol { Generation, Slot }
 import ../simulator { Eye, Model, Noise, SimulatedCard, SimulatedSlot }
-import ./helpers { blocks, card_in, mount_in, read_in, run_in, slot_with, stored_on, write_in }
+import ./helpers {
+  Tamper, blocks, card_in, mount_in, read_in, run_in, slot_with, stored_on, write_in,
+}
 
 // Three adjacent writes of 10 blocks in all, and then a read of them.
 fn writes_then_read(card: Card, data: [u8]) -> List<Request> {
@@ -112,18 +114,6 @@ test "a card has two seconds to store a write" {
   } else {
     expect write_in(edit slot, edit card, 0, blocks(1)) fails :too_slow
     expect read_in(edit slot, edit card, 0, 1) == blocks(1)
-  }
-}
-
-// Passes everything on, but gives its own reply to one command.
-type Tamper { command_to_change: Command, reply: Slot.command }
-
-Tamper is Slot {
-  forward abilities, has_card, power_cycle, session, set_link, set_delay, pause, receive, send
-
-  fn command(self, command: Command, argument: u32) -> Slot.command {
-    reply = Slot.command(command, argument)
-    if command == @command_to_change { @reply } else { reply }
   }
 }
 
