@@ -32,6 +32,7 @@ pub fn run(edit channel: Channel, edit requests: [Request]) {
 fn read(edit channel: Channel, edit requests: [Request]) {
   require requests.size > 0 and not requests[0].is_done()
 
+  claim before begin(_, _, address) { address == (old requests)[0].next_address() }
   claim requests[0].blocks_left() <= (old requests)[0].blocks_left()
 
   if begin(edit channel, :read, requests[0].next_address()) {
@@ -46,6 +47,7 @@ fn read(edit channel: Channel, edit requests: [Request]) {
 fn write(edit channel: Channel, edit requests: [Request]) {
   require requests.size > 0 and not requests[0].is_done()
 
+  claim before begin(_, _, address) { address == (old requests)[0].next_address() }
   claim requests[0].blocks_left() <= (old requests)[0].blocks_left()
 
   // Only the card's count marks blocks as written, and only if the card began this transfer.
