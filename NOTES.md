@@ -15,3 +15,12 @@
 
 ## Other rules
 - Of two passing runs that are equally wide, the one that starts at the lower delay wins. A run of even width has two middles, and the earlier one is used. If every delay passes, the run starts at 0.
+- A delay passes if it reads the tuning pattern 8 times in a row. A tuning makes up to 3 sweeps before it fails with `:no_window`.
+- Any checksum error brings a new tuning, even one that noise caused.
+- A card ignores a command if it's silent 16 times in a row. If it was mounted, it then counts as swapped, or as missing if the slot is empty. So does one behind a longer burst of noise, though its `Card` works again once that has passed.
+- After 16 transfers in a row that move nothing, a run fails with `:stuck_at`, and the requests after that block aren't started. After 16 garbled replies to one command, it fails with `:no_answer`.
+- A card has 1 second to start up and 2 seconds to store a write, and then it's `:too_slow`.
+- A mount starts over, up to 3 tries in all, after noise or a swap. It returns whichever card is in the slot by then.
+- A card that says it has no blocks, or more than its addressing reaches, isn't mounted. One that counts more blocks than it was sent fails the run. Both are `:bad_answer`.
+- A request for no blocks is allowed, and is done from the start. One that reaches outside the card, or isn't whole blocks, is refused when it's made.
+- If any request in a run is meant for another mount, none of them is started.
