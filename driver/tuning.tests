@@ -25,6 +25,54 @@ test "a window of one delay is found, even if noise hides it from the first swee
   expect tune_in(edit slot) == Window { start: 0, width: 1, middle: 0 }
 }
 
+test "a tuning makes three sweeps, and no more" {
+  spoiled = each(0..=3)
+  var slot = configured(Eye { center: 0 })
+
+  // With only one delay to try, a sweep that fails takes one operation.
+  for sweep in 0..spoiled { slot.schedule(sweep, :noise(:lost_out)) }
+  with Slot = edit slot {
+    if spoiled < 3 { expect tune(1) succeeds } else { expect tune(1) fails :no_window }
+  }
+}
+
+type Flaw = lost | wrong_checksum | wrong_last_byte
+
+// Passes everything on, but spoils one reading of the pattern at delay 21.
+type Spoiler { flaw: Flaw, spoiled_trial: Int, delay: Size = 0, trials: Int = 0 }
+
+Spoiler is Slot {
+  forward abilities, has_card, power_cycle, session, set_link, pause, command, send
+
+  fn set_delay(edit self, delay: Size) {
+    (@delay, @trials) = (delay, 0)
+    Slot.set_delay(delay)
+  }
+
+  fn receive(edit self, edit block: [u8]) -> u32? {
+    checksum = try Slot.receive(edit block)
+    @trials += 1
+    if @delay != 21 or @trials != @spoiled_trial { return checksum }
+    match @flaw {
+      :lost => none
+      :wrong_checksum => checksum ^ 1
+
+      // The checksum fits, so only comparing the block with the pattern shows this.
+      :wrong_last_byte => {
+        block[63] ^= 1
+        crc.crc32c(0, block)
+      }
+    }
+  }
+}
+
+test "a delay passes only if it reads the pattern and its checksum 8 times in a row" {
+  var slot = configured(Eye {})
+  var spoiler = Spoiler { flaw: each(Flaw.all), spoiled_trial: each(1..=9) }
+  found = with Slot = edit slot, Slot = edit spoiler { tune(64) }
+  expect (found.start, found.width) == if spoiler.spoiled_trial <= 8 { (22, 22) } else { (21, 23) }
+}
+
 test "a closed eye is told apart from a card that has gone" {
   var slot = configured(Eye { width: 0 })
   expect tune_in(edit slot) fails :no_window

@@ -58,3 +58,15 @@ pub Tamper is Slot {
     if command == @command_to_change { @reply } else { reply }
   }
 }
+
+// Passes everything on, and notes how each transfer began.
+pub data Tap { starts: List<(Command, u32)> = [] }
+
+pub Tap is Slot {
+  forward abilities, has_card, power_cycle, session, set_link, set_delay, pause, receive, send
+
+  fn command(edit self, command: Command, argument: u32) -> Slot.command {
+    if command is :read | :write { @starts.push((command, argument)) }
+    Slot.command(command, argument)
+  }
+}

@@ -1,8 +1,8 @@
 import ../cardhost { Card, Request }
-import ../protocol { Generation, Slot }
+import ../protocol { Command, Generation, Slot }
 import ../simulator { Eye, Model, Noise, SimulatedCard, SimulatedSlot }
 import ./helpers {
-  Tamper, blocks, card_in, mount_in, read_in, run_in, slot_with, stored_on, write_in,
+  Tamper, Tap, blocks, card_in, mount_in, read_in, run_in, slot_with, stored_on, write_in,
 }
 
 // Three adjacent writes of 10 blocks in all, and then a read of them.
@@ -68,6 +68,72 @@ test "a delay that has become marginal is tuned again, and one that's still stea
   slot.apply(:warm_to(celsius))
   expect read_in(edit slot, edit card, 0, 8) == List.filled(8 * 512, u8(0))
   expect slot.delay == delay and card.tunings() == tunings
+}
+
+test "each kind of checksum error brings a new tuning, and a silence doesn't" {
+  var slot = slot_with(:second)
+  var card = mount_in(edit slot)
+  var requests = [card.write_request(0, blocks(1)), card.read_request(0, 1)]
+
+  // The operations are stop and serial; write, a block, 6 stops and count; read, a block and stop.
+  (at, noise, tunings) = each(
+    (1, Noise.damaged_back, 2),
+    (2, :damaged_back, 2),  // The reply to :write is garbled.
+    (2, :lost_back, 1),
+    (3, :damaged_out, 2),   // The block is rejected.
+    (3, :damaged_back, 2),  // Its acknowledgment is garbled.
+    (3, :lost_out, 1),
+    (10, :damaged_back, 2),
+    (11, :damaged_back, 2),  // The reply to :read is garbled.
+    (11, :lost_back, 1),
+    (12, :damaged_back, 2),  // The block that's read is damaged.
+    (12, :lost_back, 1),
+  )
+
+  slot.schedule(at, :noise(noise))
+  run_in(edit slot, edit card, edit requests)
+  expect card.tunings() == tunings and requests[1].data() == blocks(1)[..]
+}
+
+test "the delay that a failed tuning left isn't used, even if it has come to work" {
+  var slot = slot_with(:second)
+  var card = mount_in(edit slot)
+
+  // This garbles one reply, and then all three sweeps.
+  for at in 0..1 + 3 * 64 { slot.schedule(at, :noise(:damaged_back)) }
+  expect write_in(edit slot, edit card, 0, blocks(1)) fails :no_window
+  expect slot.delay == 63
+
+  // The window now runs from delay 49 around to 7, so no checksum error would give this away.
+  slot.apply(:warm_to(81))
+  write_in(edit slot, edit card, 0, blocks(1))
+  expect slot.delay == 60 and card.tunings() == 2
+}
+
+test "a run gives up after 16 transfers in a row that move nothing" {
+  var worn = SimulatedCard(Model.typical(:second, 7)), slot = SimulatedSlot(), tap = Tap {}
+  worn.wear_out(26)
+  slot.apply(:insert(worn))
+  var card = mount_in(edit slot)
+  (command, request) = each(
+    (Command.write, card.write_request(24, blocks(4))),
+    (Command.read, card.read_request(24, 4)),
+  )
+
+  var requests = [request, card.write_request(0, blocks(1))]
+  with Slot = edit slot, Slot = edit tap { expect card.run(edit requests) fails :stuck_at(26) }
+  expect tap.starts == [(command, u32(24))] + List.filled(16, (command, u32(26)))
+}
+
+test "a run gives up after 16 garbled replies to one command" {
+  var slot = slot_with(:second)
+  var card = mount_in(edit slot)
+  with Slot = edit slot, Slot = (Tamper { command_to_change: :stop, reply: :garbled }) {
+    expect card.read(0, 1) fails :no_answer
+  }
+
+  // Each reply but the last brought a tuning.
+  expect card.tunings() == 1 + 15
 }
 
 test "a long write gets through any number of interruptions, as long as it's moving" {

@@ -1,7 +1,7 @@
 import ../cardhost { Request }
-import ../protocol { Command, Generation, Slot }
+import ../protocol { Generation, Slot }
 import ../simulator { Model, SimulatedSlot }
-import ./helpers { blocks, card_in, mount_in, read_in, run_in, slot_with, stored_on, write_in }
+import ./helpers { Tap, blocks, card_in, mount_in, read_in, run_in, slot_with, stored_on, write_in }
 
 test "a block number reaches the same block on every generation, up to the largest card" {
   generation = each(Generation.all)
@@ -34,18 +34,6 @@ test "a request has to be whole blocks that are on the card" {
   outside = each(-1, end + 1, Int.min_value(), Int.max_value())
   expect card.read_request(outside, 0) fails :out_of_range
   expect card.read_request(1, outside) fails :out_of_range
-}
-
-// Passes everything on, and notes how each transfer began.
-type Tap { starts: List<(Command, u32)> = [] }
-
-Tap is Slot {
-  forward abilities, has_card, power_cycle, session, set_link, set_delay, pause, receive, send
-
-  fn command(edit self, command: Command, argument: u32) -> Slot.command {
-    if command is :read | :write { @starts.push((command, argument)) }
-    Slot.command(command, argument)
-  }
 }
 
 test "neighbors that are adjacent and go the same way share a transfer" {
