@@ -2,7 +2,7 @@
 A driver for three generations of invented memory cards, as a Stet package, with a simulated slot and cards to run it on. It finds a card's generation from the commands that it ignores, agrees on voltage, bus width and addressing, and samples in the middle of the card's timing window. It joins adjacent requests into long transfers, tunes again after a checksum error, resumes an interrupted write from the card's own count, and stops when the card is swapped.
 
 ## Using it
-Add it to your project with `stet add PATH/TO/THIS/FOLDER local/cardhost`.
+Add it to your project with `stet add PATH/TO/THIS/FOLDER local/cardhost`, and put `may use Random` below its entry in package.stet.
 
 ```stet
 import local/cardhost
@@ -45,7 +45,7 @@ demo/main.stet is a camera that warms up and has its card swapped. To see it, ru
 | second | the third generation's probe | blocks | 2 TiB | 100 MHz |
 | third | neither | blocks, within a page of 2^32 | 512 TiB | 200 MHz |
 
-protocol.stet describes the commands, and the port `Slot`, which you provide to drive other hardware. Use a slot from one thread at a time, and a `Card` with the slot that mounted it. In simulator.stet, `slot.schedule(after, event)` brings noise, warmth, a brown-out or a swap at any bus operation, for your own tests too.
+protocol.stet describes the commands, and the port `Slot`, which you provide to drive other hardware. Use a slot from one thread at a time. Each mount draws 16 bytes from `Random` for its `Session`, which the slot remembers, so a `Card` fails with `:card_changed` in any other slot. In simulator.stet, `slot.schedule(after, event)` brings noise, warmth, a brown-out or a swap at any bus operation, for your own tests too.
 
 ## What's proved
 - **Swaps.** Blocks are only sent by `run`, and only if every request was made by that `Card` and the slot's session is still the one that it was mounted in. `run` never wakes or powers a card. The rest depends on the card, which has to ignore everything until it's woken. That's proved of a sleeping simulated card's commands and writes, and the whole is tested with a swap at every operation of a run.

@@ -6,6 +6,7 @@ pub module
 // No answer from a card, however wrong, can crash the driver.
 must only panic explicitly
 
+import cost
 import ./driver/channel { Channel }
 import ./driver/handshake
 import ./driver/problem
@@ -13,7 +14,7 @@ import ./driver/request
 import ./driver/silence
 import ./driver/transfer
 import ./driver/window
-import ./protocol { Link, Slot }
+import ./protocol { Link, Session, Slot }
 
 pub const block_size = protocol.block_size
 
@@ -33,13 +34,28 @@ const mount_tries = 3
 pub type Card {
   pub readonly identity: Identity,
   pub readonly link: Link,
-  session: Int,
+  session: Session,
   channel: Channel,
 }
+  claim every method { @session == old @session and @identity == old @identity }
 
 // Restarts whichever card is in the slot, identifies it, agrees on a link and tunes it.
-pub fn mount() -> Card fails Problem uses Slot {
+pub fn mount() -> Card fails Problem uses Slot, Random {
+  // A card is only restarted under a new session, and the Card has the one that the slot now has.
+  claim before Slot.power_cycle(session) {
+    last Slot.session returned previous
+      and session.number == previous.number +% 1
+      and last Random.bytes(size) returned tag
+      and size == 16
+      and session.tag[..] == tag[..]
+  }
+
+  claim if succeeds {
+    last Slot.power_cycle(session) returned _ and session == result.session
+  }
+
   claim terminates
+  claim cost.wait_time() <= 0s  // A claim that it ends needs this, since it calls Random.
 
   for _ in 1..mount_tries {
     return mount_once() catch e {
@@ -56,12 +72,20 @@ fn may_be_passing(problem: Problem) -> Bool { problem is :no_answer | :bad_answe
 
 fn mount_once() -> Card {
   slot = Slot.abilities()
-  (identity, link) = handshake.shake_hands(slot)
+  session = new_session()
+  (identity, link) = handshake.shake_hands(slot, session)
   var channel = Channel.open(slot.delay_count)
 
   // A sweep finds a window even if the card left partway through it.
   if channel.ask(:serial) != identity.serial { fail Problem.bad_answer }
-  Card { identity, link, session: Slot.session(), channel }
+  Card { identity, link, session, channel }
+}
+
+// Two slots can hold twins and have had as many mounts, so only chance can tell them apart.
+fn new_session() -> Session {
+  var session = Session { number: Slot.session().number +% 1 }
+  session.tag.copy_from(Random.bytes(16))
+  session
 }
 
 // What its requests have as `meant_for`. Mounting the same card again gives another.
@@ -87,12 +111,16 @@ pub fn Card.write(edit self, first_block: Int, take data: List<u8>) fails Proble
 }
 
 pub fn Card.read_request(self, first_block: Int, count: Int) -> Request fails Problem uses nothing {
+  claim if succeeds { result.meant_for.session == @session }
+
   if not @has_blocks(first_block, count) { fail Problem.out_of_range }
   request.new(@mount(), :read, first_block, List.filled(count * block_size, u8(0)))
 }
 
 pub fn Card.write_request(self, first_block: Int, take data: List<u8>) -> Request fails Problem
     uses nothing {
+  claim if succeeds { result.meant_for.session == @session }
+
   if data.size % block_size != 0 { fail Problem.partial_block }
   if not @has_blocks(first_block, data.size / block_size) { fail Problem.out_of_range }
   request.new(@mount(), :write, first_block, data)
@@ -108,7 +136,9 @@ fn Card.has_blocks(self, first_block: Int, count: Int) -> Bool {
 pub fn Card.run(edit self, edit requests: [Request]) fails Problem uses Slot {
   // A block is only sent if every request is this Card's, and no mount has come after its own.
   claim before Slot.send(_, _) {
-    every request in old requests { request.meant_for == (old self).mount() }
+    every request in old requests {
+      request.meant_for.session == old @session and request.meant_for.identity == old @identity
+    }
   }
 
   claim before Slot.send(_, _) {
@@ -128,7 +158,7 @@ pub fn Card.run(edit self, edit requests: [Request]) fails Problem uses Slot {
   if Slot.session() != @session { fail silence.why_silent() }
   @channel.settle()  // A run that failed may have left a transfer open.
 
-  // Another slot can have the same session number.
+  // Nothing should have woken another card in this session, but asking costs little.
   if @channel.ask(:serial) != @identity.serial { fail Problem.card_changed }
   transfer.run(edit @channel, edit requests)
 }

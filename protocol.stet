@@ -74,17 +74,21 @@ pub type DelayCount = Size where it >= 1
 // What a slot can do. Its sampling delays are spread evenly over one clock period.
 pub data Abilities { voltages: List<Voltage>, widths: List<Width>, delay_count: DelayCount }
 
+// Names one mount. The number sets it apart from the same slot's other mounts, and the tag, which
+// is random, from those of other slots. A slot starts with the default.
+pub data Session { number: u64 = 0, tag: [u8; 16] = [0; 16] }
+
 // The controller of one card slot. Each operation returns when it's done, or when the card has had
 // its time to answer. A block's checksum is its CRC-32C.
 pub port Slot {
   abilities() readonly -> Abilities
   has_card() -> Bool
 
-  // Turns the card off and on, goes back to `waking_link`, and starts a new session.
-  power_cycle()
+  // Turns the card off and on, goes back to `waking_link`, and remembers the session.
+  power_cycle(session: Session)
 
-  // A number that every `power_cycle` changes to one that the slot hasn't had before.
-  session() readonly -> Int
+  // What the latest `power_cycle` was given.
+  session() readonly -> Session
 
   set_link(link: Link)
   set_delay(delay: Size)

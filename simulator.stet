@@ -4,7 +4,7 @@
 
 pub module
 
-import ./protocol { Abilities, Command, Link, Slot, Voltage, Width, waking_link }
+import ./protocol { Abilities, Command, Link, Session, Slot, Voltage, Width, waking_link }
 import ./simulation/card
 import ./simulation/eye
 
@@ -35,7 +35,7 @@ pub type SimulatedSlot {
   pub readonly link: Link = waking_link,
   pub readonly delay: Size = 0,
   pub readonly operations: Size = 0,
-  power_cycles: Int = 0,
+  latest_session: Session = Session {},
   celsius: i16 = 25,
   nanoseconds: Int = 0,
   marginal_samples: Size = 0,
@@ -122,13 +122,13 @@ fn SimulatedSlot.samples_well(edit self, noise: Noise?) -> Bool {
 pub SimulatedSlot is Slot {
   fn abilities(self) -> Abilities { @features }
   fn has_card(self) -> Bool { @card is not none }
-  fn session(self) -> Int { @power_cycles }
+  fn session(self) -> Session { @latest_session }
   fn pause(edit self, time: Duration) { @nanoseconds += time.micros() * 1000 }
 
-  fn power_cycle(edit self) {
+  fn power_cycle(edit self, session: Session) {
     @apply(:brown_out)
     @link = waking_link
-    @power_cycles += 1
+    @latest_session = session
   }
 
   fn set_link(edit self, link: Link) {

@@ -1,5 +1,5 @@
 // Wakes whatever card is in the slot, finds out what it is, and agrees on how to talk to it.
-import ../protocol { Abilities, Command, Generation, Link, Slot, StartUp }
+import ../protocol { Abilities, Command, Generation, Link, Session, Slot, StartUp }
 import ./agreement
 import ./problem { Problem }
 import ./silence { is_ignored, retry_gap, tries_per_command }
@@ -12,8 +12,8 @@ pub data Identity { generation: Generation, serial: u32, block_count: Size }
 
 // Leaves the card and the slot on the link that it returns. After a failure the card may be in any
 // state, so the only way on is to start again.
-pub fn shake_hands(slot: Abilities) -> (Identity, Link) {
-  Slot.power_cycle()
+pub fn shake_hands(slot: Abilities, session: Session) -> (Identity, Link) {
+  Slot.power_cycle(session)
   if not Slot.has_card() { fail Problem.no_card }
 
   // Nothing after this wakes a card, so all the answers below come from the same one.

@@ -1,7 +1,7 @@
 import ../simulator { Model, SimulatedCard, SimulatedSlot }
 
 fn shake(edit slot: SimulatedSlot) -> (Identity, Link) {
-  with Slot = edit slot { shake_hands(Slot.abilities()) }
+  with Slot = edit slot { shake_hands(Slot.abilities(), Session {}) }
 }
 
 fn shake_with(model: Model) -> (Identity, Link) {

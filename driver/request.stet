@@ -1,11 +1,12 @@
 // A read or a write of consecutive blocks, and how far it has got.
+import ../protocol { Session }
 import ./addressing { Address, address_of, block_size, byte_at }
 import ./handshake { Identity }
 
 pub type Direction = read | write
 
 // One mount of one card. An identity alone wouldn't do, since counterfeit cards share theirs.
-pub data Mount { session: Int, identity: Identity }
+pub data Mount { session: Session, identity: Identity }
 
 pub type Request {
   pub readonly meant_for: Mount,

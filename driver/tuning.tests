@@ -1,10 +1,11 @@
+import ../protocol { Session }
 import ../simulator { Eye, Model, SimulatedSlot }
 import ./handshake
 
 // The slot has 64 delays, so delay n samples at phase 4 n.
 fn configured(eye: Eye) -> SimulatedSlot {
   var slot = SimulatedSlot.holding(Model { ..Model.typical(:second, 7), eye })
-  with Slot = edit slot { _ = handshake.shake_hands(Slot.abilities()) }
+  with Slot = edit slot { _ = handshake.shake_hands(Slot.abilities(), Session {}) }
   slot
 }
 

@@ -1,8 +1,9 @@
+import clock { FakeRandom }
 import ../cardhost { Card, Request }
-import ../protocol { Abilities, Generation }
+import ../protocol { Abilities, Generation, Slot }
 import ../simulator { Noise, SimulatedSlot }
 import ./helpers {
-  blocks, card_in, insertion, mount_in, read_in, run_in, slot_with, stored_on, write_in,
+  Tamper, blocks, card_in, insertion, mount_in, read_in, run_in, slot_with, stored_on, write_in,
 }
 
 // This slot never leaves the voltage and the width that cards wake at, so a replacement hears all
@@ -88,4 +89,41 @@ test "a Card doesn't write to the card in a camera's other slot" {
   _ = mount_in(edit right)
   expect write_in(edit right, edit left_card, 0, blocks(1)) fails :card_changed
   expect card_in(right).stores == 0
+}
+
+test "twins in two slots, each mounted once, get neither each other's requests nor Cards" {
+  var left = slot_with(:second), right = slot_with(:second)
+  var left_card = mount_in(edit left), right_card = mount_in(edit right)
+  expect left_card.identity == right_card.identity
+
+  var requests = [left_card.write_request(0, blocks(1))]
+  expect run_in(edit right, edit right_card, edit requests) fails :wrong_card
+  expect run_in(edit right, edit left_card, edit requests) fails :card_changed
+  expect card_in(right).stores == 0
+
+  run_in(edit left, edit left_card, edit requests)
+  expect card_in(left).stores == 1
+}
+
+test "mounts in one slot are told apart even if the random numbers repeat" {
+  var slot = slot_with(:second)
+  var old_card = with Random = FakeRandom.new() { mount_in(edit slot) }
+  slot.apply(insertion(:second, 7))
+  var twin = with Random = FakeRandom.new() { mount_in(edit slot) }
+  expect twin.mount().session.tag == old_card.mount().session.tag
+
+  var requests = [old_card.write_request(0, blocks(1))]
+  expect run_in(edit slot, edit twin, edit requests) fails :wrong_card
+  expect run_in(edit slot, edit old_card, edit requests) fails :card_changed
+  expect card_in(slot).stores == 0
+}
+
+test "a card that gives another serial number isn't written to" {
+  var slot = slot_with(:second)
+  var card = mount_in(edit slot)
+  with Slot = edit slot, Slot = (Tamper { command_to_change: :serial, reply: :answered(8) }) {
+    expect card.write(0, blocks(1)) fails :card_changed
+  }
+
+  expect card_in(slot).stores == 0
 }
