@@ -26,7 +26,7 @@ fn main() {
 
 | Call | What it does |
 |-|-|
-| `mount()` | Restarts whichever card is in the slot, and returns a `Card` for it. |
+| `mount()` | Restarts whichever card is in the slot, and returns a `Card` for it, which can't be copied. |
 | `card.read(first_block, count)`, `card.write(first_block, data)` | Moves whole blocks of 512 bytes. A write returns once the card has stored them. |
 | `card.read_request(…)`, `card.write_request(…)` | Makes a `Request`, which only this `Card` will run. |
 | `card.run(edit requests)` | Carries out requests in order. Afterward each has `blocks_done`, `is_done()` and `data()`. |

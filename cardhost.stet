@@ -30,8 +30,9 @@ claim never uses Slot.send except [Card.run]
 
 const mount_tries = 3
 
-// One card, for as long as it stays in the slot and has power.
-pub type Card {
+// One card, for as long as it stays in the slot and has power. It can't be copied, since a copy
+// wouldn't know that the other had changed the delay, or had begun another write.
+pub unique type Card {
   pub readonly identity: Identity,
   pub readonly link: Link,
   session: Session,

@@ -9,7 +9,7 @@ const max_garbled_replies = 16
 const busy_polls = 20_000
 const busy_poll_gap = 100us
 
-pub type Channel {
+pub unique type Channel {
   delay_count: DelayCount,
   pub readonly window: Window,
   pub readonly tunings: Size,
