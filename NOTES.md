@@ -24,3 +24,4 @@
 - A card that says it has no blocks, or more than its addressing reaches, isn't mounted. One that counts more blocks than it was sent fails the run. Both are `:bad_answer`.
 - A request for no blocks is allowed, and is done from the start. One that reaches outside the card, or isn't whole blocks, is refused when it's made.
 - If any request in a run is meant for another mount, none of them is started.
+- If a run fails before it has a write's count, the next run asks for the count before it moves any block, whichever requests it has. The `Card` keeps that count, a few dozen bytes, for as long as it lasts. Only after a count that can't be right are the uncounted blocks all sent again.

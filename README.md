@@ -34,7 +34,7 @@ fn main() {
 
 Each call fails with a `Problem`:
 - After `:no_card` or `:card_changed`, mount again. The new `Card` refuses the old one's requests with `:wrong_card`, even if it's the same card, so to write their data you have to make new ones.
-- After `:no_window`, `:no_answer`, `:too_slow` or `:stuck_at(block)`, you can run the same requests again, and they go on from `blocks_done`. A write's blocks beyond that may or may not have been stored.
+- After `:no_window`, `:no_answer`, `:too_slow` or `:stuck_at(block)`, you can run the same requests again, now or after others. A write's blocks beyond `blocks_done` may or may not have been stored, and the next run asks the card, so that none is stored twice.
 
 demo/main.stet is a camera that warms up and has its card swapped. To see it, run `stet build demo/main.stet -o tmp/demo && tmp/demo`.
 

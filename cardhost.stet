@@ -9,6 +9,7 @@ must only panic explicitly
 import cost
 import ./driver/channel { Channel }
 import ./driver/handshake
+import ./driver/ledger { Ledger }
 import ./driver/problem
 import ./driver/request
 import ./driver/silence
@@ -18,7 +19,7 @@ import ./protocol { Link, Session, Slot }
 
 pub const block_size = protocol.block_size
 
-pub type Direction = request.Direction
+pub type Direction = ledger.Direction
 pub type Identity = handshake.Identity
 pub type Mount = request.Mount
 pub type Problem = problem.Problem
@@ -37,6 +38,7 @@ pub unique type Card {
   pub readonly link: Link,
   session: Session,
   channel: Channel,
+  ledger: Ledger,
 }
   claim every method { @session == old @session and @identity == old @identity }
 
@@ -79,7 +81,7 @@ fn mount_once() -> Card {
 
   // A sweep finds a window even if the card left partway through it.
   if channel.ask(:serial) != identity.serial { fail Problem.bad_answer }
-  Card { identity, link, session, channel }
+  Card { identity, link, session, channel, ledger: Ledger.new() }
 }
 
 // Two slots can hold twins and have had as many mounts, so only chance can tell them apart.
@@ -133,7 +135,7 @@ fn Card.has_blocks(self, first_block: Int, count: Int) -> Bool {
 
 // Carries out the requests in order. Where one starts at the block after the last one's end, and
 // goes the same way, they share a transfer. After a failure, each request's `blocks_done` says how
-// far it's known to have got, and running the same requests again goes on from there.
+// far it's known to have got, and running the same requests again goes on from the card's count.
 pub fn Card.run(edit self, edit requests: [Request]) fails Problem uses Slot {
   // A block is only sent if every request is this Card's, and no mount has come after its own.
   claim before Slot.send(_, _) {
@@ -161,5 +163,5 @@ pub fn Card.run(edit self, edit requests: [Request]) fails Problem uses Slot {
 
   // Nothing should have woken another card in this session, but asking costs little.
   if @channel.ask(:serial) != @identity.serial { fail Problem.card_changed }
-  transfer.run(edit @channel, edit requests)
+  transfer.run(edit @ledger, edit @channel, edit requests)
 }

@@ -1,9 +1,9 @@
 // A read or a write of consecutive blocks, and how far it has got.
 import ../protocol { Session }
-import ./addressing { Address, address_of, block_size, byte_at }
+import ./addressing { block_size }
+import ./channel { Channel }
 import ./handshake { Identity }
-
-pub type Direction = read | write
+import ./ledger { Count, Direction, Ledger }
 
 // One mount of one card. An identity alone wouldn't do, since counterfeit cards share theirs.
 pub data Mount { session: Session, identity: Identity }
@@ -16,9 +16,15 @@ pub type Request {
 
   // How many of its blocks, from the first on, are known to have been read or stored.
   pub readonly blocks_done: Size = 0,
+
+  // How many blocks after those were sent and await the card's count, and in which transfer.
+  blocks_uncounted: Size = 0,
+  transfer: Size = 0,
 }
-  where bytes.size % block_size == 0 and blocks_done * block_size <= bytes.size,
-    first_block + bytes.size / block_size <= meant_for.identity.block_count
+  where bytes.size % block_size == 0
+      and (blocks_done + blocks_uncounted) * block_size <= bytes.size,
+    first_block + bytes.size / block_size <= meant_for.identity.block_count,
+    direction == :write or blocks_uncounted == 0
 
 pub fn new(
   meant_for: Mount,
@@ -53,36 +59,45 @@ internal fn Request.blocks_left(self) -> Size { @block_count() - @blocks_done }
 
 internal fn Request.next_block(self) -> Int { @first_block + @blocks_done }
 
-// The address of the next block, as the card that it's meant for expects it.
-internal fn Request.next_address(self) -> Address {
-  require not @is_done()
+internal fn Request.awaits_count(self) -> Bool { @blocks_uncounted > 0 }
 
-  claim byte_at(@meant_for.identity.generation.addressing, result)
-    == (@first_block + @blocks_done) * 512
+// Receives the blocks that are left, until the transfer is interrupted. This isn't a method, since
+// the rule on who may move blocks takes a Request's methods to be open to the package's users.
+internal fn receive_rest(edit ledger: Ledger, edit channel: Channel, edit request: Request) {
+  require request.direction == :read
 
-  address_of(@meant_for.identity.generation.addressing, @next_block())
+  while not request.is_done() {
+    at = request.blocks_done * block_size
+    if not ledger.receive(edit channel, edit request.bytes[at..at + block_size]) { return }
+    request.blocks_done += 1
+  }
 }
 
-// Whether what's left of it can join a transfer that has reached `block`.
-internal fn Request.continues(self, direction: Direction, block: Int) -> Bool {
-  @direction == direction and @next_block() == block
+// Sends them, in the same way. They aren't done until the card has counted them.
+internal fn send_rest(edit ledger: Ledger, edit channel: Channel, edit request: Request) {
+  require request.direction == :write
+
+  request.transfer = ledger.transfer
+  while request.blocks_uncounted < request.blocks_left() and ledger.flow is not none {
+    at = (request.blocks_done + request.blocks_uncounted) * block_size
+    ledger.send(edit channel, request.bytes[at..at + block_size])
+    request.blocks_uncounted += 1
+  }
 }
 
-internal fn Request.bytes_left(self) -> edit [u8] { @bytes[@blocks_done * block_size..] }
-
-// Marks the next `count` blocks of these requests as done.
-internal fn advance(edit requests: [Request], count: Int) {
-  require count >= 0
-
-  claim every at in 0..requests.size {
-    requests[at].blocks_left() <= (old requests)[at].blocks_left()
+// Marks as done the blocks that were sent and that the count covers. The rest have to be sent
+// again.
+internal fn Request.credit(edit self, count: Count?) {
+  if count is some(known) and known.transfer == @transfer and known.end > @next_block() {
+    stored = min(known.end - @next_block(), @blocks_uncounted)
+    @blocks_uncounted -= stored
+    @blocks_done += stored
   }
 
-  var left = count
-  for edit request in requests {
-    if left == 0 { break }
-    share = min(left, request.blocks_left())
-    request.blocks_done += share
-    left -= share
-  }
+  @blocks_uncounted = 0
+}
+
+// The same, for a count that came after the run that sent them had failed.
+internal fn Request.catch_up(edit self, ledger: Ledger) {
+  if @awaits_count() { @credit(ledger.late_count(@transfer)) }
 }

@@ -107,4 +107,5 @@ test "a storm can fail a run, but running it again and again gives a plain array
   expect requests.all(request => request.is_done())
   replay(edit array, requests)
   expect stored_on(card_in(slot), 0, blocks_used) == array
+  expect card_in(slot).stores == plans.filter(plan => plan.is_write).sum(plan => Int(plan.count))
 }
