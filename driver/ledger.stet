@@ -14,6 +14,19 @@ pub table Direction | command: Command {
 // The card's word that it stored the blocks of a write transfer, up to but not including `end`.
 pub type Count { pub readonly transfer: Size, pub readonly end: Int }
 
+// Stands for one block that was sent, or that arrived intact. Only a Ledger can make one.
+pub spec type Receipt {
+  pub readonly direction: Direction,
+  pub readonly transfer: Int,
+  pub readonly block: Int,
+  pub readonly data: List<u8>,
+}
+
+// Whether the card has said that it stored that block.
+pub spec fn Count.covers(self, receipt: Receipt) -> Bool {
+  receipt.transfer == @transfer and receipt.block < @end
+}
+
 pub unique type Ledger {
   // The number of the latest write transfer that the card is known to have begun.
   pub readonly transfer: Size = 0,
@@ -29,6 +42,28 @@ pub unique type Ledger {
   // The counts that came after their runs had failed. Their requests may be run again at any time.
   late_counts: Map<Int, Count> = Map(),
 }
+  claim if @flow == :write { @is_count_owed }
+  claim every transfer, count in @late_counts {
+    count.transfer == transfer
+      and transfer <= @transfer
+      and not (transfer == @transfer and @is_count_owed)
+  }
+
+  // Only `begin` opens a transfer, and only a block on the bus moves it on.
+  claim every method except [begin] {
+    @transfer == old @transfer
+      and @first_block == old @first_block
+      and (@flow is none or @flow == old @flow)
+  }
+  claim every method except [begin, receive, send] { @blocks_moved == old @blocks_moved }
+
+  // A count stays owed until the card has been asked for it, and a late one is never forgotten.
+  claim every method except [finish, catch_up] {
+    if old @is_count_owed { @is_count_owed }
+  }
+  claim every method {
+    every transfer, count in old @late_counts { @late_counts.get(transfer) == count }
+  }
 
 pub fn Ledger.new() -> Ledger { Ledger {} }
 
@@ -47,19 +82,27 @@ pub fn Ledger.begin(
   block: Size,
 ) {
   require block < addressing.reach
+  proved require not @is_count_owed
 
   // The card has accepted the page, if there is one, and the last command has the offset.
   spec address = address_of(addressing, block)
-  claim if succeeds and @flow is not none {
-    @is_at(direction, block)
+  claim if @flow is not none {
+    @flow == direction
+      and @first_block == block
+      and @blocks_moved == 0
       and last Slot.command(command, offset) returned :answered(_)
-      and command == direction.command
+      and command == (if direction == :read { Command.read } else { Command.write })
       and offset == address.offset
   }
 
   claim if succeeds and address.page is some(page) {
     Slot.command(:set_page, page) returned :answered(_)
   }
+
+  // Each write has a number of its own, so that no other's count is taken for it.
+  claim @is_count_owed == (@flow == :write)
+  claim @transfer == old @transfer + if @flow == :write { 1 } else { 0 }
+  claim if fails { @flow is none }
 
   @flow = none
   start = address_of(addressing, block)
@@ -77,37 +120,92 @@ pub fn Ledger.begin(
   }
 }
 
-// Returns whether the next block arrived intact. If not, the transfer is interrupted.
-pub fn Ledger.receive(edit self, edit channel: Channel, edit block: [u8]) -> Bool {
-  checksum = Slot.receive(edit block)
-  if checksum == crc.crc32c(0, block) {
-    @blocks_moved += 1
-    return true
+// Returns a receipt if the next block arrived intact. If not, the transfer is interrupted.
+pub fn Ledger.receive(edit self, edit channel: Channel, edit block: [u8]) -> ProofOnly<Receipt>? {
+  proved require @flow == :read
+
+  claim Slot.receive.calls.size == 1
+  claim every Slot.receive(arrived) returned checksum {
+    block == arrived and (result is not none) == (checksum == crc.crc32c(0, arrived))
   }
 
-  if checksum is not none { channel.note_checksum_error() }
-  @flow = none
-  false
+  claim if result is some(receipt) {
+    receipt.direction == :read
+      and receipt.block == @first_block + old @blocks_moved
+      and receipt.data == block
+      and @blocks_moved == old @blocks_moved + 1
+      and @flow == :read
+  } else {
+    @flow is none
+  }
+
+  checksum = Slot.receive(edit block)
+  if checksum != crc.crc32c(0, block) {
+    if checksum is not none { channel.note_checksum_error() }
+    @flow = none
+    return none
+  }
+
+  @blocks_moved += 1
+  some(
+    proof_only(
+      Receipt {
+        direction: :read,
+        transfer: @transfer,
+        block: @first_block + @blocks_moved - 1,
+        data: block,
+      }
+    )
+  )
 }
 
-// Unless the card acknowledges the block, the transfer is interrupted.
-pub fn Ledger.send(edit self, edit channel: Channel, block: [u8]) {
+// Unless the card acknowledges the block, the transfer is interrupted. Otherwise the blocks after
+// one that was lost would each be stored a place too early.
+pub fn Ledger.send(edit self, edit channel: Channel, block: [u8]) -> ProofOnly<Receipt> {
   require block.size == block_size
+  proved require @flow == :write
 
+  claim Slot.send.calls.size == 1
+  claim every Slot.send(sent, checksum) returned reply {
+    sent == block
+      and checksum == crc.crc32c(0, block)
+      and (@flow == :write) == (reply == :acknowledged)
+      and @blocks_moved == old @blocks_moved + if reply == :rejected { 0 } else { 1 }
+  }
+
+  claim result.direction == :write
+    and result.transfer == @transfer
+    and result.block == @first_block + old @blocks_moved
+    and result.data == block
+
+  spec number = @first_block + @blocks_moved
   reply = Slot.send(block, crc.crc32c(0, block))
   if reply is not :rejected { @blocks_moved += 1 }
   if reply is :rejected | :garbled { channel.note_checksum_error() }
   if reply is not :acknowledged { @flow = none }
+  proof_only(Receipt { direction: :write, transfer: @transfer, block: number, data: block })
 }
 
 // Ends the transfer, and returns the card's count if one was owed.
 pub fn Ledger.finish(edit self, edit channel: Channel) -> Count? {
-  // There's only a count if the card began a write, and it's what the card has just answered.
+  claim @flow is none
+  claim if succeeds {
+    (result is not none) == old @is_count_owed and not @is_count_owed
+  }
+
+  claim if fails and old @is_count_owed { @is_count_owed or fails :bad_answer }
+
+  // The count is what the card has just answered, after it said that it had finished storing.
   claim if succeeds and result is some(count) {
-    old @is_count_owed
-      and last Slot.command(command, _) returned :answered(stored)
+    last Slot.command(command, _) returned :answered(stored)
       and command == :count
+      and stored <= @blocks_moved
+      and count.transfer == @transfer
       and count.end == @first_block + stored
+  }
+
+  claim before Slot.command(command, _) {
+    command != :count or Slot.command(:stop, _) returned :answered(0)
   }
 
   @flow = none
@@ -121,6 +219,13 @@ pub fn Ledger.finish(edit self, edit channel: Channel) -> Count? {
 
 // Gets the count that a failed run left owed, if any, and keeps it for that run's requests.
 pub fn Ledger.catch_up(edit self, edit channel: Channel) {
+  claim if succeeds { not @is_count_owed }
+  claim if succeeds and old @is_count_owed {
+    last Ledger.finish returned some(count) and @late_count(@transfer) == count
+  }
+
+  claim if fails { @is_count_owed or fails :bad_answer }
+
   if @is_count_owed and @finish(edit channel) is some(count) {
     @late_counts[count.transfer] = count
   }

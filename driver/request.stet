@@ -3,7 +3,7 @@ import ../protocol { Session }
 import ./addressing { block_size }
 import ./channel { Channel }
 import ./handshake { Identity }
-import ./ledger { Count, Direction, Ledger }
+import ./ledger { Count, Direction, Ledger, Receipt }
 
 // One mount of one card. An identity alone wouldn't do, since counterfeit cards share theirs.
 pub data Mount { session: Session, identity: Identity }
@@ -20,11 +20,30 @@ pub type Request {
   // How many blocks after those were sent and await the card's count, and in which transfer.
   blocks_uncounted: Size = 0,
   transfer: Size = 0,
+
+  receipts: ProofOnly<List<Receipt>> = proof_only([]),
+  counts: ProofOnly<List<Count>> = proof_only([]),
 }
   where bytes.size % block_size == 0
       and (blocks_done + blocks_uncounted) * block_size <= bytes.size,
     first_block + bytes.size / block_size <= meant_for.identity.block_count,
     direction == :write or blocks_uncounted == 0
+  // Each block that's done or was sent went over the bus with these bytes, as that block of the
+  // card.
+  claim @receipts.size == @blocks_done + @blocks_uncounted
+  claim every at, receipt in @receipts {
+    receipt.direction == @direction
+      and receipt.block == @first_block + at
+      and receipt.data == @bytes[at * 512..at * 512 + 512]
+  }
+
+  // A write's block is only done if the card counted it, in the transfer that carried it.
+  claim if @direction == :write {
+    every at in 0..@blocks_done {
+      any count in @counts { count.covers(@receipts[at]) }
+    }
+  }
+  claim every at in @blocks_done..@receipts.size { @receipts[at].transfer == @transfer }
 
 pub fn new(
   meant_for: Mount,
@@ -65,10 +84,14 @@ internal fn Request.awaits_count(self) -> Bool { @blocks_uncounted > 0 }
 // the rule on who may move blocks takes a Request's methods to be open to the package's users.
 internal fn receive_rest(edit ledger: Ledger, edit channel: Channel, edit request: Request) {
   require request.direction == :read
+  proved require ledger.is_at(:read, request.next_block())
 
   while not request.is_done() {
+    invariant ledger.is_at(:read, request.next_block())
+
     at = request.blocks_done * block_size
-    if not ledger.receive(edit channel, edit request.bytes[at..at + block_size]) { return }
+    receipt = ledger.receive(edit channel, edit request.bytes[at..at + block_size]) else return
+    request.receipts = proof_only(request.receipts + [receipt])
     request.blocks_done += 1
   }
 }
@@ -76,11 +99,16 @@ internal fn receive_rest(edit ledger: Ledger, edit channel: Channel, edit reques
 // Sends them, in the same way. They aren't done until the card has counted them.
 internal fn send_rest(edit ledger: Ledger, edit channel: Channel, edit request: Request) {
   require request.direction == :write
+  proved require ledger.is_at(:write, request.next_block()) and not request.awaits_count()
 
   request.transfer = ledger.transfer
   while request.blocks_uncounted < request.blocks_left() and ledger.flow is not none {
+    invariant ledger.flow is none
+      or ledger.is_at(:write, request.next_block() + request.blocks_uncounted)
+
     at = (request.blocks_done + request.blocks_uncounted) * block_size
-    ledger.send(edit channel, request.bytes[at..at + block_size])
+    receipt = ledger.send(edit channel, request.bytes[at..at + block_size])
+    request.receipts = proof_only(request.receipts + [receipt])
     request.blocks_uncounted += 1
   }
 }
@@ -88,16 +116,31 @@ internal fn send_rest(edit ledger: Ledger, edit channel: Channel, edit request: 
 // Marks as done the blocks that were sent and that the count covers. The rest have to be sent
 // again.
 internal fn Request.credit(edit self, count: Count?) {
+  // It goes on from the card's count, as far as that's among the blocks that it sent.
+  spec sent_up_to = (old self).next_block() + old @blocks_uncounted
+  claim @next_block()
+    == if count is some(known) and known.transfer == old @transfer {
+      max((old self).next_block(), min(known.end, sent_up_to))
+    } else {
+      (old self).next_block()
+    }
+
+  claim not @awaits_count()
+
   if count is some(known) and known.transfer == @transfer and known.end > @next_block() {
     stored = min(known.end - @next_block(), @blocks_uncounted)
     @blocks_uncounted -= stored
     @blocks_done += stored
+    @counts = proof_only(@counts + [known])
   }
 
+  @receipts = proof_only(@receipts[..@blocks_done])
   @blocks_uncounted = 0
 }
 
 // The same, for a count that came after the run that sent them had failed.
 internal fn Request.catch_up(edit self, ledger: Ledger) {
+  claim not @awaits_count()
+
   if @awaits_count() { @credit(ledger.late_count(@transfer)) }
 }

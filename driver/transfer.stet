@@ -7,15 +7,32 @@ import ./request { Request, receive_rest, send_rest }
 // The driver gives up after this many transfers in a row that move nothing.
 const max_setbacks = 16
 
+spec fn are_counted(requests: [Request]) -> Bool {
+  every request in requests { not request.awaits_count() }
+}
+
 // An interrupted transfer is followed by another, from the first block that isn't done.
 pub fn run(edit ledger: Ledger, edit channel: Channel, edit requests: [Request]) {
+  claim if succeeds {
+    every request in requests { request.is_done() }
+  }
+
   ledger.catch_up(edit channel)
-  for edit request in requests { request.catch_up(ledger) }
+  for at in 0..requests.size {
+    invariant every earlier in 0..at { not requests[earlier].awaits_count() }
+
+    requests[at].catch_up(ledger)
+  }
 
   for at in 0..requests.size {
+    invariant not ledger.is_count_owed and are_counted(requests)
+    invariant every earlier in 0..at { requests[earlier].is_done() }
+
     var setbacks = 0
     while not requests[at].is_done() {
       decreases (requests[at].blocks_left(), max_setbacks - setbacks)
+      invariant not ledger.is_count_owed and are_counted(requests)
+      invariant every earlier in 0..at { requests[earlier].is_done() }
 
       left_before = requests[at].blocks_left()
       transfer_once(edit ledger, edit channel, edit requests[at..])
@@ -28,6 +45,9 @@ pub fn run(edit ledger: Ledger, edit channel: Channel, edit requests: [Request])
 // Makes one transfer, for the first request and as many after it as are adjacent.
 fn transfer_once(edit ledger: Ledger, edit channel: Channel, edit requests: [Request]) {
   require requests.size > 0 and not requests[0].is_done()
+  proved require not ledger.is_count_owed and are_counted(requests)
+
+  claim if succeeds { not ledger.is_count_owed and are_counted(requests) }
 
   // It begins at the first block that isn't done, addressed as that request's card expects.
   spec first = (old requests)[0]
@@ -48,9 +68,13 @@ fn transfer_once(edit ledger: Ledger, edit channel: Channel, edit requests: [Req
 
 // Returns how many of the requests the transfer reached.
 fn move_blocks(edit ledger: Ledger, edit channel: Channel, edit requests: [Request]) -> Size {
-  claim result <= requests.size
+  proved require are_counted(requests)
+
+  claim result <= requests.size and are_counted(requests[result..])
 
   for at in 0..requests.size {
+    invariant are_counted(requests[at..])
+
     if ledger.flow is none { return at }
     edit request = requests[at]
     if request.is_done() { continue }
