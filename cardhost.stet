@@ -102,6 +102,15 @@ pub fn Card.tunings(self) -> Size { @channel.tunings }
 
 // Returns `count` blocks, from `first_block` on.
 pub fn Card.read(edit self, first_block: Int, count: Int) -> List<u8> fails Problem uses Slot {
+  claim if succeeds {
+    last Card.run(_, requests) returned _
+      and requests.size == 1
+      and requests[0].direction == :read
+      and requests[0].first_block == first_block
+      and result == requests[0].data()
+      and result.size == count * 512
+  }
+
   var requests: List<Request> = [@read_request(first_block, count)]
   @run(edit requests)
   requests.remove(0).into_data()
@@ -109,12 +118,27 @@ pub fn Card.read(edit self, first_block: Int, count: Int) -> List<u8> fails Prob
 
 // Returns once the card has stored all of the data.
 pub fn Card.write(edit self, first_block: Int, take data: List<u8>) fails Problem uses Slot {
+  claim if succeeds {
+    last Card.run(_, requests) returned _
+      and requests.size == 1
+      and requests[0].direction == :write
+      and requests[0].first_block == first_block
+      and requests[0].data() == old data
+      and requests[0].is_done()
+  }
+
   var requests = [@write_request(first_block, data)]
   @run(edit requests)
 }
 
 pub fn Card.read_request(self, first_block: Int, count: Int) -> Request fails Problem uses nothing {
-  claim if succeeds { result.meant_for.session == @session }
+  claim succeeds == (0 <= first_block <= first_block + count <= @identity.block_count)
+  claim if succeeds {
+    result.meant_for.session == @session
+      and result.direction == :read
+      and result.first_block == first_block
+      and result.block_count() == count
+  }
 
   if not @has_blocks(first_block, count) { fail Problem.out_of_range }
   request.new(@mount(), :read, first_block, List.filled(count * block_size, u8(0)))
@@ -122,7 +146,14 @@ pub fn Card.read_request(self, first_block: Int, count: Int) -> Request fails Pr
 
 pub fn Card.write_request(self, first_block: Int, take data: List<u8>) -> Request fails Problem
     uses nothing {
-  claim if succeeds { result.meant_for.session == @session }
+  spec size = old data.size
+  claim succeeds == (size % 512 == 0 and 0 <= first_block <= @identity.block_count - size / 512)
+  claim if succeeds {
+    result.meant_for.session == @session
+      and result.direction == :write
+      and result.first_block == first_block
+      and result.data() == old data
+  }
 
   if data.size % block_size != 0 { fail Problem.partial_block }
   if not @has_blocks(first_block, data.size / block_size) { fail Problem.out_of_range }
@@ -152,6 +183,7 @@ pub fn Card.run(edit self, edit requests: [Request]) fails Problem uses Slot {
   claim before Slot.command(command, _) { command != :wake }
   claim never uses Slot.power_cycle
 
+  claim request.all_continue(requests, old requests)
   claim if succeeds { requests.all(request => request.is_done()) }
   claim terminates
 

@@ -59,15 +59,43 @@ pub fn new(
 
 pub fn Request.block_count(self) -> Size { @bytes.size / block_size }
 
-pub fn Request.is_done(self) -> Bool { @blocks_done == @block_count() }
+pub fn Request.is_done(self) -> Bool {
+  claim result == (@blocks_done * 512 == @bytes.size)
+
+  @blocks_done == @block_count()
+}
+
+// Whether it still asks for the same thing, and has lost none of its progress.
+pub spec fn Request.continues(self, earlier: Request) -> Bool {
+  @meant_for == earlier.meant_for
+    and @direction == earlier.direction
+    and @first_block == earlier.first_block
+    and @bytes.size == earlier.bytes.size
+    and (@direction == :read or @bytes == earlier.bytes)
+    and @blocks_done >= earlier.blocks_done
+}
+
+pub spec fn all_continue(requests: [Request], earlier: [Request]) -> Bool {
+  requests.size == earlier.size
+    and every at in 0..requests.size { requests[at].continues(earlier[at]) }
+}
 
 // All of a write's data, or as much of a read's as has arrived intact.
 pub fn Request.data(self) -> [u8] {
+  claim if @direction == :write {
+    result == @bytes
+  } else {
+    result.size == @receipts.size * 512
+      and every at, receipt in @receipts { result[at * 512..at * 512 + 512] == receipt.data }
+  }
+
   if @direction == :read { @bytes[..@blocks_done * block_size] } else { @bytes[..] }
 }
 
 // The same, without a copy.
 pub fn Request.into_data(take self) -> List<u8> {
+  claim result == (old self).data()
+
   size = @data().size
   var bytes = take @bytes
   bytes.truncate(size)
@@ -86,6 +114,8 @@ internal fn receive_rest(edit ledger: Ledger, edit channel: Channel, edit reques
   require request.direction == :read
   proved require ledger.is_at(:read, request.next_block())
 
+  claim request.continues(old request)
+
   while not request.is_done() {
     invariant ledger.is_at(:read, request.next_block())
 
@@ -100,6 +130,8 @@ internal fn receive_rest(edit ledger: Ledger, edit channel: Channel, edit reques
 internal fn send_rest(edit ledger: Ledger, edit channel: Channel, edit request: Request) {
   require request.direction == :write
   proved require ledger.is_at(:write, request.next_block()) and not request.awaits_count()
+
+  claim request.continues(old request)
 
   request.transfer = ledger.transfer
   while request.blocks_uncounted < request.blocks_left() and ledger.flow is not none {
@@ -125,7 +157,7 @@ internal fn Request.credit(edit self, count: Count?) {
       (old self).next_block()
     }
 
-  claim not @awaits_count()
+  claim not @awaits_count() and @continues(old self)
 
   if count is some(known) and known.transfer == @transfer and known.end > @next_block() {
     stored = min(known.end - @next_block(), @blocks_uncounted)
@@ -140,7 +172,7 @@ internal fn Request.credit(edit self, count: Count?) {
 
 // The same, for a count that came after the run that sent them had failed.
 internal fn Request.catch_up(edit self, ledger: Ledger) {
-  claim not @awaits_count()
+  claim not @awaits_count() and @continues(old self)
 
   if @awaits_count() { @credit(ledger.late_count(@transfer)) }
 }

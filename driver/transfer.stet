@@ -2,7 +2,7 @@
 import ./channel { Channel }
 import ./ledger { Ledger }
 import ./problem { Problem }
-import ./request { Request, receive_rest, send_rest }
+import ./request { Request, all_continue, receive_rest, send_rest }
 
 // The driver gives up after this many transfers in a row that move nothing.
 const max_setbacks = 16
@@ -17,21 +17,28 @@ pub fn run(edit ledger: Ledger, edit channel: Channel, edit requests: [Request])
     every request in requests { request.is_done() }
   }
 
+  claim all_continue(requests, old requests)
+
   ledger.catch_up(edit channel)
   for at in 0..requests.size {
+    invariant all_continue(requests, old requests)
     invariant every earlier in 0..at { not requests[earlier].awaits_count() }
 
     requests[at].catch_up(ledger)
   }
 
   for at in 0..requests.size {
-    invariant not ledger.is_count_owed and are_counted(requests)
+    invariant not ledger.is_count_owed
+      and are_counted(requests)
+      and all_continue(requests, old requests)
     invariant every earlier in 0..at { requests[earlier].is_done() }
 
     var setbacks = 0
     while not requests[at].is_done() {
       decreases (requests[at].blocks_left(), max_setbacks - setbacks)
-      invariant not ledger.is_count_owed and are_counted(requests)
+      invariant not ledger.is_count_owed
+        and are_counted(requests)
+        and all_continue(requests, old requests)
       invariant every earlier in 0..at { requests[earlier].is_done() }
 
       left_before = requests[at].blocks_left()
@@ -57,13 +64,20 @@ fn transfer_once(edit ledger: Ledger, edit channel: Channel, edit requests: [Req
       and block == first.first_block + first.blocks_done
   }
 
-  claim requests[0].blocks_left() <= first.blocks_left()
+  claim all_continue(requests, old requests)
 
   addressing = requests[0].meant_for.identity.generation.addressing
   ledger.begin(edit channel, requests[0].direction, addressing, requests[0].next_block())
   joined = move_blocks(edit ledger, edit channel, edit requests)
   count = ledger.finish(edit channel)
-  for edit request in requests[..joined] { request.credit(count) }
+  for at in 0..joined {
+    invariant all_continue(requests, old requests)
+    invariant every other in 0..requests.size {
+      at <= other < joined or not requests[other].awaits_count()
+    }
+
+    requests[at].credit(count)
+  }
 }
 
 // Returns how many of the requests the transfer reached.
@@ -71,9 +85,10 @@ fn move_blocks(edit ledger: Ledger, edit channel: Channel, edit requests: [Reque
   proved require are_counted(requests)
 
   claim result <= requests.size and are_counted(requests[result..])
+  claim all_continue(requests, old requests)
 
   for at in 0..requests.size {
-    invariant are_counted(requests[at..])
+    invariant are_counted(requests[at..]) and all_continue(requests, old requests)
 
     if ledger.flow is none { return at }
     edit request = requests[at]
