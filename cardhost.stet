@@ -7,7 +7,7 @@ pub module
 must only panic explicitly
 
 import cost
-import ./driver/channel { Channel }
+import ./driver/channel { Channel, is_delay_tuned }
 import ./driver/handshake
 import ./driver/ledger { Ledger }
 import ./driver/problem
@@ -41,6 +41,7 @@ pub unique type Card {
   ledger: Ledger,
 }
   claim every method { @session == old @session and @identity == old @identity }
+  claim every method { @channel.keeps_track_of_delay(old @channel) }
 
 // Restarts whichever card is in the slot, identifies it, agrees on a link and tunes it.
 pub fn mount() -> Card fails Problem uses Slot, Random {
@@ -57,6 +58,7 @@ pub fn mount() -> Card fails Problem uses Slot, Random {
     last Slot.power_cycle(session) returned _ and session == result.session
   }
 
+  claim if succeeds { channel.is_tuned_to(result.window()) }
   claim terminates
   claim cost.wait_time() <= 0s  // A claim that it ends needs this, since it calls Random.
 
@@ -182,6 +184,11 @@ pub fn Card.run(edit self, edit requests: [Request]) fails Problem uses Slot {
   // A card that arrives after those checks is asleep, and stays so.
   claim before Slot.command(command, _) { command != :wake }
   claim never uses Slot.power_cycle
+
+  // Blocks only move at the middle of the window that the latest tuning found. A tuning that failed
+  // in this run or an earlier one has to be followed by one that succeeds.
+  claim before Slot.send(_, _) { is_delay_tuned(old @channel) }
+  claim before Ledger.receive(_, _, _) { is_delay_tuned(old @channel) }
 
   claim request.all_continue(requests, old requests)
   claim if succeeds { requests.all(request => request.is_done()) }

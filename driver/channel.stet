@@ -13,17 +13,56 @@ pub unique type Channel {
   delay_count: DelayCount,
   pub readonly window: Window,
   pub readonly tunings: Size,
-  needs_tuning: Bool = false,
+  pub readonly needs_tuning: Bool = false,
+}
+  claim every method {
+    @delay_count == old @delay_count and @keeps_track_of_delay(old self)
+  }
+
+// Whether the latest delay that was set is the middle of this window, which the latest tuning
+// found.
+pub spec fn is_tuned_to(window: Window) -> Bool {
+  last tuning.tune returned found
+    and found == window
+    and last Slot.set_delay(delay) returned _
+    and delay == window.middle
+}
+
+// Unless it says that it needs tuning, it has just been tuned, or it didn't need to be and the
+// delay has been left alone.
+pub spec fn Channel.keeps_track_of_delay(self, earlier: Channel) -> Bool {
+  @needs_tuning
+    or is_tuned_to(@window)
+    or (Slot.set_delay never called
+      and tuning.tune never called
+      and not earlier.needs_tuning
+      and @window == earlier.window)
+}
+
+// Whether blocks may move now, given the channel as it was before the calls so far.
+pub spec fn is_delay_tuned(earlier: Channel) -> Bool {
+  if tuning.tune called or Slot.set_delay called {
+    last tuning.tune returned found and is_tuned_to(found)
+  } else {
+    not earlier.needs_tuning
+  }
 }
 
 pub fn Channel.open(delay_count: DelayCount) -> Channel {
+  claim if succeeds { is_tuned_to(result.window) and not result.needs_tuning }
+
   Channel { delay_count, window: tuning.tune(delay_count), tunings: 1 }
 }
 
 // Repeats a command until it's answered, so it mustn't be one that starts a transfer.
 pub fn Channel.ask(edit self, command: Command, argument: u32 = 0) -> u32 {
+  claim if succeeds and not old @needs_tuning { not @needs_tuning }
+
   var silences = 0, garbled = 0
   while silences < silence.tries_per_command {
+    invariant @delay_count == old @delay_count and @keeps_track_of_delay(old self)
+    invariant old @needs_tuning or not @needs_tuning
+
     match Slot.command(command, argument) {
       :answered(answer) => return answer
       :silent => {
@@ -32,6 +71,7 @@ pub fn Channel.ask(edit self, command: Command, argument: u32 = 0) -> u32 {
       }
       :garbled => {
         garbled += 1
+        @note_checksum_error()
         if garbled >= max_garbled_replies { fail Problem.no_answer }
         silences = 0
         @tune()
@@ -48,7 +88,11 @@ pub fn Channel.note_checksum_error(edit self) { @needs_tuning = true }
 // Ends any transfer, waits until the card has stored what it was sent, and tunes again if there has
 // been a checksum error.
 pub fn Channel.settle(edit self) {
+  claim if succeeds { not @needs_tuning }
+
   for _ in 0..busy_polls {
+    invariant @delay_count == old @delay_count and @keeps_track_of_delay(old self)
+
     if @ask(:stop) == 0 {
       if @needs_tuning { @tune() }
       return

@@ -82,7 +82,7 @@ pub fn Ledger.begin(
   block: Size,
 ) {
   require block < addressing.reach
-  proved require not @is_count_owed
+  proved require not @is_count_owed and not channel.needs_tuning
 
   // The card has accepted the page, if there is one, and the last command has the offset.
   spec address = address_of(addressing, block)
@@ -104,6 +104,11 @@ pub fn Ledger.begin(
   claim @transfer == old @transfer + if @flow == :write { 1 } else { 0 }
   claim if fails { @flow is none }
 
+  claim channel.keeps_track_of_delay(old channel)
+  claim if succeeds {
+    channel.needs_tuning == (last Slot.command returned :garbled)
+  }
+
   @flow = none
   start = address_of(addressing, block)
   if start.page is some(page) { _ = channel.ask(:set_page, page) }
@@ -122,11 +127,13 @@ pub fn Ledger.begin(
 
 // Returns a receipt if the next block arrived intact. If not, the transfer is interrupted.
 pub fn Ledger.receive(edit self, edit channel: Channel, edit block: [u8]) -> ProofOnly<Receipt>? {
-  proved require @flow == :read
+  proved require @flow == :read and not channel.needs_tuning
 
   claim Slot.receive.calls.size == 1
   claim every Slot.receive(arrived) returned checksum {
-    block == arrived and (result is not none) == (checksum == crc.crc32c(0, arrived))
+    block == arrived
+      and (result is not none) == (checksum == crc.crc32c(0, arrived))
+      and channel.needs_tuning == (checksum is not none and result is none)
   }
 
   claim if result is some(receipt) {
@@ -163,13 +170,14 @@ pub fn Ledger.receive(edit self, edit channel: Channel, edit block: [u8]) -> Pro
 // one that was lost would each be stored a place too early.
 pub fn Ledger.send(edit self, edit channel: Channel, block: [u8]) -> ProofOnly<Receipt> {
   require block.size == block_size
-  proved require @flow == :write
+  proved require @flow == :write and not channel.needs_tuning
 
   claim Slot.send.calls.size == 1
   claim every Slot.send(sent, checksum) returned reply {
     sent == block
       and checksum == crc.crc32c(0, block)
       and (@flow == :write) == (reply == :acknowledged)
+      and channel.needs_tuning == (reply is :rejected | :garbled)
       and @blocks_moved == old @blocks_moved + if reply == :rejected { 0 } else { 1 }
   }
 
@@ -189,6 +197,7 @@ pub fn Ledger.send(edit self, edit channel: Channel, block: [u8]) -> ProofOnly<R
 // Ends the transfer, and returns the card's count if one was owed.
 pub fn Ledger.finish(edit self, edit channel: Channel) -> Count? {
   claim @flow is none
+  claim channel.keeps_track_of_delay(old channel) and (fails or not channel.needs_tuning)
   claim if succeeds {
     (result is not none) == old @is_count_owed and not @is_count_owed
   }
@@ -219,7 +228,11 @@ pub fn Ledger.finish(edit self, edit channel: Channel) -> Count? {
 
 // Gets the count that a failed run left owed, if any, and keeps it for that run's requests.
 pub fn Ledger.catch_up(edit self, edit channel: Channel) {
-  claim if succeeds { not @is_count_owed }
+  claim channel.keeps_track_of_delay(old channel)
+  claim if succeeds {
+    not @is_count_owed and (old channel.needs_tuning or not channel.needs_tuning)
+  }
+
   claim if succeeds and old @is_count_owed {
     last Ledger.finish returned some(count) and @late_count(@transfer) == count
   }

@@ -112,12 +112,13 @@ internal fn Request.awaits_count(self) -> Bool { @blocks_uncounted > 0 }
 // the rule on who may move blocks takes a Request's methods to be open to the package's users.
 internal fn receive_rest(edit ledger: Ledger, edit channel: Channel, edit request: Request) {
   require request.direction == :read
-  proved require ledger.is_at(:read, request.next_block())
+  proved require ledger.is_at(:read, request.next_block()) and not channel.needs_tuning
 
   claim request.continues(old request)
+  claim channel.window == old channel.window and (ledger.flow is none or not channel.needs_tuning)
 
   while not request.is_done() {
-    invariant ledger.is_at(:read, request.next_block())
+    invariant ledger.is_at(:read, request.next_block()) and not channel.needs_tuning
 
     at = request.blocks_done * block_size
     receipt = ledger.receive(edit channel, edit request.bytes[at..at + block_size]) else return
@@ -129,14 +130,18 @@ internal fn receive_rest(edit ledger: Ledger, edit channel: Channel, edit reques
 // Sends them, in the same way. They aren't done until the card has counted them.
 internal fn send_rest(edit ledger: Ledger, edit channel: Channel, edit request: Request) {
   require request.direction == :write
-  proved require ledger.is_at(:write, request.next_block()) and not request.awaits_count()
+  proved require ledger.is_at(:write, request.next_block())
+    and not request.awaits_count()
+    and not channel.needs_tuning
 
   claim request.continues(old request)
+  claim channel.window == old channel.window and (ledger.flow is none or not channel.needs_tuning)
 
   request.transfer = ledger.transfer
   while request.blocks_uncounted < request.blocks_left() and ledger.flow is not none {
     invariant ledger.flow is none
-      or ledger.is_at(:write, request.next_block() + request.blocks_uncounted)
+      or (ledger.is_at(:write, request.next_block() + request.blocks_uncounted)
+        and not channel.needs_tuning)
 
     at = (request.blocks_done + request.blocks_uncounted) * block_size
     receipt = ledger.send(edit channel, request.bytes[at..at + block_size])

@@ -13,6 +13,9 @@ spec fn are_counted(requests: [Request]) -> Bool {
 
 // An interrupted transfer is followed by another, from the first block that isn't done.
 pub fn run(edit ledger: Ledger, edit channel: Channel, edit requests: [Request]) {
+  proved require not channel.needs_tuning
+
+  claim channel.keeps_track_of_delay(old channel)
   claim if succeeds {
     every request in requests { request.is_done() }
   }
@@ -32,6 +35,7 @@ pub fn run(edit ledger: Ledger, edit channel: Channel, edit requests: [Request])
       and are_counted(requests)
       and all_continue(requests, old requests)
     invariant every earlier in 0..at { requests[earlier].is_done() }
+    invariant not channel.needs_tuning and channel.keeps_track_of_delay(old channel)
 
     var setbacks = 0
     while not requests[at].is_done() {
@@ -40,6 +44,7 @@ pub fn run(edit ledger: Ledger, edit channel: Channel, edit requests: [Request])
         and are_counted(requests)
         and all_continue(requests, old requests)
       invariant every earlier in 0..at { requests[earlier].is_done() }
+      invariant not channel.needs_tuning and channel.keeps_track_of_delay(old channel)
 
       left_before = requests[at].blocks_left()
       transfer_once(edit ledger, edit channel, edit requests[at..])
@@ -52,9 +57,13 @@ pub fn run(edit ledger: Ledger, edit channel: Channel, edit requests: [Request])
 // Makes one transfer, for the first request and as many after it as are adjacent.
 fn transfer_once(edit ledger: Ledger, edit channel: Channel, edit requests: [Request]) {
   require requests.size > 0 and not requests[0].is_done()
-  proved require not ledger.is_count_owed and are_counted(requests)
+  proved require not ledger.is_count_owed and not channel.needs_tuning and are_counted(requests)
 
-  claim if succeeds { not ledger.is_count_owed and are_counted(requests) }
+  claim if succeeds {
+    not ledger.is_count_owed and not channel.needs_tuning and are_counted(requests)
+  }
+
+  claim channel.keeps_track_of_delay(old channel)
 
   // It begins at the first block that isn't done, addressed as that request's card expects.
   spec first = (old requests)[0]
@@ -82,13 +91,16 @@ fn transfer_once(edit ledger: Ledger, edit channel: Channel, edit requests: [Req
 
 // Returns how many of the requests the transfer reached.
 fn move_blocks(edit ledger: Ledger, edit channel: Channel, edit requests: [Request]) -> Size {
-  proved require are_counted(requests)
+  proved require are_counted(requests) and (ledger.flow is none or not channel.needs_tuning)
 
+  claim channel.window == old channel.window
+    and (channel.needs_tuning or not old channel.needs_tuning)
   claim result <= requests.size and are_counted(requests[result..])
   claim all_continue(requests, old requests)
 
   for at in 0..requests.size {
     invariant are_counted(requests[at..]) and all_continue(requests, old requests)
+    invariant ledger.flow is none or not channel.needs_tuning
 
     if ledger.flow is none { return at }
     edit request = requests[at]

@@ -132,8 +132,10 @@ test "a run gives up after 16 garbled replies to one command" {
     expect card.read(0, 1) fails :no_answer
   }
 
-  // Each reply but the last brought a tuning.
+  // Each reply brought a tuning, and the last one's comes with the next run.
   expect card.tunings() == 1 + 15
+  _ = read_in(edit slot, edit card, 0, 1)
+  expect card.tunings() == 1 + 16
 }
 
 test "a long write gets through any number of interruptions, as long as it's moving" {
