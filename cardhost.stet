@@ -8,12 +8,13 @@ must only panic explicitly
 
 import cost
 import ./driver/channel { Channel, is_delay_tuned }
-import ./driver/handshake
+import ./driver/handshake { is_offered }
 import ./driver/ledger { Ledger }
 import ./driver/problem
 import ./driver/request
 import ./driver/silence
 import ./driver/transfer
+import ./driver/tuning
 import ./driver/window
 import ./protocol { Link, Session, Slot }
 
@@ -26,7 +27,8 @@ pub type Problem = problem.Problem
 pub type Request = request.Request
 pub type Window = window.Window
 
-// Every block that's sent goes through the checks in `Card.run`.
+// Only `mount` and `Card.run` reach the slot, so their claims cover all that the driver does to it.
+claim never uses Slot except [mount, Card.run]
 claim never uses Slot.send except [Card.run]
 
 const mount_tries = 3
@@ -40,8 +42,17 @@ pub unique type Card {
   channel: Channel,
   ledger: Ledger,
 }
-  claim every method { @session == old @session and @identity == old @identity }
+  claim every method {
+    @session == old @session and @identity == old @identity and @link == old @link
+  }
   claim every method { @channel.keeps_track_of_delay(old @channel) }
+
+// Whether this link was the last to be set, and no power cycle has undone that.
+spec fn is_linked_at(link: Link) -> Bool {
+  last Slot.set_link(latest) returned _
+    and latest == link
+    and after Slot.power_cycle(_) returned _ { Slot.set_link called }
+}
 
 // Restarts whichever card is in the slot, identifies it, agrees on a link and tunes it.
 pub fn mount() -> Card fails Problem uses Slot, Random {
@@ -59,6 +70,17 @@ pub fn mount() -> Card fails Problem uses Slot, Random {
   }
 
   claim if succeeds { channel.is_tuned_to(result.window()) }
+
+  // Every tuning sweeps all of the slot's delays.
+  claim if succeeds {
+    last Slot.abilities returned slot and result.channel.delay_count == slot.delay_count
+  }
+
+  // A link is one that both sides offer, and the Card's is the one that was set last.
+  claim before Slot.set_link(link) { last Slot.abilities returned slot and is_offered(slot, link) }
+  claim if succeeds { is_linked_at(result.link) }
+  claim before Slot.receive(_) { last Slot.set_link(link) returned _ and is_linked_at(link) }
+
   claim terminates
   claim cost.wait_time() <= 0s  // A claim that it ends needs this, since it calls Random.
 
@@ -166,24 +188,34 @@ fn Card.has_blocks(self, first_block: Int, count: Int) -> Bool {
   first_block >= 0 and 0 <= count <= @identity.block_count - first_block
 }
 
+spec fn is_in_session(session: Session) -> Bool {
+  last Slot.session returned latest and latest == session
+}
+
 // Carries out the requests in order. Where one starts at the block after the last one's end, and
 // goes the same way, they share a transfer. After a failure, each request's `blocks_done` says how
 // far it's known to have got, and running the same requests again goes on from the card's count.
 pub fn Card.run(edit self, edit requests: [Request]) fails Problem uses Slot {
-  // A block is only sent if every request is this Card's, and no mount has come after its own.
-  claim before Slot.send(_, _) {
-    every request in old requests {
-      request.meant_for.session == old @session and request.meant_for.identity == old @identity
-    }
+  // The card is only spoken to if every request is this Card's, and the slot is still in its
+  // session.
+  spec are_mine = every request in old requests {
+    request.meant_for.session == old @session and request.meant_for.identity == old @identity
   }
 
-  claim before Slot.send(_, _) {
-    last Slot.session returned session and session == old @session
-  }
+  claim before Slot.send(_, _) { are_mine and is_in_session(old @session) }
+  claim before Slot.receive(_) { are_mine and is_in_session(old @session) }
+  claim before Slot.command(_, _) { are_mine and is_in_session(old @session) }
+  claim (fails :wrong_card) == not are_mine
 
   // A card that arrives after those checks is asleep, and stays so.
   claim before Slot.command(command, _) { command != :wake }
   claim never uses Slot.power_cycle
+
+  // The link stays as `mount` left it, and blocks only move by way of the ledger.
+  claim never uses Slot.set_link
+  claim never uses Slot.send except [Ledger.send]
+  claim never uses Slot.receive except [Ledger.receive, tuning.tune]
+  claim never uses Slot.command except [Ledger.begin, Channel.ask, Channel.settle, tuning.tune]
 
   // Blocks only move at the middle of the window that the latest tuning found. A tuning that failed
   // in this run or an earlier one has to be followed by one that succeeds.

@@ -10,13 +10,16 @@ const busy_polls = 20_000
 const busy_poll_gap = 100us
 
 pub unique type Channel {
-  delay_count: DelayCount,
+  pub readonly delay_count: DelayCount,
   pub readonly window: Window,
   pub readonly tunings: Size,
   pub readonly needs_tuning: Bool = false,
 }
   claim every method {
     @delay_count == old @delay_count and @keeps_track_of_delay(old self)
+  }
+  claim every method {
+    before Slot.command(command, _) { command is not (:read | :write) }
   }
 
 // Whether the latest delay that was set is the middle of this window, which the latest tuning
@@ -56,6 +59,8 @@ pub fn Channel.open(delay_count: DelayCount) -> Channel {
 
 // Repeats a command until it's answered, so it mustn't be one that starts a transfer.
 pub fn Channel.ask(edit self, command: Command, argument: u32 = 0) -> u32 {
+  proved require command is not (:read | :write)
+
   claim if succeeds and not old @needs_tuning { not @needs_tuning }
 
   var silences = 0, garbled = 0
@@ -105,6 +110,8 @@ pub fn Channel.settle(edit self) {
 }
 
 fn Channel.tune(edit self) {
+  claim before tuning.tune(count) { count == old @delay_count }
+
   @needs_tuning = true  // A tuning that fails leaves the delay anywhere.
   @window = tuning.tune(@delay_count)
   @needs_tuning = false

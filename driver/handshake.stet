@@ -53,14 +53,22 @@ fn identify(generation: Generation) -> Identity {
   Identity { generation, serial, block_count: Int(block_count) }
 }
 
+// Whether the slot has this voltage and width, and the card has just agreed to them, having offered
+// both.
+pub spec fn is_offered(slot: Abilities, link: Link) -> Bool {
+  slot.voltages.has(link.voltage)
+    and slot.widths.has(link.width)
+    and any Slot.command(command, _) returned :answered(offer) {
+      command == :offer and (offer & link.voltage.bit) != 0 and (offer & link.width.bit) != 0
+    }
+    and last Slot.command(latest, choice) returned :answered(echo)
+    and latest == :configure
+    and choice == (link.voltage.bit | link.width.bit)
+    and echo == choice
+}
+
 fn agree_on_link(slot: Abilities, generation: Generation) -> Link {
-  claim before Slot.set_link(link) {
-    slot.voltages.has(link.voltage)
-      and slot.widths.has(link.width)
-      and any Slot.command(command, _) returned :answered(offer) {
-        command == :offer and (offer & link.voltage.bit) != 0 and (offer & link.width.bit) != 0
-      }
-  }
+  claim before Slot.set_link(link) { is_offered(slot, link) }
 
   offer = ask(:offer)
   voltage = agreement.choose_voltage(slot, offer) else fail Problem.no_common_voltage

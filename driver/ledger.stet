@@ -99,6 +99,8 @@ pub fn Ledger.begin(
     Slot.command(:set_page, page) returned :answered(_)
   }
 
+  claim before Slot.command(command, page) { command != :set_page or address.page == page }
+
   // Each write has a number of its own, so that no other's count is taken for it.
   claim @is_count_owed == (@flow == :write)
   claim @transfer == old @transfer + if @flow == :write { 1 } else { 0 }

@@ -1,5 +1,6 @@
 // Carries out requests in order, joining adjacent ones into long transfers.
-import ./channel { Channel }
+import ../protocol { Slot }
+import ./channel { Channel, is_delay_tuned }
 import ./ledger { Ledger }
 import ./problem { Problem }
 import ./request { Request, all_continue, receive_rest, send_rest }
@@ -15,7 +16,17 @@ spec fn are_counted(requests: [Request]) -> Bool {
 pub fn run(edit ledger: Ledger, edit channel: Channel, edit requests: [Request]) {
   proved require not channel.needs_tuning
 
+  claim never uses Slot except [
+    Ledger.catch_up,
+    Ledger.begin,
+    Ledger.receive,
+    Ledger.send,
+    Ledger.finish,
+  ]
   claim channel.keeps_track_of_delay(old channel)
+  claim before Slot.send(_, _) { is_delay_tuned(old channel) }
+  claim before Ledger.receive(_, _, _) { is_delay_tuned(old channel) }
+  claim never fails :wrong_card
   claim if succeeds {
     every request in requests { request.is_done() }
   }
@@ -64,6 +75,9 @@ fn transfer_once(edit ledger: Ledger, edit channel: Channel, edit requests: [Req
   }
 
   claim channel.keeps_track_of_delay(old channel)
+  claim before Slot.send(_, _) { is_delay_tuned(old channel) }
+  claim before Ledger.receive(_, _, _) { is_delay_tuned(old channel) }
+  claim never fails :wrong_card
 
   // It begins at the first block that isn't done, addressed as that request's card expects.
   spec first = (old requests)[0]

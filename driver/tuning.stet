@@ -15,11 +15,16 @@ const max_sweeps = 3
 pub fn tune(delay_count: DelayCount) -> Window {
   // The delay is left at the middle of the widest run in the latest sweep.
   claim if succeeds {
-    last sweep returned passes and window.widest(passes) == result
+    last sweep(count) returned passes and count == delay_count and window.widest(passes) == result
   }
 
   claim if succeeds {
     last Slot.set_delay(delay) returned _ and delay == result.middle
+  }
+
+  // It only gives up after three sweeps in which no delay passed.
+  claim if fails {
+    sweep.calls.size == 3 and every sweep(_) returned passes { not passes.has(true) }
   }
 
   for _ in 0..max_sweeps {
@@ -34,12 +39,24 @@ pub fn tune(delay_count: DelayCount) -> Window {
 
 // Returns whether each delay passed.
 fn sweep(delay_count: DelayCount) -> List<Bool> {
+  claim result.size == delay_count and is_reliable.calls.size == delay_count
+  claim before is_reliable(delay) { delay == is_reliable.calls.size }
+  claim every is_reliable(delay) returned passed { result.get(delay) == passed }
+
   var passes = List<Bool>()
   for delay in 0..delay_count { passes.push(is_reliable(delay)) }
   passes
 }
 
 fn is_reliable(delay: Size) -> Bool {
+  // It passes exactly if the pattern and its checksum arrived 8 times, all at this delay.
+  claim before Slot.receive(_) { last Slot.set_delay(latest) returned _ and latest == delay }
+  claim result
+    == (Slot.receive.calls.size == 8
+      and every Slot.receive(block) returned checksum {
+        block == tuning_pattern and checksum == crc.crc32c(0, block)
+      })
+
   Slot.set_delay(delay)
   var block = [u8(0); 64]
   for _ in 0..trials_per_delay {
