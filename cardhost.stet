@@ -18,6 +18,10 @@ import ./driver/tuning
 import ./driver/window
 import ./protocol { Link, Session, Slot }
 
+pub type Receipt = ledger.Receipt
+
+pub type Count = ledger.Count
+
 pub const block_size = protocol.block_size
 
 pub type Direction = ledger.Direction

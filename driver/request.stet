@@ -1,5 +1,5 @@
 // A read or a write of consecutive blocks, and how far it has got.
-import ../protocol { Session }
+import ../protocol { Session, Slot }
 import ./addressing { block_size }
 import ./channel { Channel }
 import ./handshake { Identity }
@@ -19,7 +19,7 @@ pub type Request {
 
   // How many blocks after those were sent and await the card's count, and in which transfer.
   blocks_uncounted: Size = 0,
-  transfer: Size = 0,
+  pub readonly transfer: Size = 0,
 
   receipts: ProofOnly<List<Receipt>> = proof_only([]),
   counts: ProofOnly<List<Count>> = proof_only([]),
@@ -137,6 +137,9 @@ internal fn send_rest(edit ledger: Ledger, edit channel: Channel, edit request: 
   claim request.continues(old request)
   claim channel.window == old channel.window and (ledger.flow is none or not channel.needs_tuning)
 
+  // Every block that it sends awaits this transfer's count.
+  claim request.transfer == ledger.transfer and request.blocks_uncounted == Slot.send.calls.size
+
   request.transfer = ledger.transfer
   while request.blocks_uncounted < request.blocks_left() and ledger.flow is not none {
     invariant ledger.flow is none
@@ -150,18 +153,20 @@ internal fn send_rest(edit ledger: Ledger, edit channel: Channel, edit request: 
   }
 }
 
+// Where a write goes on from: its own transfer's count, as far as that's among the blocks it sent.
+pub spec fn Request.resumes_at(self, count: Count?) -> Int {
+  next = @first_block + @blocks_done
+  if count is some(known) and known.transfer == @transfer {
+    max(next, min(known.end, next + @blocks_uncounted))
+  } else {
+    next
+  }
+}
+
 // Marks as done the blocks that were sent and that the count covers. The rest have to be sent
 // again.
 internal fn Request.credit(edit self, count: Count?) {
-  // It goes on from the card's count, as far as that's among the blocks that it sent.
-  spec sent_up_to = (old self).next_block() + old @blocks_uncounted
-  claim @next_block()
-    == if count is some(known) and known.transfer == old @transfer {
-      max((old self).next_block(), min(known.end, sent_up_to))
-    } else {
-      (old self).next_block()
-    }
-
+  claim @next_block() == (old self).resumes_at(count)
   claim not @awaits_count() and @continues(old self)
 
   if count is some(known) and known.transfer == @transfer and known.end > @next_block() {
@@ -177,6 +182,9 @@ internal fn Request.credit(edit self, count: Count?) {
 
 // The same, for a count that came after the run that sent them had failed.
 internal fn Request.catch_up(edit self, ledger: Ledger) {
+  proved require not ledger.is_count_owed
+
+  claim @next_block() == (old self).resumes_at(ledger.late_count(old @transfer))
   claim not @awaits_count() and @continues(old self)
 
   if @awaits_count() { @credit(ledger.late_count(@transfer)) }

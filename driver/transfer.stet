@@ -12,6 +12,18 @@ spec fn are_counted(requests: [Request]) -> Bool {
   every request in requests { not request.awaits_count() }
 }
 
+// Whether a transfer may begin.
+spec fn is_ready(ledger: Ledger, channel: Channel, requests: [Request]) -> Bool {
+  not ledger.is_count_owed and not channel.needs_tuning and are_counted(requests)
+}
+
+// Whether all the blocks that await a count were sent in the write that the card is still counting.
+spec fn await_latest_count(requests: [Request], ledger: Ledger) -> Bool {
+  every request in requests {
+    if request.awaits_count() { request.transfer == ledger.transfer and ledger.is_count_owed }
+  }
+}
+
 // An interrupted transfer is followed by another, from the first block that isn't done.
 pub fn run(edit ledger: Ledger, edit channel: Channel, edit requests: [Request]) {
   proved require not channel.needs_tuning
@@ -33,29 +45,18 @@ pub fn run(edit ledger: Ledger, edit channel: Channel, edit requests: [Request])
 
   claim all_continue(requests, old requests)
 
-  ledger.catch_up(edit channel)
+  catch_up(edit ledger, edit channel, edit requests)
   for at in 0..requests.size {
-    invariant all_continue(requests, old requests)
-    invariant every earlier in 0..at { not requests[earlier].awaits_count() }
-
-    requests[at].catch_up(ledger)
-  }
-
-  for at in 0..requests.size {
-    invariant not ledger.is_count_owed
-      and are_counted(requests)
-      and all_continue(requests, old requests)
+    invariant is_ready(ledger, channel, requests) and all_continue(requests, old requests)
     invariant every earlier in 0..at { requests[earlier].is_done() }
-    invariant not channel.needs_tuning and channel.keeps_track_of_delay(old channel)
+    invariant channel.keeps_track_of_delay(old channel)
 
     var setbacks = 0
     while not requests[at].is_done() {
       decreases (requests[at].blocks_left(), max_setbacks - setbacks)
-      invariant not ledger.is_count_owed
-        and are_counted(requests)
-        and all_continue(requests, old requests)
+      invariant is_ready(ledger, channel, requests) and all_continue(requests, old requests)
       invariant every earlier in 0..at { requests[earlier].is_done() }
-      invariant not channel.needs_tuning and channel.keeps_track_of_delay(old channel)
+      invariant channel.keeps_track_of_delay(old channel)
 
       left_before = requests[at].blocks_left()
       transfer_once(edit ledger, edit channel, edit requests[at..])
@@ -65,14 +66,41 @@ pub fn run(edit ledger: Ledger, edit channel: Channel, edit requests: [Request])
   }
 }
 
+// Gives each request the count that it was still waiting for when an earlier run failed.
+fn catch_up(edit ledger: Ledger, edit channel: Channel, edit requests: [Request]) {
+  proved require not channel.needs_tuning
+
+  claim channel.keeps_track_of_delay(old channel)
+  claim all_continue(requests, old requests)
+  claim if succeeds { is_ready(ledger, channel, requests) }
+  claim every at, earlier in old requests {
+    if succeeds {
+      requests[at].next_block() == earlier.resumes_at(ledger.late_count(earlier.transfer))
+    } else {
+      identical(requests[at], earlier)
+    }
+  }
+
+  ledger.catch_up(edit channel)
+  for at in 0..requests.size {
+    invariant all_continue(requests, old requests)
+    invariant every other in at..requests.size { identical(requests[other], (old requests)[other]) }
+    invariant every other in 0..at {
+      not requests[other].awaits_count()
+        and requests[other].next_block()
+          == (old requests)[other].resumes_at(ledger.late_count((old requests)[other].transfer))
+    }
+
+    requests[at].catch_up(ledger)
+  }
+}
+
 // Makes one transfer, for the first request and as many after it as are adjacent.
 fn transfer_once(edit ledger: Ledger, edit channel: Channel, edit requests: [Request]) {
   require requests.size > 0 and not requests[0].is_done()
-  proved require not ledger.is_count_owed and not channel.needs_tuning and are_counted(requests)
+  proved require is_ready(ledger, channel, requests)
 
-  claim if succeeds {
-    not ledger.is_count_owed and not channel.needs_tuning and are_counted(requests)
-  }
+  claim if succeeds { is_ready(ledger, channel, requests) }
 
   claim channel.keeps_track_of_delay(old channel)
   claim before Slot.send(_, _) { is_delay_tuned(old channel) }
@@ -87,6 +115,12 @@ fn transfer_once(edit ledger: Ledger, edit channel: Channel, edit requests: [Req
       and block == first.first_block + first.blocks_done
   }
 
+  // What was sent gets this transfer's count, now or in a later run, unless that can't be right.
+  claim before Request.credit(request, count) {
+    not request.awaits_count() or (count is some(known) and known.transfer == request.transfer)
+  }
+
+  claim if fails { await_latest_count(requests, ledger) or fails :bad_answer }
   claim all_continue(requests, old requests)
 
   addressing = requests[0].meant_for.identity.generation.addressing
@@ -99,6 +133,10 @@ fn transfer_once(edit ledger: Ledger, edit channel: Channel, edit requests: [Req
       at <= other < joined or not requests[other].awaits_count()
     }
 
+    invariant every request in requests {
+      not request.awaits_count() or (count is some(known) and known.transfer == request.transfer)
+    }
+
     requests[at].credit(count)
   }
 }
@@ -109,11 +147,13 @@ fn move_blocks(edit ledger: Ledger, edit channel: Channel, edit requests: [Reque
 
   claim channel.window == old channel.window
     and (channel.needs_tuning or not old channel.needs_tuning)
+  claim await_latest_count(requests, ledger)
   claim result <= requests.size and are_counted(requests[result..])
   claim all_continue(requests, old requests)
 
   for at in 0..requests.size {
     invariant are_counted(requests[at..]) and all_continue(requests, old requests)
+    invariant await_latest_count(requests, ledger)
     invariant ledger.flow is none or not channel.needs_tuning
 
     if ledger.flow is none { return at }
