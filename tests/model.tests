@@ -1,7 +1,7 @@
 // Compares the driver with a plain array of blocks, on generated requests and troubles.
 import random
 import ../cardhost { Card, Request }
-import ../protocol { Abilities, Generation }
+import ../protocol { Abilities, Generation, Slot }
 import ../simulator { Event, Noise, SimulatedSlot }
 import ./helpers { blocks, card_in, insertion, mount_in, run_in, slot_with, stored_on }
 
@@ -108,4 +108,45 @@ test "a storm can fail a run, but running it again and again gives a plain array
   replay(edit array, requests)
   expect stored_on(card_in(slot), 0, blocks_used) == array
   expect card_in(slot).stores == plans.filter(plan => plan.is_write).sum(plan => Int(plan.count))
+}
+
+test "in a storm, with runs taken in any order, what's done is on the card and was stored once" (
+  seed: u32,
+) {
+  var rng = random.new(seed)
+  var slot = SimulatedSlot(Abilities { voltages: [:v3_3], widths: [:four], delay_count: 8 })
+  slot.apply(insertion(Generation.all[rng.below(3)], 7))
+  var card = mount_in(edit slot)
+
+  // No two of these overlap, and most are adjacent.
+  var requests = List<Request>(), next_block = 0
+  for at in 0..12 {
+    count = rng.below(7)
+    requests.push(card.write_request(next_block, blocks(count, at)))
+    next_block += count + rng.below(4) / 3
+  }
+
+  while not requests.all(request => request.is_done()) {
+    // Unlike scattered noise, a burst this long nearly always fails a run that it meets.
+    start = rng.below(60)
+    noise = Noise.all[rng.below(4)]
+    for at in start..start + 40 { slot.schedule(at, :noise(noise)) }
+
+    from = rng.below(12)
+    run_in(edit slot, edit card, edit requests[from..]) catch e {
+      expect e is :card_changed | :no_answer | :no_window | :stuck_at(_)
+    }
+
+    for request in requests {
+      done = request.data()[..request.blocks_done * 512]
+      expect stored_on(card_in(slot), request.first_block, request.blocks_done)[..] == done
+    }
+
+    // This takes the bus past the end of the burst, without the driver.
+    with Slot = edit slot {
+      for _ in 0..100 { _ = Slot.command(:probe_second, 0) }
+    }
+  }
+
+  expect card_in(slot).stores == requests.sum(request => Int(request.block_count()))
 }
