@@ -76,8 +76,11 @@ pub fn Channel.ask(edit self, command: Command, argument: u32 = 0) -> u32 {
       }
       :garbled => {
         garbled += 1
-        @note_checksum_error()
-        if garbled >= max_garbled_replies { fail Problem.no_answer }
+        if garbled >= max_garbled_replies {
+          @note_checksum_error()
+          fail Problem.no_answer
+        }
+
         silences = 0
         @tune()
       }
