@@ -18,10 +18,6 @@ import ./driver/tuning
 import ./driver/window
 import ./protocol { Link, Session, Slot }
 
-pub type Receipt = ledger.Receipt
-
-pub type Count = ledger.Count
-
 pub const block_size = protocol.block_size
 
 pub type Direction = ledger.Direction
@@ -34,6 +30,9 @@ pub type Window = window.Window
 // Only `mount` and `Card.run` reach the slot, so their claims cover all that the driver does to it.
 claim never uses Slot except [mount, Card.run]
 claim never uses Slot.send except [Card.run]
+
+// A Card keeps its ledger for life, so no two of its writes have the same number.
+claim never uses Ledger.new except [mount]
 
 const mount_tries = 3
 

@@ -19,8 +19,9 @@ pub type Request {
 
   // How many blocks after those were sent and await the card's count, and in which transfer.
   blocks_uncounted: Size = 0,
-  pub readonly transfer: Size = 0,
+  internal readonly transfer: Size = 0,
 
+  // The evidence for the claims below, which a build leaves out.
   receipts: ProofOnly<List<Receipt>> = proof_only([]),
   counts: ProofOnly<List<Count>> = proof_only([]),
 }
@@ -66,7 +67,7 @@ pub fn Request.is_done(self) -> Bool {
 }
 
 // Whether it still asks for the same thing, and has lost none of its progress.
-pub spec fn Request.continues(self, earlier: Request) -> Bool {
+internal spec fn Request.continues(self, earlier: Request) -> Bool {
   @meant_for == earlier.meant_for
     and @direction == earlier.direction
     and @first_block == earlier.first_block
@@ -154,7 +155,7 @@ internal fn send_rest(edit ledger: Ledger, edit channel: Channel, edit request: 
 }
 
 // Where a write goes on from: its own transfer's count, as far as that's among the blocks it sent.
-pub spec fn Request.resumes_at(self, count: Count?) -> Int {
+internal spec fn Request.resumes_at(self, count: Count?) -> Int {
   next = @first_block + @blocks_done
   if count is some(known) and known.transfer == @transfer {
     max(next, min(known.end, next + @blocks_uncounted))

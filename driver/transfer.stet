@@ -35,6 +35,8 @@ pub fn run(edit ledger: Ledger, edit channel: Channel, edit requests: [Request])
     Ledger.send,
     Ledger.finish,
   ]
+
+  // Card.run's rules on the delay are repeated here and below, which keeps their proofs short.
   claim channel.keeps_track_of_delay(old channel)
   claim before Slot.send(_, _) { is_delay_tuned(old channel) }
   claim before Ledger.receive(_, _, _) { is_delay_tuned(old channel) }
