@@ -53,6 +53,7 @@ pub spec fn is_delay_tuned(earlier: Channel) -> Bool {
 
 pub fn Channel.open(delay_count: DelayCount) -> Channel {
   claim if succeeds { is_tuned_to(result.window) and not result.needs_tuning }
+  claim before tuning.tune(count) { count == delay_count }
 
   Channel { delay_count, window: tuning.tune(delay_count), tunings: 1 }
 }

@@ -118,6 +118,13 @@ fn transfer_once(edit ledger: Ledger, edit channel: Channel, edit requests: [Req
   }
 
   // What was sent gets this transfer's count, now or in a later run, unless that can't be right.
+  claim if succeeds {
+    last move_blocks(_, _, moved) returned _
+      and last Ledger.finish returned count
+      and moved.size == requests.size
+      and every at in 0..moved.size { requests[at].next_block() == moved[at].resumes_at(count) }
+  }
+
   claim before Request.credit(request, count) {
     not request.awaits_count() or (count is some(known) and known.transfer == request.transfer)
   }
@@ -129,7 +136,13 @@ fn transfer_once(edit ledger: Ledger, edit channel: Channel, edit requests: [Req
   ledger.begin(edit channel, requests[0].direction, addressing, requests[0].next_block())
   joined = move_blocks(edit ledger, edit channel, edit requests)
   count = ledger.finish(edit channel)
+  spec moved = requests
   for at in 0..joined {
+    invariant every other in 0..at {
+      requests[other].next_block() == moved[other].resumes_at(count)
+    }
+
+    invariant every other in at..requests.size { identical(requests[other], moved[other]) }
     invariant all_continue(requests, old requests)
     invariant every other in 0..requests.size {
       at <= other < joined or not requests[other].awaits_count()
