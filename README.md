@@ -34,7 +34,7 @@ fn main() {
 
 Each call fails with a `Problem`:
 - After `:no_card` or `:card_changed`, mount again. The new `Card` refuses the old one's requests with `:wrong_card`, even if it's the same card, so to write their data you have to make new ones.
-- After `:no_window`, `:no_answer`, `:too_slow` or `:stuck_at(block)`, you can run the same requests again, now or after others. A write's blocks beyond `blocks_done` may or may not have been stored, and the next run asks the card, so that none is stored twice.
+- After `:no_window`, `:no_answer`, `:too_slow` or `:stuck_at(block)`, you can run the same requests again, now or after others. A write's blocks beyond `blocks_done` may or may not have been stored, and the next run asks the card, and only sends those that it didn't count.
 
 demo/main.stet is a camera that warms up and has its card swapped. To see it, run `stet build demo/main.stet -o tmp/demo && tmp/demo`.
 
@@ -48,15 +48,25 @@ demo/main.stet is a camera that warms up and has its card swapped. To see it, ru
 protocol.stet describes the commands, and the port `Slot`, which you provide to drive other hardware. Use a slot from one thread at a time. Each mount draws 16 bytes from `Random` for its `Session`, which the slot remembers, so a `Card` fails with `:card_changed` in any other slot. In simulator.stet, `slot.schedule(after, event)` brings noise, warmth, a brown-out or a swap at any bus operation, for your own tests too.
 
 ## What's proved
-- **Swaps.** Blocks are only sent by `run`, and only if every request was made by that `Card` and the slot's session is still the one that it was mounted in. `run` never wakes or powers a card. The rest depends on the card, which has to ignore everything until it's woken. That's proved of a sleeping simulated card's commands and writes, and the whole is tested with a swap at every operation of a run.
-- **Tuning.** A tuning that succeeds leaves the delay at the middle of the widest run in its last sweep, counting runs that wrap around, and that delay passed. The sweep's measuring of each delay is only tested.
-- **Addressing.** Under every addressing, block n's address stands for byte 512 n, no two blocks share one, and the simulated card reads it back as block n. A transfer begins at the address of its first block that isn't done. That each block of a joined transfer carries the right data is only tested.
-- **Resuming.** A write transfer only reports progress by a count that the card has just given, and only if the card is known to have begun it. If `run` succeeds, every request is marked done. Sharing the count among the requests is only tested.
-- **The link.** The voltage chosen is the lowest, and the bus the widest, that both sides offer, and the link that's then set is one that both offer.
-- **Broken cards.** Whatever a card answers, the driver's own code doesn't panic, short of overflowing its 2^56 count of tunings, and `mount` and `run` end, provided that the slot's own operations do. The simulator does panic, on purpose, if it's driven against the protocol.
+The proofs are about the calls that the driver makes to a `Slot`, for any answers. They stop there: that a slot and a card do what protocol.stet says is assumed, and tested on the simulator.
+
+- **Swaps.** `run` only speaks to the card if every request has that `Card`'s session and identity, and the slot says that it's still in that session. It never wakes or powers a card, and nothing but `mount` and `run` reaches the slot. Each mount's session has the slot's last number plus one, and 16 new bytes from `Random`. So two mounts in different slots are told apart unless those bytes repeat, which isn't proved. The rest depends on the card, which has to ignore everything until it's woken. That's proved of a sleeping simulated card's commands and writes.
+- **Writes.** A block only counts as done if its bytes were sent at its place in a transfer, joined or not, and the card's count for that same transfer covered it. Within a transfer, no block follows one that wasn't acknowledged, and a count is only taken once the card has said that it's no longer busy. `write` and `run` only succeed if every block is done. That a counted block is really stored is the card's word.
+- **Reads.** Every block that `read` or `data()` hands over arrived at its place in a transfer, with a checksum that matched. That uses std's CRC-32C, and says nothing of damage that leaves the checksum matching.
+- **Resuming.** A write goes on from exactly the count for its own transfer, in the same run or a later one. No transfer begins while a count is owed, and a count that came late is kept. The exception is a count of more blocks than were sent, which is thrown away. A run never changes what a request asks for, or takes back its progress.
+- **Tuning.** A sweep tries each of the slot's delays, and one passes exactly if it reads the pattern and its checksum 8 times. A tuning leaves the delay at the middle of the widest run in its last sweep, counting runs that wrap around, and only fails after 3 sweeps in which none passed. A request's blocks only move at the delay that the latest tuning chose, and never after one that failed, in that run or an earlier one. After a checksum error on a block, on its acknowledgment or on the reply that begins a transfer, no block moves until there's been a new tuning.
+- **Addressing.** Under every addressing, block n's address stands for byte 512 n, no two blocks share one, and the simulated card reads it back as block n. A transfer begins at the address of its first block that isn't done, under the addressing of the generation that was found. A request is accepted exactly if it's whole blocks that are on the card.
+- **The link.** `mount` only sets a voltage and a width that the slot has and that the card has offered and echoed, and it does so before any block moves. That's the `Card`'s link, and `run` never changes it. Of the slot's choices and an offer, the choosing functions return the lowest voltage and the widest bus.
+- **Broken cards.** Whatever a card answers, the driver's own code doesn't panic, short of overflowing a count of tunings, transfers or blocks at 2^56, and `mount` and `run` end, provided that the operations of `Slot` and `Random` do. The simulator does panic, on purpose, if it's driven against the protocol.
 
 ## What's only tested
-Telling the generations apart, refusing blocks with bad checksums, tuning again after warmth, and joining requests. The tests put noise, warmth or a swap at each operation of a mount and of a run, and compare generated requests with a plain array of blocks. Nothing has run on real hardware.
+- That a mount or a run on a working card succeeds. A driver that gave up every time would meet most of the claims above.
+- Telling the generations apart, and reading a card's serial number and size.
+- That requests are carried out in order, so that a read sees the writes before it, and that adjacent ones are joined.
+- Tuning again after a garbled reply to any other command, and the other limits and pauses in NOTES.md.
+- That the driver and the simulated card, together, store each block exactly once and leave a replacement blank.
+
+The tests put noise, warmth or a swap at each operation of a mount and of a run, fail a write at each operation and then again at each of the next run's, and compare generated requests with a plain array of blocks. The scripts in test/ run 200,000 requests at once, and see that a copy of a `Card` doesn't compile. Nothing has run on real hardware.
 
 ## Speed
 bench/main.stet writes 1 GiB in 4 KiB requests and reads it back. These are MB/s on the simulated bus:
@@ -67,4 +77,4 @@ bench/main.stet writes 1 GiB in 4 KiB requests and reads it back. These are MB/s
 | second | 6.9 | 47.7 | 21.8 | 48.6 |
 | third | 7.8 | 174.9 | 33.0 | 187.5 |
 
-Each such round trip took about 1.5 s of one core, most of it in the simulator. The driver doesn't copy a request's blocks, and moves them straight between its buffer and the slot.
+Each such round trip took a little over 1 s of one core, most of it in the simulator. The driver doesn't copy a request's blocks, and moves them straight between its buffer and the slot.
