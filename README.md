@@ -57,7 +57,7 @@ The proofs are about the calls that the driver makes to a `Slot`, for any answer
 - **Tuning.** A sweep tries each of the slot's delays, and one passes exactly if it reads the pattern and its checksum 8 times. A tuning leaves the delay at the middle of the widest run in its last sweep, counting runs that wrap around, and only fails after 3 sweeps in which none passed. A request's blocks only move at the delay that the latest tuning chose, and never after one that failed, in that run or an earlier one. After a checksum error on a block, on its acknowledgment or on the reply that begins a transfer, no block moves until there's been a new tuning.
 - **Addressing.** Under every addressing, block n's address stands for byte 512 n, no two blocks share one, and the simulated card reads it back as block n. A transfer begins at the address of its first block that isn't done, under the addressing of the generation that was found. A request is accepted exactly if it's whole blocks that are on the card.
 - **The link.** `mount` only sets a voltage and a width that the slot has and that the card has offered and echoed, and it does so before any block moves. That's the `Card`'s link, and `run` never changes it. Of the slot's choices and an offer, the choosing functions return the lowest voltage and the widest bus.
-- **Broken cards.** Whatever a card answers, the driver's own code doesn't panic, short of overflowing a count of tunings, transfers or blocks at 2^56, and `mount` and `run` end, provided that the operations of `Slot` and `Random` do. The simulator does panic, on purpose, if it's driven against the protocol.
+- **Broken cards.** Whatever a card answers, the driver's own code doesn't panic, short of overflowing a count of tunings, transfers or blocks at 2^56, and `mount` and `run` end, provided that the slot's own operations do. That leaves out `mount`'s one call of `Random`. The simulator does panic, on purpose, if it's driven against the protocol.
 
 ## What's only tested
 - That a mount or a run on a working card succeeds. A driver that gave up every time would meet most of the claims above.

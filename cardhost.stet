@@ -6,7 +6,6 @@ pub module
 // No answer from a card, however wrong, can crash the driver.
 must only panic explicitly
 
-import cost
 import ./driver/channel { Channel, is_delay_tuned }
 import ./driver/handshake { is_offered }
 import ./driver/ledger { Ledger }
@@ -16,7 +15,7 @@ import ./driver/silence
 import ./driver/transfer
 import ./driver/tuning
 import ./driver/window
-import ./protocol { Link, Session, Slot }
+import ./protocol { Link, Session, Slot, Tag }
 
 pub const block_size = protocol.block_size
 
@@ -63,9 +62,9 @@ pub fn mount() -> Card fails Problem uses Slot, Random {
   claim before Slot.power_cycle(session) {
     last Slot.session returned previous
       and session.number == previous.number +% 1
-      and last Random.bytes(size) returned tag
+      and last Random.bytes(size) returned drawn
       and size == 16
-      and session.tag[..] == tag[..]
+      and session.tag[..] == drawn[..]
   }
 
   claim if succeeds {
@@ -84,38 +83,37 @@ pub fn mount() -> Card fails Problem uses Slot, Random {
   claim if succeeds { is_linked_at(result.link) }
   claim before Slot.receive(_) { last Slot.set_link(link) returned _ and is_linked_at(link) }
 
+  // Two slots can hold twins and have had as many mounts, so only chance can tell them apart.
+  var tag: Tag = [0; 16]
+  tag.copy_from(Random.bytes(16))
+  mount_with_retries(tag)
+}
+
+fn mount_with_retries(tag: Tag) -> Card {
   claim terminates
-  claim cost.wait_time() <= 0s  // A claim that it ends needs this, since it calls Random.
 
   for _ in 1..mount_tries {
-    return mount_once() catch e {
+    return mount_once(tag) catch e {
       if may_be_passing(e) { continue }
       fail e
     }
   }
 
-  mount_once()
+  mount_once(tag)
 }
 
 // Whether noise, or a card that was still being pushed in, could have caused it.
 fn may_be_passing(problem: Problem) -> Bool { problem is :no_answer | :bad_answer | :card_changed }
 
-fn mount_once() -> Card {
+fn mount_once(tag: Tag) -> Card {
   slot = Slot.abilities()
-  session = new_session()
+  session = Session { number: Slot.session().number +% 1, tag }
   (identity, link) = handshake.shake_hands(slot, session)
   var channel = Channel.open(slot.delay_count)
 
   // A sweep finds a window even if the card left partway through it.
   if channel.ask(:serial) != identity.serial { fail Problem.bad_answer }
   Card { identity, link, session, channel, ledger: Ledger.new() }
-}
-
-// Two slots can hold twins and have had as many mounts, so only chance can tell them apart.
-fn new_session() -> Session {
-  var session = Session { number: Slot.session().number +% 1 }
-  session.tag.copy_from(Random.bytes(16))
-  session
 }
 
 // What its requests have as `meant_for`. Mounting the same card again gives another.

@@ -74,9 +74,11 @@ pub type DelayCount = Size where it >= 1
 // What a slot can do. Its sampling delays are spread evenly over one clock period.
 pub data Abilities { voltages: List<Voltage>, widths: List<Width>, delay_count: DelayCount }
 
+pub type Tag = [u8; 16]
+
 // Names one mount. The number sets it apart from the same slot's other mounts, and the tag, which
 // is random, from those of other slots. A slot starts with the default.
-pub data Session { number: u64 = 0, tag: [u8; 16] = [0; 16] }
+pub data Session { number: u64 = 0, tag: Tag = [0; 16] }
 
 // The controller of one card slot. Each operation returns when it's done, or when the card has had
 // its time to answer. A block's checksum is its CRC-32C.
