@@ -1,4 +1,5 @@
 import clock { FakeRandom }
+import random
 import ../cardhost { Card, Request }
 import ../protocol { Abilities, Generation, Slot }
 import ../simulator { Noise, SimulatedSlot }
@@ -126,4 +127,58 @@ test "a card that gives another serial number isn't written to" {
   }
 
   expect card_in(slot).stores == 0
+}
+
+// A card's number is how many had left the slot before it.
+data Mounted { card: Card, card_number: Size }
+data Errand { request: Request, card_number: Size }
+
+fn schedule_trouble(edit rng: random.Rng, edit slot: SimulatedSlot) {
+  start = rng.below(300)
+  match rng.below(6) {
+    0 => slot.schedule(start, insertion(Generation.all[rng.below(3)], 7))
+    1 => slot.schedule(start, if rng.chance(0.5) { :brown_out } else { :remove })
+    2 => slot.schedule(start, :warm_to(i16(rng.between(-40, 125))))
+    else => {
+      noise = Noise.all[rng.below(4)]
+      for at in start..start + rng.below(50) { slot.schedule(at, :noise(noise)) }
+    }
+  }
+}
+
+test "through swaps, mounts that fail and Cards that are stale, a write only reaches its card" (
+  seed: u32,
+) {
+  var rng = random.new(seed), slot = plain_slot_with(:third), errands = List<Errand>()
+  var mounts: List<Mounted> = [Mounted { card: mount_in(edit slot), card_number: 0 }]
+  for step in 0..60 {
+    if rng.chance(0.3) { schedule_trouble(edit rng, edit slot) }
+    if rng.chance(0.2) {
+      if slot.card is none { slot.apply(insertion(:third, 7)) }
+      card = mount_in(edit slot) catch _ { continue }
+      mounts.push(Mounted { card, card_number: slot.removed.size })
+    }
+
+    // No two writes overlap. Mostly, the latest Card makes one, and runs the last few.
+    edit mounted = mounts[if rng.chance(0.8) { mounts.size - 1 } else { rng.below(mounts.size) }]
+    new_request = mounted.card.write_request(6 * step, blocks(6, step))
+    errands.push(Errand { request: new_request, card_number: mounted.card_number })
+    from = max(0, errands.size - 1 - rng.below(3))
+    var requests = errands[from..].map(errand => errand.request)
+    run_in(edit slot, edit mounted.card, edit requests) catch _ {}
+    for at, request in requests { errands[from + at].request = request }
+  }
+
+  cards = if slot.card is some(last) { slot.removed + [last] } else { slot.removed }
+  for number, card in cards {
+    for errand in errands {
+      request = errand.request
+      stored = stored_on(card, request.first_block, 6)
+      if number == errand.card_number {
+        expect stored.starts_with(request.data()[..request.blocks_done * 512])
+      } else {
+        expect stored == List.filled(6 * 512, u8(0))
+      }
+    }
+  }
 }
