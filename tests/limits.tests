@@ -102,35 +102,6 @@ test "it pauses for 2 seconds before a card is too slow to store a write" {
   expect script.paused == 2s
 }
 
-// Passes everything on, but spoils the replies to one command in a pattern that repeats.
-type Flicker { command_to_change: Command, spoiled: List<Flaw>, replies: Int = 0 }
-type Flaw = lost | garbled
-
-Flicker is Slot {
-  forward abilities, has_card, power_cycle, session, set_link, set_delay, pause, receive, send
-
-  // After the spoiled replies, one gets through.
-  fn command(edit self, command: Command, argument: u32) -> Slot.command {
-    reply = Slot.command(command, argument)
-    if command != @command_to_change { return reply }
-    flaw = @spoiled.get(@replies % (@spoiled.size + 1))
-    @replies += 1
-    match flaw {
-      none => reply
-      some(:lost) => :silent
-      some(:garbled) => :garbled
-    }
-  }
-}
-
-test "a card that stays busy is given up on in seconds, even if 15 of its 16 replies are lost" {
-  var slot = SimulatedSlot.holding(Model { ..Model.typical(:first, 7), storing_time: 1h })
-  var card = mount_in(edit slot)
-  var flicker = Flicker { command_to_change: :stop, spoiled: List.filled(15, Flaw.lost) }
-  with Slot = edit slot, Slot = edit flicker { expect card.write(0, blocks(1)) fails :too_slow }
-  expect slot.elapsed() < 3s
-}
-
 test "a transfer that moves a block starts the count of 16 setbacks again" {
   // Each of the first 15 counts is 0, the next is 1, and so on.
   one_block = List.filled(15, some(Slot.command.answered(0))) + [some(Slot.command.answered(1))]

@@ -1,0 +1,89 @@
+// However bad the bus is, a slow card gets all of its time, and a stuck one not much more.
+import ../cardhost
+import ../protocol { Abilities, Command, Generation, Slot }
+import ../simulator { Model, SimulatedCard, SimulatedSlot }
+import ./helpers { blocks, mount_in }
+
+// Passes everything on, but spoils the replies to one command in a pattern that repeats.
+type Flicker { command_to_change: Command, spoiled: List<Flaw>, replies: Int = 0 }
+type Flaw = lost | garbled
+
+Flicker is Slot {
+  forward abilities, has_card, power_cycle, session, set_link, set_delay, pause, receive, send
+
+  // After the spoiled replies, one gets through.
+  fn command(edit self, command: Command, argument: u32) -> Slot.command {
+    reply = Slot.command(command, argument)
+    if command != @command_to_change { return reply }
+    flaw = @spoiled.get(@replies % (@spoiled.size + 1))
+    @replies += 1
+    match flaw {
+      none => reply
+      some(:lost) => :silent
+      some(:garbled) => :garbled
+    }
+  }
+}
+
+test "a card that stays busy is given up on in seconds, even if 15 of its 16 replies are lost" {
+  var slot = SimulatedSlot.holding(Model { ..Model.typical(:first, 7), storing_time: 1h })
+  var card = mount_in(edit slot)
+  var flicker = Flicker { command_to_change: :stop, spoiled: List.filled(15, Flaw.lost) }
+  with Slot = edit slot, Slot = edit flicker { expect card.write(0, blocks(1)) fails :too_slow }
+  expect slot.elapsed() < 3s
+}
+
+// The most that a mounted card can get away with is 15 garbled replies, each among 15 lost ones.
+type Silences = Int where 0 <= it <= 15
+type Stretches = List<Silences> where 1 <= it.size <= 16
+
+fn flaws_of(stretches: [Silences]) -> List<Flaw> {
+  stretches.map(count => List.filled(count, Flaw.lost)).join([Flaw.garbled])
+}
+
+fn small_slot_with(take model: Model) -> SimulatedSlot {
+  var slot = SimulatedSlot(Abilities { voltages: [:v3_3], widths: [:four], delay_count: 4 })
+  slot.apply(:insert(SimulatedCard(model)))
+  slot
+}
+
+test "on any bus, a card has 2 seconds to store a write, and is given up on within 6" (
+  generation: Generation,
+  stretches: Stretches,
+  is_stuck: Bool,
+) {
+  storing_time = if is_stuck { 1h } else { 2s }
+  var slot = small_slot_with(Model { ..Model.typical(generation, 7), storing_time })
+  var card = mount_in(edit slot)
+  var flicker = Flicker { command_to_change: :stop, spoiled: flaws_of(stretches) }
+  with Slot = edit slot, Slot = edit flicker {
+    if is_stuck {
+      expect card.write(0, blocks(1)) fails :too_slow
+    } else {
+      expect card.write(0, blocks(1)) succeeds
+    }
+  }
+
+  expect slot.elapsed() < 6s
+}
+
+type FewFlaws = List<Flaw> where it.size <= 15
+
+test "on any bus, a card has 1 second to start up, and is given up on within 2" (
+  generation: Generation,
+  spoiled: FewFlaws,
+  is_stuck: Bool,
+) {
+  start_up_time = if is_stuck { 1h } else { 1s }
+  var slot = small_slot_with(Model { ..Model.typical(generation, 7), start_up_time })
+  var flicker = Flicker { command_to_change: :start_up, spoiled }
+  with Slot = edit slot, Slot = edit flicker {
+    if is_stuck {
+      expect cardhost.mount() fails :too_slow
+    } else {
+      expect cardhost.mount() succeeds
+    }
+  }
+
+  expect slot.elapsed() < 2s
+}
