@@ -20,7 +20,7 @@
 - Any checksum error brings a new tuning, even one that noise caused.
 - A card ignores a command if it's silent 16 times in a row. If it was mounted, it then counts as swapped, or as missing if the slot is empty. So does one behind a longer burst of noise, though its `Card` works again once that has passed.
 - After 16 transfers in a row that move nothing, a run fails with `:stuck_at`, and the requests after that block aren't started. After 16 garbled replies to one command, it fails with `:no_answer`.
-- A card has 1 second to start up and 2 seconds to store a write, and then it's `:too_slow`.
+- A card has 1 second to start up and 2 seconds to store a write, and then it's `:too_slow`. The driver has no clock and only counts its pauses, so retries and tunings come on top: on the worst bus, a slot with 64 delays gives up on a write within 10 seconds.
 - A mount starts over, up to 3 tries in all, after noise or a swap. It returns whichever card is in the slot by then.
 - A card that says it has no blocks, or more than its addressing reaches, isn't mounted. One that counts more blocks than it was sent fails the run. Both are `:bad_answer`.
 - A request for no blocks is allowed, and is done from the start. One that reaches outside the card, or isn't whole blocks, is refused when it's made.

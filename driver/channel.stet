@@ -1,13 +1,13 @@
 // Gets commands through to a configured card, despite noise and drift.
 import ../protocol { Command, DelayCount, Slot }
+import ./polling
 import ./problem { Problem }
 import ./silence
 import ./tuning
 import ./window { Window }
 
 const max_garbled_replies = 16
-const busy_polls = 20_000
-const busy_poll_gap = 100us
+const storing_pauses: List<Duration> = polling.pauses(shortest: 100us, limit: 2s)
 
 pub unique type Channel {
   pub readonly delay_count: DelayCount,
@@ -99,7 +99,7 @@ pub fn Channel.note_checksum_error(edit self) { @needs_tuning = true }
 pub fn Channel.settle(edit self) {
   claim if succeeds { not @needs_tuning }
 
-  for _ in 0..busy_polls {
+  for pause in storing_pauses {
     invariant @delay_count == old @delay_count and @keeps_track_of_delay(old self)
 
     if @ask(:stop) == 0 {
@@ -107,7 +107,7 @@ pub fn Channel.settle(edit self) {
       return
     }
 
-    Slot.pause(busy_poll_gap)
+    Slot.pause(pause)
   }
 
   fail Problem.too_slow

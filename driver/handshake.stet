@@ -1,11 +1,11 @@
 // Wakes whatever card is in the slot, finds out what it is, and agrees on how to talk to it.
 import ../protocol { Abilities, Command, Generation, Link, Session, Slot, StartUp }
 import ./agreement
+import ./polling
 import ./problem { Problem }
 import ./silence { is_ignored, retry_gap, tries_per_command }
 
-const start_up_polls = 1000
-const start_up_poll_gap = 1ms
+const start_up_pauses: List<Duration> = polling.pauses(shortest: 1ms, limit: 1s)
 
 pub data Identity { generation: Generation, serial: u32, block_count: Size }
   where 1 <= block_count <= generation.addressing.reach
@@ -32,10 +32,10 @@ fn find_generation() -> Generation {
 // The card has to accept the addressing. So if noise hid every probe, and the generation is wrong,
 // that ends here and not in a write to the wrong block.
 fn start_up(generation: Generation) {
-  for _ in 0..start_up_polls {
+  for pause in start_up_pauses {
     answer = ask(:start_up, u32(Int(generation.addressing)))
     match StartUp.all.get(answer) else fail Problem.bad_answer {
-      :starting => Slot.pause(start_up_poll_gap)
+      :starting => Slot.pause(pause)
       :ready => return
       :wrong_addressing => fail Problem.bad_answer
     }

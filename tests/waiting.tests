@@ -2,7 +2,7 @@
 import ../cardhost
 import ../protocol { Abilities, Command, Generation, Slot }
 import ../simulator { Model, SimulatedCard, SimulatedSlot }
-import ./helpers { blocks, mount_in }
+import ./helpers { blocks, mount_in, write_in }
 
 // Passes everything on, but spoils the replies to one command in a pattern that repeats.
 type Flicker { command_to_change: Command, spoiled: List<Flaw>, replies: Int = 0 }
@@ -86,4 +86,21 @@ test "on any bus, a card has 1 second to start up, and is given up on within 2" 
   }
 
   expect slot.elapsed() < 2s
+}
+
+test "on the worst bus, a slot with 64 delays gives up on a write within 10 seconds" {
+  var slot = SimulatedSlot.holding(Model { ..Model.typical(:first, 7), storing_time: 1h })
+  var card = mount_in(edit slot)
+  var flicker = Flicker { command_to_change: :stop, spoiled: flaws_of(List.filled(16, 15)) }
+  with Slot = edit slot, Slot = edit flicker { expect card.write(0, blocks(1)) fails :too_slow }
+  expect slot.elapsed() < 10s
+}
+
+test "a write returns within a 16th of its storing time, plus 200 µs, of being stored" {
+  storing_time = each(0s, 500us, 3ms, 41ms, 250ms, 1999ms)
+  var slot = SimulatedSlot.holding(Model { ..Model.typical(:third, 7), storing_time })
+  var card = mount_in(edit slot)
+  started = slot.elapsed()
+  write_in(edit slot, edit card, 0, blocks(1))
+  expect slot.elapsed() - started < storing_time + storing_time / 16 + 200us
 }
