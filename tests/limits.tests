@@ -120,3 +120,14 @@ test "a card can't count a block that it rejected" {
   with Slot = edit slot, Slot = edit script { expect card.write(0, blocks(1)) fails :bad_answer }
   expect card_in(slot).stores == 0
 }
+
+test "a simulated card can take forever to start up, or to store a write" {
+  endless = Duration.from_seconds(Int.max_value())
+  typical = Model.typical(:second, 7)
+  var slot = SimulatedSlot.holding(Model { ..typical, start_up_time: endless })
+  expect mount_in(edit slot) fails :too_slow
+
+  slot = SimulatedSlot.holding(Model { ..typical, storing_time: endless })
+  var card = mount_in(edit slot)
+  expect write_in(edit slot, edit card, 0, blocks(1)) fails :too_slow
+}
