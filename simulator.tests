@@ -69,3 +69,9 @@ test "a card that's put in is asleep, even if it was awake when it was taken out
   slot.apply(:insert(slot.removed[0]))
   expect (with Slot = edit slot { Slot.command(:serial, 0) }) == :silent
 }
+
+test "a pause of any length is counted" (time: Duration) {
+  var slot = SimulatedSlot()
+  with Slot = edit slot { Slot.pause(time) }
+  expect slot.elapsed() == time
+}

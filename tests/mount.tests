@@ -1,7 +1,8 @@
-import ../cardhost { Identity, Window }
-import ../protocol { Command, Generation, Slot }
-import ../simulator { Noise, SimulatedSlot }
-import ./helpers { Tamper, insertion, mount_in, slot_with }
+import ../cardhost { Identity, Problem, Window }
+import ../protocol { Abilities, Command, Generation, Slot }
+import ../simulation/eye
+import ../simulator { Model, Noise, SimulatedCard, SimulatedSlot }
+import ./helpers { Tamper, blocks, card_in, insertion, mount_in, slot_with, write_in }
 
 fn operations_to_mount(generation: Generation) -> Int {
   var slot = slot_with(generation)
@@ -70,5 +71,41 @@ test "a card that answers nonsense isn't mounted" {
   command_to_change = each(Command.start_up, Command.size_high, Command.configure)
   with Slot = edit slot, Slot = (Tamper { command_to_change, reply: :answered(0xffff_ffff) }) {
     expect cardhost.mount() fails :bad_answer
+  }
+}
+
+type SmallSlot = Abilities where it.delay_count <= 100
+
+// What should stop this card from being mounted in this slot and written to, if anything.
+fn obstacle(model: Model, slot: Abilities) -> Problem? {
+  if model.start_up_time > 1s { return :too_slow }
+  if not 1 <= model.block_count <= model.generation.addressing.reach { return :bad_answer }
+  if not model.voltages.any(voltage => slot.voltages.has(voltage)) { return :no_common_voltage }
+  if not model.widths.any(width => slot.widths.has(width)) { return :no_common_width }
+
+  phases = List.filled_by(slot.delay_count, delay => delay * 256 / slot.delay_count)
+  if phases.all(phase => eye.signal_at(model.eye, phase, 25) != :steady) { return :no_window }
+  if model.storing_time > 2s { :too_slow } else { none }
+}
+
+fn write_last_block(edit slot: SimulatedSlot) {
+  var card = mount_in(edit slot)
+  write_in(edit slot, edit card, card.identity.block_count - 1, blocks(1))
+}
+
+test "any card works in any slot, or fails with what's wrong with it" (
+  model: Model,
+  abilities: SmallSlot,
+) {
+  // The bus's own time gives a card a little longer than the limits.
+  if 1s < model.start_up_time < 1100ms or 2s < model.storing_time < 2100ms { return }
+
+  var slot = SimulatedSlot(abilities)
+  slot.apply(:insert(SimulatedCard(model)))
+  if obstacle(model, abilities) is some(problem) {
+    expect write_last_block(edit slot) fails problem
+  } else {
+    write_last_block(edit slot)
+    expect card_in(slot).block(model.block_count - 1) == blocks(1)
   }
 }
