@@ -37,7 +37,8 @@ pub type SimulatedSlot {
   pub readonly operations: Size = 0,
   latest_session: Session = Session {},
   celsius: i16 = 25,
-  nanoseconds: Int = 0,
+  bus_nanoseconds: Int = 0,
+  paused: Duration = 0s,
   marginal_samples: Size = 0,
   noise: Noise? = none,
   events: Map<Int, List<Event>> = Map(),  // By the operation that they come before.
@@ -62,7 +63,7 @@ pub fn SimulatedSlot.holding(take model: Model) -> SimulatedSlot {
 }
 
 // How long the operations and pauses so far would have taken.
-pub fn SimulatedSlot.elapsed(self) -> Duration { 1us * (@nanoseconds / 1000) }
+pub fn SimulatedSlot.elapsed(self) -> Duration { @paused + 1us * (@bus_nanoseconds / 1000) }
 
 // Makes something happen now. Noise spoils the next operation.
 pub fn SimulatedSlot.apply(edit self, take event: Event) {
@@ -95,7 +96,7 @@ fn SimulatedSlot.begin_operation(edit self, clocks: Int) -> Noise? {
   }
 
   @operations += 1
-  @nanoseconds += clocks * 1_000_000 / @link.kilohertz
+  @bus_nanoseconds += clocks * 1_000_000 / @link.kilohertz
   @noise.take()
 }
 
@@ -123,7 +124,7 @@ pub SimulatedSlot is Slot {
   fn abilities(self) -> Abilities { @features }
   fn has_card(self) -> Bool { @card is not none }
   fn session(self) -> Session { @latest_session }
-  fn pause(edit self, time: Duration) { @nanoseconds += time.micros() * 1000 }
+  fn pause(edit self, time: Duration) { @paused += time }
 
   fn power_cycle(edit self, session: Session) {
     @apply(:brown_out)
@@ -148,10 +149,11 @@ pub SimulatedSlot is Slot {
   fn command(edit self, command: Command, argument: u32) -> Slot.command {
     noise = @begin_operation(clocks_per_command)
     if noise is some(:lost_out | :damaged_out) { return :silent }
+    now = @elapsed()
     edit inserted = @card else return :silent
     if not inserted.is_linked_at(@link) { return :silent }
-    reply = inserted.hear(command, argument, @nanoseconds) else return :silent
-    if command == :read { @nanoseconds += seek_nanoseconds }
+    reply = inserted.hear(command, argument, now) else return :silent
+    if command == :read { @bus_nanoseconds += seek_nanoseconds }
     if noise == :lost_back { return :silent }
     if @samples_well(noise) { :answered(reply) } else { :garbled }
   }

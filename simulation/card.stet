@@ -52,7 +52,7 @@ type Block = [u8; block_size]
 
 type Phase =
   | asleep
-  | awake(Int)  // It will be ready at this time.
+  | awake(Duration)  // It will be ready at this time.
   | started
   | idle
   | sending_pattern
@@ -60,7 +60,7 @@ type Phase =
   | writing(Int)  // The block where the transfer began.
   | refusing
 
-// Times are nanoseconds on the slot's clock.
+// A time is how long the slot has been running.
 pub type SimulatedCard {
   pub readonly model: Model,
   blocks: Map<Int, Block> = Map(),
@@ -71,7 +71,7 @@ pub type SimulatedCard {
   page: u32 = 0,
   buffer: List<Block> = [],
   stored_in_transfer: Size = 0,
-  busy_until: Int = 0,
+  busy_until: Duration = 0s,
   pub readonly stores: Size = 0,  // How many times it has stored a block.
 }
 
@@ -95,7 +95,7 @@ pub fn SimulatedCard.lose_power(edit self) {
   @page = 0
   @buffer.clear()
   @stored_in_transfer = 0
-  @busy_until = 0
+  @busy_until = 0s
 }
 
 pub fn SimulatedCard.is_linked_at(self, link: Link) -> Bool {
@@ -105,7 +105,7 @@ pub fn SimulatedCard.is_linked_at(self, link: Link) -> Bool {
 }
 
 // Returns the reply, or none if the card ignores the command.
-pub fn SimulatedCard.hear(edit self, command: Command, argument: u32, now: Int) -> u32? {
+pub fn SimulatedCard.hear(edit self, command: Command, argument: u32, now: Duration) -> u32? {
   claim if old @phase is :asleep and command != :wake {
     result is none and identical(self, old self)
   }
@@ -113,7 +113,7 @@ pub fn SimulatedCard.hear(edit self, command: Command, argument: u32, now: Int) 
   match @phase {
     :asleep => {
       if command != :wake { return none }
-      @phase = :awake(now + @model.start_up_time.micros() * 1000)
+      @phase = :awake(now + @model.start_up_time)
       0
     }
     :awake(ready_at) => @hear_while_starting(command, argument, now >= ready_at)
@@ -171,7 +171,7 @@ fn SimulatedCard.hear_once_configured(
   edit self,
   command: Command,
   argument: u32,
-  now: Int,
+  now: Duration,
 ) -> u32? {
   if now < @busy_until and command is :read | :write | :count { panic("the card is still busy") }
   @phase = :idle
@@ -204,9 +204,9 @@ pub fn block_at(generation: Generation, page: u32, address: u32) -> Int {
   }
 }
 
-fn SimulatedCard.stop(edit self, now: Int) -> u32 {
+fn SimulatedCard.stop(edit self, now: Duration) -> u32 {
   if @phase is :writing(first) { @store_buffer(first) }
-  if @phase is :writing(_) | :refusing { @busy_until = now + @model.storing_time.micros() * 1000 }
+  if @phase is :writing(_) | :refusing { @busy_until = now + @model.storing_time }
   @phase = :idle
   if now < @busy_until { 1 } else { 0 }
 }

@@ -1,8 +1,8 @@
-const late = 1_000_000_000
+const late = 1s
 
 fn configured(generation: Generation) -> SimulatedCard {
   var card = SimulatedCard(Model.typical(generation, 7))
-  _ = card.hear(:wake, 0, 0)
+  _ = card.hear(:wake, 0, 0s)
   _ = card.hear(:start_up, u32(Int(generation.addressing)), late)
   _ = card.hear(:configure, 0x101, late)
   card
@@ -26,8 +26,8 @@ test "a sleeping card ignores everything but wake" {
 
 fn probes_answered(generation: Generation) -> (Bool, Bool) {
   var card = SimulatedCard(Model.typical(generation, 7))
-  _ = card.hear(:wake, 0, 0)
-  (card.hear(:probe_second, 0, 0) is not none, card.hear(:probe_third, 0, 0) is not none)
+  _ = card.hear(:wake, 0, 0s)
+  (card.hear(:probe_second, 0, 0s) is not none, card.hear(:probe_third, 0, 0s) is not none)
 }
 
 test probes_answered {
@@ -42,7 +42,7 @@ test "each generation reads an address in its own way" {
   _ = card.hear(:set_page, 1, late)
   _ = card.hear(:write, 1024, late)
   expect card.take_filled(9) == true
-  expect card.hear(:stop, 0, late) == 1 and card.hear(:stop, 0, 2 * late) == 0
+  expect card.hear(:stop, 0, late) == 1 and card.hear(:stop, 0, late * 2) == 0
   expect card.block(block) == List.filled(512, u8(9))
 }
 
@@ -53,6 +53,6 @@ test "a bad checksum loses the buffer, and the count shows it" {
   expect card.take_block(List.filled(512, u8(9)), 0) == false
   expect card.take_filled(9) is none
   _ = card.hear(:stop, 0, late)
-  expect card.hear(:count, 0, 2 * late) == 4
+  expect card.hear(:count, 0, late * 2) == 4
   expect card.block(3)[0] == 9 and card.block(4)[0] == 0
 }
