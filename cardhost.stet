@@ -33,6 +33,9 @@ claim never uses Slot.send except [Card.run]
 // A Card keeps its ledger for life, so no two of its writes have the same number.
 claim never uses Ledger.new except [mount]
 
+// It keeps its channel too, so every later tuning sweeps as many delays as the first did.
+claim never uses Channel.open except [mount]
+
 const mount_tries = 3
 
 // One card, for as long as it stays in the slot and has power. It can't be copied, since a copy
@@ -70,6 +73,9 @@ pub fn mount() -> Card fails Problem uses Slot, Random {
   claim if succeeds {
     last Slot.power_cycle(session) returned _ and session == result.session
   }
+
+  // No card is woken under an earlier Card's session, even by a mount that goes on to fail.
+  claim before Slot.command(_, _) { Slot.power_cycle returned _ }
 
   claim if succeeds { channel.is_tuned_to(result.window()) }
 
