@@ -53,16 +53,20 @@ pub fn run(edit ledger: Ledger, edit channel: Channel, edit requests: [Request])
     invariant every earlier in 0..at { requests[earlier].is_done() }
     invariant channel.keeps_track_of_delay(old channel)
 
-    var setbacks = 0
+    var blocks_left = requests[at].blocks_left(), setbacks = 0
     while not requests[at].is_done() {
-      decreases (requests[at].blocks_left(), max_setbacks - setbacks)
+      decreases (blocks_left, max_setbacks - setbacks)
       invariant is_ready(ledger, channel, requests) and all_continue(requests, old requests)
       invariant every earlier in 0..at { requests[earlier].is_done() }
       invariant channel.keeps_track_of_delay(old channel)
 
-      left_before = requests[at].blocks_left()
       transfer_once(edit ledger, edit channel, edit requests[at..])
-      setbacks = if requests[at].blocks_left() < left_before { 0 } else { setbacks + 1 }
+      if requests[at].blocks_left() < blocks_left {
+        (blocks_left, setbacks) = (requests[at].blocks_left(), 0)
+      } else {
+        setbacks += 1
+      }
+
       if setbacks >= max_setbacks { fail Problem.stuck_at(requests[at].next_block()) }
     }
   }
