@@ -1,6 +1,7 @@
 # Notes
 
 ## Open questions about the spec
+- **May one thread mount while another is in a run on the same slot?** Here it may not, and nothing stops it. If it does, even with a lock on each of the slot's operations, a write can reach the replacement, or be reported as done when it isn't. Rules 1 and 4 rest on the caller holding the slot for a whole call. A package can't take that lock itself. The alternative is to pass the session to every operation of `Slot`, and have each provider refuse a stale one.
 - **Is a card that was taken out and put back "the same card"?** The spec doesn't say. Here it isn't: it may have been changed elsewhere, and a counterfeit can share its serial number. The same goes for a card that lost power. The caller mounts it again, and decides what to write again.
 - **May requests be reordered to make them adjacent?** Here they aren't, since a file system relies on its data reaching the card before its directory does. Only neighbors in the list are joined.
 - **May the driver need random numbers?** Nothing else tells apart twins in two slots that have had as many mounts, so `mount` uses `Random`. On a device whose random bytes repeat, mounts in one slot are still told apart, but those twins may not be.

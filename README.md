@@ -45,12 +45,14 @@ demo/main.stet is a camera that warms up and has its card swapped. To see it, ru
 | second | the third generation's probe | blocks | 2 TiB | 100 MHz |
 | third | neither | blocks, within a page of 2^32 | 512 TiB | 200 MHz |
 
-protocol.stet describes the commands, and the port `Slot`, which you provide to drive other hardware. Use a slot from one thread at a time. Each mount draws 16 bytes from `Random` for its `Session`, which the slot remembers, so a `Card` fails with `:card_changed` in any other slot. In simulator.stet, `slot.schedule(after, event)` brings noise, warmth, a brown-out or a swap at any bus operation, for your own tests too.
+protocol.stet describes the commands, and the port `Slot`, which you provide to drive other hardware. Its operations can't wait for a task's timer, so `pause` has to spin or call foreign code. Each mount draws 16 bytes from `Random` for its `Session`, which the slot remembers, so a `Card` fails with `:card_changed` in any other slot. In simulator.stet, `slot.schedule(after, event)` brings noise, warmth, a brown-out or a swap at any bus operation, for your own tests too.
+
+**Keep a slot on one thread, or hold it for the whole of each `mount`, `run`, `read` and `write`.** A lock on each of its operations isn't enough: if another thread mounts during a run, the rest of that run can go to the replacement. With a `locked` provider, put each call in `atomic Slot { … }`, as tests/threads.tests does. Such a block can't call foreign code, so a slot that does has to stay on one thread. A provider mustn't call `mount` itself, either.
 
 ## What's proved
-The proofs are about the calls that the driver makes to a `Slot`, for any answers. They stop there: that a slot and a card do what protocol.stet says is assumed, and tested on the simulator.
+The proofs are about the calls that the driver makes to a `Slot`, for any answers. They stop there: that a slot and a card do what protocol.stet says is assumed, and tested on the simulator. So is that nothing else uses the slot during a call.
 
-- **Swaps.** `run` only speaks to the card if every request has that `Card`'s session and identity, and the slot says that it's still in that session. It never wakes or powers a card, and nothing but `mount` and `run` reaches the slot. Each mount's session has the slot's last number plus one, and 16 new bytes from `Random`. So two mounts in different slots are told apart unless those bytes repeat, which isn't proved. The rest depends on the card, which has to ignore everything until it's woken. That's proved of a sleeping simulated card's commands and writes.
+- **Swaps.** `run` only speaks to the card if every request has that `Card`'s session and identity, and the slot said as the run began that it was still in that session. It never wakes or powers a card, and nothing but `mount` and `run` reaches the slot. A mount gives the slot a new session before it speaks to any card. That has the slot's last number plus one, and 16 new bytes from `Random`. So two mounts in different slots are told apart unless those bytes repeat, which isn't proved. The rest depends on the card, which has to ignore everything until it's woken. That's proved of a sleeping simulated card's commands and writes.
 - **Writes.** A block only counts as done if its bytes were sent at its place in a transfer, joined or not, and the card's count for that same transfer covered it. Within a transfer, no block follows one that wasn't acknowledged, and a count is only taken once the card has said that it's no longer busy. `write` and `run` only succeed if every block is done. That a counted block is really stored is the card's word.
 - **Reads.** Every block that `read` or `data()` hands over arrived at its place in a transfer, with a checksum that matched. That uses std's CRC-32C, and says nothing of damage that leaves the checksum matching.
 - **Resuming.** A write goes on from exactly the count for its own transfer, in the same run or a later one. No transfer begins while a count is owed, and a count that came late is kept. The exception is a count of more blocks than were sent, which is thrown away. A run never changes what a request asks for, or takes back its progress.

@@ -81,7 +81,8 @@ pub type Tag = [u8; 16]
 pub data Session { number: u64 = 0, tag: Tag = [0; 16] }
 
 // The controller of one card slot. Each operation returns when it's done, or when the card has had
-// its time to answer. A block's checksum is its CRC-32C.
+// its time to answer. A block's checksum is its CRC-32C. Nothing else may use the slot during a
+// mount or a run, since a run only checks the session as it begins.
 pub port Slot {
   abilities() readonly -> Abilities
   has_card() -> Bool

@@ -1,0 +1,107 @@
+// A mount and a run each make many calls of the slot, so a lock on each call isn't enough. Threads
+// that share a slot have to hold it for the whole of one, as README.md says.
+import cores
+import ../cardhost
+import ../protocol { Abilities, Command, Link, Session, Slot }
+import ../simulator { Event, Eye, Model, SimulatedCard, SimulatedSlot }
+import ./helpers { blocks, card_in, stored_on }
+
+port Owner {
+  look() -> SimulatedSlot
+}
+
+locked type SharedSlot { slot: SimulatedSlot }
+
+SharedSlot is Owner {
+  fn look(self) -> SimulatedSlot { @slot }
+}
+
+SharedSlot is Slot {
+  fn abilities(self) -> Abilities {
+    with Slot = copy @slot { Slot.abilities() }
+  }
+
+  fn session(self) -> Session {
+    with Slot = copy @slot { Slot.session() }
+  }
+
+  fn has_card(edit self) -> Bool {
+    with Slot = edit @slot { Slot.has_card() }
+  }
+
+  fn power_cycle(edit self, session: Session) {
+    with Slot = edit @slot { Slot.power_cycle(session) }
+  }
+
+  fn set_link(edit self, link: Link) {
+    with Slot = edit @slot { Slot.set_link(link) }
+  }
+
+  fn set_delay(edit self, delay: Size) {
+    with Slot = edit @slot { Slot.set_delay(delay) }
+  }
+
+  fn pause(edit self, time: Duration) {
+    with Slot = edit @slot { Slot.pause(time) }
+  }
+
+  fn command(edit self, command: Command, argument: u32) -> Slot.command {
+    with Slot = edit @slot { Slot.command(command, argument) }
+  }
+
+  fn receive(edit self, edit block: [u8]) -> u32? {
+    with Slot = edit @slot { Slot.receive(edit block) }
+  }
+
+  fn send(edit self, block: [u8], checksum: u32) -> Slot.send {
+    with Slot = edit @slot { Slot.send(block, checksum) }
+  }
+}
+
+// This card takes few operations to mount, which leaves few orders of the threads to search.
+fn quick_card(serial: u32) -> Event {
+  typical = Model.typical(:third, serial)
+  :insert(SimulatedCard(Model {
+    ..typical,
+    start_up_time: 0s,
+    storing_time: 0s,
+    eye: Eye { center: 0 },
+  }))
+}
+
+// Mounts, and writes 8 blocks that are this thread's own. Returns the serial number of the card
+// that they were meant for, and whether they were written.
+fn mount_and_write(thread: Int) -> (u32, Bool) {
+  var card = atomic Slot { cardhost.mount() }
+  atomic Slot {
+    card.write(8 * thread, blocks(8, thread)) catch :card_changed {
+      return (card.identity.serial, false)
+    }
+  }
+
+  (card.identity.serial, true)
+}
+
+test "threads that hold the slot for each call only write to the cards that they mounted" {
+  var slot = SimulatedSlot(Abilities { voltages: [:v3_3], widths: [:one], delay_count: 1 })
+  slot.apply(quick_card(0))
+  slot.schedule(each(10, 32, 60), quick_card(1))
+  with Slot, Owner = SharedSlot { slot } {
+    outcomes = simulate(only: [], () => cores.map([0, 1, 2], thread => mount_and_write(thread)))
+    after = Owner.look()
+    for thread, (serial, is_written) in outcomes {
+      for card in after.removed + [card_in(after)] {
+        stored = stored_on(card, 8 * thread, 8)
+        if card.model.serial != serial {
+          expect stored == List.filled(8 * 512, u8(0))
+        } else if is_written {
+          expect stored == blocks(8, thread)
+        }
+      }
+    }
+
+    // Nothing gets in the way of the last mount's write, unless it's the swap.
+    expect outcomes.any(((_, is_written)) => is_written)
+      or outcomes.all(((serial, _)) => serial == 0)
+  }
+}
