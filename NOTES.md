@@ -2,6 +2,7 @@
 
 ## Open questions about the spec
 - **May one thread mount while another is in a run on the same slot?** Here it may not, and nothing stops it. If it does, even with a lock on each of the slot's operations, a write can reach the replacement, or be reported as done when it isn't. Rules 1 and 4 rest on the caller holding the slot for a whole call. A package can't take that lock itself. The alternative is to pass the session to every operation of `Slot`, and have each provider refuse a stale one.
+- **Should a failed write that's run again overwrite what was written in between?** Here it goes on from the card's count, as the spec says. So the blocks that the card had counted keep the newer data, the rest get the older, and the request is done. If the count came late, `blocks_done` didn't show where that split would fall. The alternative is to forget a late count once another write overlaps it, and store those blocks twice.
 - **Is a card that was taken out and put back "the same card"?** The spec doesn't say. Here it isn't: it may have been changed elsewhere, and a counterfeit can share its serial number. The same goes for a card that lost power. The caller mounts it again, and decides what to write again.
 - **May requests be reordered to make them adjacent?** Here they aren't, since a file system relies on its data reaching the card before its directory does. Only neighbors in the list are joined.
 - **May the driver need random numbers?** Nothing else tells apart twins in two slots that have had as many mounts, so `mount` uses `Random`. On a device whose random bytes repeat, mounts in one slot are still told apart, but those twins may not be.
@@ -10,7 +11,7 @@
 1. A write meant for one card never reaches its replacement.
 2. The sampling delay is the middle of the widest passing run, including runs that wrap around.
 3. A block number reaches the same logical block under every generation's addressing.
-4. A block that I'm told was written is on the card. An interrupted write goes on from the card's own count, in that run or a later one, and skips nothing.
+4. A block that I'm told was written has been stored on the card, and is there unless I've written over it. An interrupted write goes on from the card's own count, in that run or a later one, and skips nothing.
 5. I'm never handed a block that failed its checksum.
 6. Data only moves at a voltage and a bus width that both the card and the slot offer.
 7. A broken or missing card gets me an error, and never a hang or a crash.

@@ -34,7 +34,7 @@ fn main() {
 
 Each call fails with a `Problem`:
 - After `:no_card` or `:card_changed`, mount again. The new `Card` refuses the old one's requests with `:wrong_card`, even if it's the same card, so to write their data you have to make new ones.
-- After `:no_window`, `:no_answer`, `:too_slow` or `:stuck_at(block)`, you can run the same requests again, now or after others. A write's blocks beyond `blocks_done` may or may not have been stored, and the next run asks the card, and only sends those that it didn't count.
+- After `:no_window`, `:no_answer`, `:too_slow` or `:stuck_at(block)`, you can run the same requests again, now or after others. A write's blocks beyond `blocks_done` may or may not have been stored, and the next run asks the card, and only sends those that it didn't count. That's so even if you've written over the counted ones since, so to have all of its data win, make a new request.
 
 demo/main.stet is a camera that warms up and has its card swapped. To see it, run `stet build demo/main.stet -o tmp/demo && tmp/demo`.
 

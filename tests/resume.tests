@@ -87,6 +87,20 @@ test "a write goes on from its own count, whatever was run in between" {
   expect card_in(slot).stores == 10 + 9 + 8 + 1
 }
 
+test "a write's counted blocks aren't sent again, even if they've been overwritten since" {
+  var slot = narrow_slot()
+  var card = mount_in(edit slot)
+  var failed = [card.write_request(20, blocks(10))]
+  interrupt(edit slot, edit card, edit failed, 8)
+  expect card_in(slot).stores == 6 and failed[0].blocks_done == 0
+
+  write_in(edit slot, edit card, 20, blocks(10, 1))
+  run_in(edit slot, edit card, edit failed)
+  expect failed[0].is_done()
+  expect stored_on(card_in(slot), 20, 6) == copy blocks(10, 1)[..6 * 512]
+  expect stored_on(card_in(slot), 26, 4) == copy blocks(10)[6 * 512..]
+}
+
 test "requests that shared a transfer can be run again apart, and in any order" {
   var slot = narrow_slot()
   var card = mount_in(edit slot)
