@@ -27,7 +27,7 @@ fn main() {
 | Call | What it does |
 |-|-|
 | `mount()` | Restarts whichever card is in the slot, and returns a `Card` for it, which can't be copied. |
-| `card.read(first_block, count)`, `card.write(first_block, data)` | Moves whole blocks of 512 bytes. A write returns once the card has stored them. |
+| `card.read(first_block, count)`, `card.write(first_block, data)` | Moves whole blocks of 512 bytes. A write returns once the card has stored them. A read takes the memory for all of its blocks at once, so read a large card in pieces. |
 | `card.read_request(…)`, `card.write_request(…)` | Makes a `Request`, which only this `Card` will run. |
 | `card.run(edit requests)` | Carries out requests in order. Afterward each has `blocks_done`, `is_done()` and `data()`. |
 | `card.identity`, `card.link`, `card.window()`, `card.tunings()` | Says what was found and agreed. |
@@ -59,16 +59,16 @@ The proofs are about the calls that the driver makes to a `Slot`, for any answer
 - **Tuning.** A sweep tries each of the slot's delays, and one passes exactly if it reads the pattern and its checksum 8 times. A tuning leaves the delay at the middle of the widest run in its last sweep, counting runs that wrap around, and only fails after 3 sweeps in which none passed. A request's blocks only move at the delay that the latest tuning chose, and never after one that failed, in that run or an earlier one. After a checksum error on a block, on its acknowledgment or on the reply that begins a transfer, no block moves until there's been a new tuning.
 - **Addressing.** Under every addressing, block n's address stands for byte 512 n, no two blocks share one, and the simulated card reads it back as block n. A transfer begins at the address of its first block that isn't done, under the addressing of the generation that was found. A request is accepted exactly if it's whole blocks that are on the card.
 - **The link.** `mount` only sets a voltage and a width that the slot has and that the card has offered and echoed, and it does so before any block moves. That's the `Card`'s link, and `run` never changes it. Of the slot's choices and an offer, the choosing functions return the lowest voltage and the widest bus.
-- **Broken cards.** Whatever a card answers, the driver's own code doesn't panic, short of overflowing a count of tunings, transfers or blocks at 2^56, and `mount` and `run` end, provided that the slot's own operations do. That leaves out `mount`'s one call of `Random`. The simulator does panic, on purpose, if it's driven against the protocol.
+- **Broken cards.** Whatever a card answers, no index, sum or conversion in the driver can fail, short of overflowing a count of tunings, transfers or blocks at 2^56. It has no call of `panic` either, though no proof would refuse one. `mount` and `run` end, provided that the slot's own operations do. That leaves out `mount`'s one call of `Random`, and doesn't say how soon they end. The simulator does panic, on purpose, if it's driven against the protocol.
 
 ## What's only tested
 - That a mount or a run on a working card succeeds. A driver that gave up every time would meet most of the claims above.
-- Telling the generations apart, and reading a card's serial number and size.
+- Telling the generations apart, and reading a card's serial number and size, all from the same card.
 - That requests are carried out in order, so that a read sees the writes before it, and that adjacent ones are joined.
-- Tuning again after a garbled reply to any other command, and the other limits and pauses in NOTES.md.
+- Tuning again after a garbled reply to any other command, how soon a card that stays busy is given up on, and the other limits and pauses in NOTES.md.
 - That the driver and the simulated card, together, store each block exactly once and leave a replacement blank.
 
-The tests put noise, warmth or a swap at each operation of a mount and of a run, fail a write at each operation and then again at each of the next run's, and compare generated requests with a plain array of blocks. The scripts in test/ run 200,000 requests at once, and see that a copy of a `Card` doesn't compile. Nothing has run on real hardware.
+The tests put noise, warmth or a swap at each operation of a mount and of a run, fail a write at each operation and then again at each of the next run's, and compare generated requests with a plain array of blocks. Others mount generated cards in generated slots, mix swaps with failed mounts and stale `Card`s, and share a slot among three threads. The scripts in test/ run 200,000 requests at once, and see that a copy of a `Card` doesn't compile. Nothing has run on real hardware.
 
 ## Speed
 bench/main.stet writes 1 GiB in 4 KiB requests and reads it back. These are MB/s on the simulated bus:

@@ -125,7 +125,7 @@ fn mount_once(tag: Tag) -> Card {
 // What its requests have as `meant_for`. Mounting the same card again gives another.
 pub fn Card.mount(self) -> Mount { Mount { session: @session, identity: @identity } }
 
-// The window that the latest tuning found. The sampling delay is its middle.
+// The window that the latest tuning to succeed found. Blocks move at the delay in its middle.
 pub fn Card.window(self) -> Window { @channel.window }
 
 // How many times the card has been tuned, counting the time when it was mounted.
