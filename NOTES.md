@@ -7,7 +7,7 @@
 - **May requests be reordered to make them adjacent?** Here they aren't, since a file system relies on its data reaching the card before its directory does. Only neighbors in the list are joined.
 - **May the driver need random numbers?** Nothing else tells apart twins in two slots that have had as many mounts, so `mount` uses `Random`. On a device whose random bytes repeat, mounts in one slot are still told apart, but those twins aren't, and run each other's requests. The alternative is for each provider to give its slot an id of its own.
 - **Should a read be limited in size?** Here it isn't, so one that doesn't fit in memory, such as all of a 4 TiB card, stops the program. The alternative is a limit that the caller sets, and a new `Problem`.
-- **May a `Card` forget old counts?** Here it keeps each one that came late, since any copy of its request may be run again. A million failed writes cost about 30 MB, until the next mount. The alternative is to keep only the latest few, and send the older requests' blocks again.
+- **May a `Card` forget old counts?** Here it keeps each one that came late, since any copy of its request may be run again. A million failed writes cost 30 to 40 MB, until the `Card` is dropped. The alternative is to keep only the latest few, and send the older requests' blocks again.
 
 ## Rules that must always hold
 1. A write meant for one card never reaches its replacement.
@@ -24,7 +24,7 @@
 - Any checksum error brings a new tuning, even one that noise caused.
 - A card ignores a command if it's silent 16 times in a row. If it was mounted, it then counts as swapped, or as missing if the slot is empty. So does one behind a longer burst of noise, though its `Card` works again once that has passed.
 - After 16 transfers in a row that move nothing, a run fails with `:stuck_at`, and the requests after that block aren't started. After 16 garbled replies to one command, it fails with `:no_answer`.
-- A card has 1 second to start up and 2 seconds to store a write, and then it's `:too_slow`. The driver has no clock and only counts its pauses, so retries and tunings come on top: on the worst bus, a slot with 64 delays gives up on a write within 10 seconds.
+- A card has 1 second to start up and 2 seconds to store a write, and then it's `:too_slow`. The driver has no clock and only counts its pauses, so retries and tunings come on top: on the worst bus, a slot with 64 delays gives up on a card that stays busy within 10 seconds.
 - A mount starts over, up to 3 tries in all, after noise or a swap. It returns whichever card is in the slot by then. Noise that spoils all 3 sweeps of its tuning looks like a card with no window, and fails it at once.
 - A card that says it has no blocks, or more than its addressing reaches, isn't mounted. One that counts more blocks than it was sent fails the run. Both are `:bad_answer`.
 - A request for no blocks is allowed, and is done from the start. One that reaches outside the card, or isn't whole blocks, is refused when it's made.
