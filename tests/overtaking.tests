@@ -1,0 +1,146 @@
+// A mount can come between any two operations of a run, or of another mount.
+import ../cardhost { Card, Identity, Request }
+import ../protocol { Slot }
+import ../simulator { Eye, Model, SimulatedCard, SimulatedSlot }
+import ./helpers {
+  blocks, card_in, insertion, mount_in, read_in, run_in, slot_with, stored_on, write_in,
+}
+import ./intruder { Intruder }
+
+fn mount_with(edit intruder: Intruder) -> Card {
+  with Slot = edit intruder { cardhost.mount() }
+}
+
+fn run_with(edit intruder: Intruder, edit card: Card, edit requests: [Request]) {
+  with Slot = edit intruder { card.run(edit requests) }
+}
+
+fn write_with(edit intruder: Intruder, edit card: Card) {
+  with Slot = edit intruder { card.write(10, blocks(8)) }
+}
+
+fn card_of(edit intruder: Intruder) -> Card {
+  intruder.card.take() else panic("the intruder has no Card")
+}
+
+test "a write of 8 blocks takes 18 bus operations, and succeeds if no mount comes before the last" {
+  var slot = slot_with(:second)
+  var card = mount_in(edit slot), intruder = Intruder { slot, cue: :after_operations(18) }
+  write_with(edit intruder, edit card)
+  expect intruder.operations == 18
+}
+
+test "a replacement that's mounted during a write is left blank and tuned, even if it's a twin" {
+  serial = each(u32(8), 7)
+  var slot = slot_with(:second)
+  var card = mount_in(edit slot)
+  var intruder = Intruder {
+    slot,
+    cue: :after_operations(each(0..18)),
+    swap: insertion(:second, serial),
+  }
+
+  expect write_with(edit intruder, edit card) fails :card_changed
+  expect card_in(intruder.slot).stores == 0
+
+  var newcomer = card_of(edit intruder)
+  expect newcomer.identity.serial == serial and intruder.slot.delay == 32
+  write_in(edit intruder.slot, edit newcomer, 0, blocks(1))
+  expect read_in(edit intruder.slot, edit newcomer, 0, 1) == blocks(1) and newcomer.tunings() == 1
+}
+
+test "a card that's mounted again during a write stores no more of it" {
+  var slot = slot_with(:second)
+  var card = mount_in(edit slot), intruder = Intruder { slot, cue: :after_operations(each(0..18)) }
+  expect write_with(edit intruder, edit card) fails :card_changed
+  expect intruder.is_undisturbed()
+}
+
+test "a read that's cut off by a mount has just the blocks that its own card sent" {
+  var slot = slot_with(:second)
+  var card = mount_in(edit slot)
+  write_in(edit slot, edit card, 10, blocks(8))
+
+  // The operations are stop, serial, read and then the blocks.
+  var intruder = Intruder { slot, cue: :after_operations(3 + 3), swap: insertion(:second, 8) }
+  var requests = [card.read_request(10, 8)]
+  expect run_with(edit intruder, edit card, edit requests) fails :card_changed
+  expect requests[0].blocks_done == 3 and requests[0].data() == blocks(8)[..3 * 512]
+}
+
+test "a write doesn't take the count of the replacement's own write to the same blocks" {
+  var slot = slot_with(:second)
+  var card = mount_in(edit slot)
+  var requests = [card.write_request(10, blocks(8, 1)), card.write_request(100, blocks(8, 2))]
+
+  // The first write takes 18 operations, and the second then has its command and 8 blocks.
+  var intruder = Intruder {
+    slot,
+    cue: :after_operations(18 + each(0..=8)),
+    swap: insertion(:second, 8),
+    write: (100, blocks(8, 3)),
+  }
+
+  expect run_with(edit intruder, edit card, edit requests) fails :card_changed
+  expect requests.map(request => request.blocks_done) == [8, 0]
+  replacement = card_in(intruder.slot)
+  expect replacement.stores == 8 and stored_on(replacement, 100, 8) == blocks(8, 3)
+}
+
+test "a tuning that's cut off by a mount leaves the replacement's delay alone" {
+  var slot = slot_with(:second)
+  first_card = mount_in(edit slot)
+  swap = SimulatedCard(Model { ..Model.typical(:third, 8), eye: Eye { center: 0 } })
+
+  // This garbles the reply to the first command, so the tuning is the next thing.
+  slot.schedule(0, :noise(:damaged_back))
+  var alone = Intruder { slot, cue: :no_cue }, same_card = copy first_card
+  write_with(edit alone, edit same_card)
+  expect same_card.tunings() == 2
+
+  for at in 0..alone.calls {
+    var card = copy first_card
+    var intruder = Intruder { slot, cue: :after_calls(at), swap: :insert(swap) }
+    expect write_with(edit intruder, edit card) fails :card_changed
+    expect intruder.slot.delay == 0
+
+    var newcomer = card_of(edit intruder)
+    expect read_in(edit intruder.slot, edit newcomer, 10, 1) == List.filled(512, u8(0))
+    expect newcomer.tunings() == 1
+  }
+}
+
+test "a write that's cut off by a mount of the empty slot finds no card" {
+  var slot = slot_with(:second)
+  var card = mount_in(edit slot)
+  var intruder = Intruder { slot, cue: :after_operations(each(0..18)), swap: :remove }
+  expect write_with(edit intruder, edit card) fails :no_card
+  expect intruder.problem == :no_card
+}
+
+// Mounts a card, and has its replacement mounted in full before each of that mount's calls in turn.
+fn overtake_a_mount_everywhere() {
+  var alone = Intruder { slot: slot_with(:second), cue: :no_cue }
+  _ = mount_with(edit alone)
+  for at in 0..alone.calls {
+    var intruder = Intruder {
+      slot: slot_with(:second),
+      cue: :after_calls(at),
+      swap: insertion(:third, 9),
+    }
+
+    var cards = List<Card>(), writers = List<Identity>()
+    cards.push(mount_with(edit intruder)) catch :card_changed {}
+    cards.push(card_of(edit intruder))
+    for edit card in cards {
+      write_in(edit intruder.slot, edit card, 0, blocks(1)) catch :card_changed { continue }
+      writers.push(card.identity)
+    }
+
+    expect writers == [Identity { generation: :third, serial: 9, block_count: 1 << 33 }]
+  }
+}
+
+test "of two mounts that overlap, only one gives a Card that works, and it's the replacement's" {
+  overtake_a_mount_everywhere()
+}
