@@ -14,18 +14,20 @@ pub data Intruder {
   swap: Event? = none,
   write: (Int, List<u8>)? = none,
   calls: Int = 0,
-  operations: Int = 0,
+  operations: Size = 0,
 
   // What came of its mount, and the slot as it left it. They're all none until the cue.
   card: Card? = none,
   problem: Problem? = none,
   slot_as_left: SimulatedSlot? = none,
+  operations_before_cue: Size? = none,
 }
 
 fn Intruder.before_call(edit self, is_on_bus: Bool) {
   if @cue == :after_calls(@calls) or (is_on_bus and @cue == :after_operations(@operations)) {
     @intrude() catch e { @problem = e }
     @slot_as_left = @slot
+    @operations_before_cue = @operations
   }
 
   @calls += 1

@@ -1,7 +1,7 @@
 // A mount can come between any two operations of a run, or of another mount.
-import ../cardhost { Card, Identity, Request }
-import ../protocol { Slot }
-import ../simulator { Eye, Model, SimulatedCard, SimulatedSlot }
+import ../cardhost { Card, Identity, Problem, Request }
+import ../protocol { Abilities, Generation, Slot }
+import ../simulator { Event, Eye, Model, Noise, SimulatedCard, SimulatedSlot }
 import ./helpers {
   blocks, card_in, insertion, mount_in, read_in, run_in, slot_with, stored_on, write_in,
 }
@@ -143,4 +143,101 @@ fn overtake_a_mount_everywhere() {
 
 test "of two mounts that overlap, only one gives a Card that works, and it's the replacement's" {
   overtake_a_mount_everywhere()
+}
+
+type Start = Int where 0 <= it < 8
+type Count = Int where 1 <= it <= 6
+data Plan { is_write: Bool, start: Start, count: Count }
+type Plans = List<Plan> where it.size <= 3
+
+type Operation = Int where 0 <= it < 30
+type Noises = List<(Operation, Noise)> where it.size <= 2
+
+// What the other thread finds in the slot. It can't mount a card whose eye is closed.
+type Finding = same_card | no_card | twin | other(Generation, Eye)
+
+fn swap_for(finding: Finding, generation: Generation) -> Event? {
+  match finding {
+    :same_card => none
+    :no_card => :remove
+    :twin => insertion(generation, 7)
+    :other(kind, eye) => :insert(SimulatedCard(Model { ..Model.typical(kind, 8), eye }))
+  }
+}
+
+// Whatever the two cards are, they share this slot's only voltage and width, and hear each other's
+// commands.
+fn small_slot_with(generation: Generation) -> SimulatedSlot {
+  var slot = SimulatedSlot(Abilities { voltages: [:v3_3], widths: [:one], delay_count: 4 })
+  slot.apply(insertion(generation, 7))
+  slot
+}
+
+fn progress_of(requests: [Request]) -> List<(Int, List<u8>)> {
+  requests.map(request => (Int(request.blocks_done), copy request.data()))
+}
+
+test "wherever a mount cuts off any run, the run ends as if its card had been pulled out there" (
+  generation: Generation,
+  plans: Plans,
+  noises: Noises,
+  finding: Finding,
+) {
+  var mounted = small_slot_with(generation)
+  var first_card = mount_in(edit mounted)
+  write_in(edit mounted, edit first_card, 0, blocks(14))
+  for (at, noise) in noises { mounted.schedule(at, :noise(noise)) }
+  planned = List.filled_by(plans.size, at => {
+    Plan { is_write, start, count } = plans[at]
+    if is_write {
+      first_card.write_request(start, blocks(count, 1 + at))
+    } else {
+      first_card.read_request(start, count)
+    }
+  })
+
+  var alone = Intruder { slot: mounted, cue: :no_cue }
+  var same_card = copy first_card, same_requests = copy planned
+  run_with(edit alone, edit same_card, edit same_requests)
+
+  for at in 0..alone.calls {
+    var card = copy first_card, requests = copy planned
+    var intruder = Intruder {
+      slot: mounted,
+      cue: :after_calls(at),
+      swap: swap_for(finding, generation),
+      write: (0, blocks(3, 9)),
+    }
+
+    problem = if finding == :no_card { Problem.no_card } else { Problem.card_changed }
+    expect run_with(edit intruder, edit card, edit requests) fails problem
+    expect run_with(edit intruder, edit card, edit requests) fails problem
+    expect intruder.is_undisturbed()
+
+    var pulled = copy mounted, pulled_card = copy first_card, expected = copy planned
+    pulled.schedule(intruder.operations_before_cue else panic("no cue"), :remove)
+    expect run_in(edit pulled, edit pulled_card, edit expected) fails :no_card
+    expect progress_of(requests) == progress_of(expected)
+  }
+}
+
+test "wherever a mount cuts off another, that one fails and leaves the slot alone" (
+  generation: Generation,
+  finding: Finding,
+) {
+  var alone = Intruder { slot: small_slot_with(generation), cue: :no_cue }
+  _ = mount_with(edit alone)
+
+  // Its first call restarts the card, so before that, it's the later of the two.
+  for at in 1..alone.calls {
+    var intruder = Intruder {
+      slot: small_slot_with(generation),
+      cue: :after_calls(at),
+      swap: swap_for(finding, generation),
+    }
+
+    problem = if finding == :no_card { Problem.no_card } else { Problem.card_changed }
+    expect mount_with(edit intruder) fails problem
+    expect intruder.is_undisturbed()
+  }
 }

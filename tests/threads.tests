@@ -1,7 +1,6 @@
-// A mount and a run each make many calls of the slot, so a lock on each call isn't enough. Threads
-// that share a slot have to hold it for the whole of one, as README.md says.
+// Threads share a slot that has a lock on each of its operations.
 import cores
-import ../cardhost
+import ../cardhost { Mount }
 import ../protocol { Abilities, Command, Link, Session, Slot }
 import ../simulator { Event, Eye, Model, SimulatedCard, SimulatedSlot }
 import ./helpers { blocks, card_in, stored_on }
@@ -103,5 +102,39 @@ test "threads that hold the slot for each call only write to the cards that they
     // Nothing gets in the way of the last mount's write, unless it's the swap.
     expect outcomes.any(((_, is_written)) => is_written)
       or outcomes.all(((serial, _)) => serial == 0)
+  }
+}
+
+// The same, without holding the slot. Returns none if another mount overtook this one.
+fn race_to_write(thread: Int) -> (Mount, Bool)? {
+  var card = cardhost.mount() catch :card_changed { return none }
+  card.write(8 * thread, blocks(8, thread)) catch :card_changed { return (card.mount(), false) }
+  (card.mount(), true)
+}
+
+test "in any order, threads that don't hold the slot only write to the cards that they mounted" {
+  var slot = SimulatedSlot(Abilities { voltages: [:v3_3], widths: [:one], delay_count: 1 })
+  slot.apply(quick_card(0))
+  slot.schedule(each(10, 32, 60), quick_card(1))
+  with Slot, Owner = SharedSlot { slot } {
+    outcomes = simulate(only: [], () => cores.map([0, 1, 2], thread => race_to_write(thread)))
+    after = Owner.look()
+    for thread, outcome in outcomes {
+      for card in after.removed + [card_in(after)] {
+        stored = stored_on(card, 8 * thread, 8)
+        if outcome is some((mounted, is_written)) and mounted.identity.serial == card.model.serial {
+          expect not is_written or stored == blocks(8, thread)
+        } else {
+          expect stored == List.filled(8 * 512, u8(0))
+        }
+      }
+    }
+
+    // Nothing gets in the way of the mount that restarted the card last, or of its write, unless
+    // it's the swap.
+    latest = Slot.session()
+    [(last_mount, is_written)] = outcomes.filter_map(it => it).filter(it => it.0.session == latest)
+      else panic("there isn't exactly one Card with the slot's session")
+    expect is_written or last_mount.identity.serial == 0
   }
 }
