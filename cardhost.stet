@@ -15,7 +15,7 @@ import ./driver/silence
 import ./driver/transfer
 import ./driver/tuning
 import ./driver/window
-import ./protocol { Link, Session, Slot, Tag }
+import ./protocol { Link, Overtaken, Session, Slot, Tag }
 
 pub const block_size = protocol.block_size
 
@@ -43,18 +43,17 @@ const mount_tries = 3
 pub unique type Card {
   pub readonly identity: Identity,
   pub readonly link: Link,
-  session: Session,
   channel: Channel,
   ledger: Ledger,
 }
   claim every method {
-    @session == old @session and @identity == old @identity and @link == old @link
+    @channel.session == old @channel.session and @identity == old @identity and @link == old @link
   }
   claim every method { @channel.keeps_track_of_delay(old @channel) }
 
 // Whether this link was the last to be set, and no power cycle has undone that.
 spec fn is_linked_at(link: Link) -> Bool {
-  last Slot.set_link(latest) returned _
+  last Slot.set_link(_, latest) returned _
     and latest == link
     and after Slot.power_cycle(_) returned _ { Slot.set_link called }
 }
@@ -71,11 +70,11 @@ pub fn mount() -> Card fails Problem uses Slot, Random {
   }
 
   claim if succeeds {
-    last Slot.power_cycle(session) returned _ and session == result.session
+    last Slot.power_cycle(session) returned _ and session == result.channel.session
   }
 
   // No card is woken under an earlier Card's session, even by a mount that goes on to fail.
-  claim before Slot.command(_, _) { Slot.power_cycle returned _ }
+  claim before Slot.command(_, _, _) { Slot.power_cycle returned _ }
 
   claim if succeeds { channel.is_tuned_to(result.window()) }
 
@@ -85,21 +84,28 @@ pub fn mount() -> Card fails Problem uses Slot, Random {
   }
 
   // A link is one that both sides offer, and the Card's is the one that was set last.
-  claim before Slot.set_link(link) { last Slot.abilities returned slot and is_offered(slot, link) }
+  claim before Slot.set_link(_, link) {
+    last Slot.abilities returned slot and is_offered(slot, link)
+  }
+
   claim if succeeds { is_linked_at(result.link) }
-  claim before Slot.receive(_) { last Slot.set_link(link) returned _ and is_linked_at(link) }
+  claim before Slot.receive(_, _) {
+    last Slot.set_link(_, link) returned _ and is_linked_at(link)
+  }
 
   // Two slots can hold twins and have had as many mounts, so only chance can tell them apart.
   var tag: Tag = [0; 16]
   tag.copy_from(Random.bytes(16))
-  mount_with_retries(tag)
+
+  // To start over would cut off the later mount, whose Card may already be in use.
+  mount_with_retries(tag) catch Overtaken(_) { fail silence.why_silent() }
 }
 
 fn mount_with_retries(tag: Tag) -> Card {
   claim terminates
 
   for _ in 1..mount_tries {
-    return mount_once(tag) catch e {
+    return mount_once(tag) catch Problem(e) {
       if may_be_passing(e) { continue }
       fail e
     }
@@ -115,15 +121,15 @@ fn mount_once(tag: Tag) -> Card {
   slot = Slot.abilities()
   session = Session { number: Slot.session().number +% 1, tag }
   (identity, link) = handshake.shake_hands(slot, session)
-  var channel = Channel.open(slot.delay_count)
+  var channel = Channel.open(session, slot.delay_count)
 
   // A sweep finds a window even if the card left partway through it.
   if channel.ask(:serial) != identity.serial { fail Problem.bad_answer }
-  Card { identity, link, session, channel, ledger: Ledger.new() }
+  Card { identity, link, channel, ledger: Ledger.new() }
 }
 
 // What its requests have as `meant_for`. Mounting the same card again gives another.
-pub fn Card.mount(self) -> Mount { Mount { session: @session, identity: @identity } }
+pub fn Card.mount(self) -> Mount { Mount { session: @channel.session, identity: @identity } }
 
 // The window that the latest tuning to succeed found. Blocks move at the delay in its middle.
 pub fn Card.window(self) -> Window { @channel.window }
@@ -165,7 +171,7 @@ pub fn Card.write(edit self, first_block: Int, take data: List<u8>) fails Proble
 pub fn Card.read_request(self, first_block: Int, count: Int) -> Request fails Problem uses nothing {
   claim succeeds == (0 <= first_block <= first_block + count <= @identity.block_count)
   claim if succeeds {
-    result.meant_for.session == @session
+    result.meant_for.session == @channel.session
       and result.direction == :read
       and result.first_block == first_block
       and result.block_count() == count
@@ -180,7 +186,7 @@ pub fn Card.write_request(self, first_block: Int, take data: List<u8>) -> Reques
   spec size = old data.size
   claim succeeds == (size % 512 == 0 and 0 <= first_block <= @identity.block_count - size / 512)
   claim if succeeds {
-    result.meant_for.session == @session
+    result.meant_for.session == @channel.session
       and result.direction == :write
       and result.first_block == first_block
       and result.data() == old data
@@ -206,16 +212,17 @@ pub fn Card.run(edit self, edit requests: [Request]) fails Problem uses Slot {
   // The card is only spoken to if every request is this Card's, and the slot is still in its
   // session.
   spec are_mine = every request in old requests {
-    request.meant_for.session == old @session and request.meant_for.identity == old @identity
+    request.meant_for.session == old @channel.session
+      and request.meant_for.identity == old @identity
   }
 
-  claim before Slot.send(_, _) { are_mine and is_in_session(old @session) }
-  claim before Slot.receive(_) { are_mine and is_in_session(old @session) }
-  claim before Slot.command(_, _) { are_mine and is_in_session(old @session) }
+  claim before Slot.send(_, _, _) { are_mine and is_in_session(old @channel.session) }
+  claim before Slot.receive(_, _) { are_mine and is_in_session(old @channel.session) }
+  claim before Slot.command(_, _, _) { are_mine and is_in_session(old @channel.session) }
   claim (fails :wrong_card) == not are_mine
 
   // A card that arrives after those checks is asleep, and stays so.
-  claim before Slot.command(command, _) { command != :wake }
+  claim before Slot.command(_, command, _) { command != :wake }
   claim never uses Slot.power_cycle
 
   // The link stays as `mount` left it, and blocks only move by way of the ledger.
@@ -226,7 +233,7 @@ pub fn Card.run(edit self, edit requests: [Request]) fails Problem uses Slot {
 
   // Blocks only move at the middle of the window that the latest tuning found. A tuning that failed
   // in this run or an earlier one has to be followed by one that succeeds.
-  claim before Slot.send(_, _) { is_delay_tuned(old @channel) }
+  claim before Slot.send(_, _, _) { is_delay_tuned(old @channel) }
   claim before Ledger.receive(_, _, _) { is_delay_tuned(old @channel) }
 
   claim request.all_continue(requests, old requests)
@@ -236,7 +243,13 @@ pub fn Card.run(edit self, edit requests: [Request]) fails Problem uses Slot {
   if requests.any(request => request.meant_for != @mount()) { fail Problem.wrong_card }
 
   // A card that has been put in since the mount is asleep, unless a later mount has woken it.
-  if Slot.session() != @session { fail silence.why_silent() }
+  if Slot.session() != @channel.session { fail silence.why_silent() }
+
+  // Such a mount can also come at any time from here on, and then the slot refuses the rest.
+  @carry_out(edit requests) catch Overtaken(_) { fail silence.why_silent() }
+}
+
+fn Card.carry_out(edit self, edit requests: [Request]) {
   @channel.settle()  // A run that failed may have left a transfer open.
 
   // Nothing should have woken another card in this session, but asking costs little.

@@ -35,8 +35,8 @@ pub data Link { voltage: Voltage, width: Width, kilohertz: Int }
 pub const waking_link: Link = Link { voltage: :v3_3, width: :one, kilohertz: 400 }
 
 // A card that has just been inserted or powered is asleep, and ignores everything but `:wake`.
-// That's what protects a replacement: no check of the driver's could, since the swap can come just
-// after it. Only `:configure`, `:read` and `:write` aren't safe to repeat.
+// That's what protects a replacement until it's mounted: no check of the driver's could, since the
+// swap can come just after it. Only `:configure`, `:read` and `:write` aren't safe to repeat.
 pub type Command =
   | wake
   // Once the card is awake:
@@ -80,9 +80,18 @@ pub type Tag = [u8; 16]
 // is random, from those of other slots. A slot starts with the default.
 pub data Session { number: u64 = 0, tag: Tag = [0; 16] }
 
+// A slot's refusal of an operation, because a later mount has restarted the card.
+pub data Overtaken {}
+
 // The controller of one card slot. Each operation returns when it's done, or when the card has had
-// its time to answer. A block's checksum is its CRC-32C. Nothing else may use the slot during a
-// mount or a run, since a run only checks the session as it begins.
+// its time to answer. A block's checksum is its CRC-32C.
+//
+// A mount can come between any two operations of a run or of another mount, so no check of the
+// driver's could keep them apart. That's up to the provider:
+// - Each operation but `pause` happens whole, as it would with a lock on each.
+// - `set_link`, `set_delay`, `command`, `receive` and `send` fail with Overtaken exactly if their
+//   session isn't the slot's, in number and tag. That test is part of the operation.
+// - An operation that fails does nothing else. Nothing goes over the bus, and nothing changes.
 pub port Slot {
   abilities() readonly -> Abilities
   has_card() -> Bool
@@ -93,20 +102,22 @@ pub port Slot {
   // What the latest `power_cycle` was given.
   session() readonly -> Session
 
-  set_link(link: Link)
-  set_delay(delay: Size)
+  set_link(session: Session, link: Link) fails Overtaken
+  set_delay(session: Session, delay: Size) fails Overtaken
   pause(time: Duration)
 
   // A reply that's `:garbled` failed its checksum, but shows that the card heard the command. After
   // `:silent`, the card may or may not have heard it.
-  command(command: Command, argument: u32) -> answered(u32) | garbled | silent
+  command(session: Session, command: Command, argument: u32) -> answered(u32) | garbled | silent
+    fails Overtaken
 
   // Fills `block`, which has `block_size` bytes or the tuning pattern's 64, and returns the
   // checksum that came with it, or none if nothing came.
-  receive(edit block: [u8]) -> u32?
+  receive(session: Session, edit block: [u8]) -> u32? fails Overtaken
 
   // A block that's `:acknowledged` is only in the card's buffer, and can still be lost. One whose
   // acknowledgment is `:garbled` may still be stored. Only `:count` says what was.
-  send(block: [u8], checksum: u32) -> acknowledged | rejected | garbled | silent
+  send(session: Session, block: [u8], checksum: u32) -> acknowledged | rejected | garbled | silent
+    fails Overtaken
     require block.size == block_size
 }

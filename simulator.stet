@@ -4,7 +4,9 @@
 
 pub module
 
-import ./protocol { Abilities, Command, Link, Session, Slot, Voltage, Width, waking_link }
+import ./protocol {
+  Abilities, Command, Link, Overtaken, Session, Slot, Voltage, Width, waking_link,
+}
 import ./simulation/card
 import ./simulation/eye
 
@@ -89,6 +91,11 @@ fn SimulatedSlot.remove_card(edit self) {
   if @card.take() is some(taken) { @removed.push(taken) }
 }
 
+// An operation that's refused never gets to the bus, so it takes no time and uses up no event.
+fn SimulatedSlot.check_session(self, session: Session) {
+  if session != @latest_session { fail Overtaken {} }
+}
+
 // Applies the events that are due, counts the operation's time, and returns its noise.
 fn SimulatedSlot.begin_operation(edit self, clocks: Int) -> Noise? {
   if @events.swap_remove(@operations) is some(due) {
@@ -132,7 +139,8 @@ pub SimulatedSlot is Slot {
     @latest_session = session
   }
 
-  fn set_link(edit self, link: Link) {
+  fn set_link(edit self, session: Session, link: Link) {
+    @check_session(session)
     if not @features.voltages.has(link.voltage) or not @features.widths.has(link.width) {
       panic("the slot doesn't have that voltage or width")
     }
@@ -141,12 +149,14 @@ pub SimulatedSlot is Slot {
     @link = link
   }
 
-  fn set_delay(edit self, delay: Size) {
+  fn set_delay(edit self, session: Session, delay: Size) {
+    @check_session(session)
     if delay >= @features.delay_count { panic("the slot doesn't have that delay") }
     @delay = delay
   }
 
-  fn command(edit self, command: Command, argument: u32) -> Slot.command {
+  fn command(edit self, session: Session, command: Command, argument: u32) -> Slot.command {
+    @check_session(session)
     noise = @begin_operation(clocks_per_command)
     if noise is some(:lost_out | :damaged_out) { return :silent }
     now = @elapsed()
@@ -158,7 +168,8 @@ pub SimulatedSlot is Slot {
     if @samples_well(noise) { :answered(reply) } else { :garbled }
   }
 
-  fn receive(edit self, edit block: [u8]) -> u32? {
+  fn receive(edit self, session: Session, edit block: [u8]) -> u32? {
+    @check_session(session)
     noise = @begin_operation(@block_clocks(block))
     edit inserted = try @card
     if not inserted.is_linked_at(@link) { return none }
@@ -168,7 +179,8 @@ pub SimulatedSlot is Slot {
     checksum
   }
 
-  fn send(edit self, block: [u8], checksum: u32) -> Slot.send {
+  fn send(edit self, session: Session, block: [u8], checksum: u32) -> Slot.send {
+    @check_session(session)
     noise = @begin_operation(@block_clocks(block))
     if noise == :lost_out { return :silent }
     edit inserted = @card else return :silent

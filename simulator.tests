@@ -1,16 +1,19 @@
 import ./protocol { tuning_pattern }
 
+// A slot has this one until its first power cycle.
+const first_session: Session = Session {}
+
 // Returns a slot whose card is configured and at full speed.
 fn running(eye: Eye) -> SimulatedSlot {
   var slot = SimulatedSlot(Abilities { voltages: [:v3_3], widths: [:one], delay_count: 16 })
   slot.apply(:insert(SimulatedCard(Model { ..Model.typical(:first, 7), eye })))
   with Slot = edit slot {
-    _ = Slot.command(:wake, 0)
+    _ = Slot.command(first_session, :wake, 0)
     Slot.pause(1s)
-    _ = Slot.command(:start_up, 0)
-    _ = Slot.command(:configure, 0x101)
-    Slot.set_link(Link { ..waking_link, kilohertz: 25_000 })
-    Slot.set_delay(8)
+    _ = Slot.command(first_session, :start_up, 0)
+    _ = Slot.command(first_session, :configure, 0x101)
+    Slot.set_link(first_session, Link { ..waking_link, kilohertz: 25_000 })
+    Slot.set_delay(first_session, 8)
   }
 
   slot
@@ -22,8 +25,10 @@ fn picture(eye: Eye, celsius: i16) -> Text {
   slot.apply(:warm_to(celsius))
   with Slot = edit slot {
     for delay in 0..16 {
-      Slot.set_delay(delay)
-      readable = List.filled_by(3, _ => Slot.command(:serial, 0)).count(it => it is :answered(7))
+      Slot.set_delay(first_session, delay)
+      readable = List
+        .filled_by(3, _ => Slot.command(first_session, :serial, 0))
+        .count(it => it is :answered(7))
       marks.add(match readable {
         0 => "."
         3 => "#"
@@ -47,7 +52,10 @@ test "noise spoils just the operation that it's scheduled for" {
     each((Noise.lost_out, Slot.command.silent), (:lost_back, :silent), (:damaged_back, :garbled))
   var slot = running(Eye {})
   slot.schedule(1, :noise(noise))
-  replies = with Slot = edit slot { List.filled_by(3, _ => Slot.command(:serial, 0)) }
+  replies = with Slot = edit slot {
+    List.filled_by(3, _ => Slot.command(first_session, :serial, 0))
+  }
+
   expect replies == [:answered(7), spoiled, :answered(7)]
 }
 
@@ -55,9 +63,9 @@ test "a block that's sampled badly arrives damaged" {
   var slot = running(Eye {}), block = [u8(0); 64]
   delay = each(0, 8)
   with Slot = edit slot {
-    Slot.set_delay(delay)
-    _ = Slot.command(:pattern, 0)
-    expect Slot.receive(edit block) is not none
+    Slot.set_delay(first_session, delay)
+    _ = Slot.command(first_session, :pattern, 0)
+    expect Slot.receive(first_session, edit block) is not none
   }
 
   expect (block[..] == tuning_pattern[..]) == (delay == 8)
@@ -67,7 +75,7 @@ test "a card that's put in is asleep, even if it was awake when it was taken out
   var slot = running(Eye {})
   slot.apply(:remove)
   slot.apply(:insert(slot.removed[0]))
-  expect (with Slot = edit slot { Slot.command(:serial, 0) }) == :silent
+  expect (with Slot = edit slot { Slot.command(first_session, :serial, 0) }) == :silent
 }
 
 test "a pause of any length is counted" (time: Duration) {

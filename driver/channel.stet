@@ -1,5 +1,5 @@
 // Gets commands through to a configured card, despite noise and drift.
-import ../protocol { Command, DelayCount, Slot }
+import ../protocol { Command, DelayCount, Session, Slot }
 import ./polling
 import ./problem { Problem }
 import ./silence
@@ -10,6 +10,7 @@ const max_garbled_replies = 16
 const storing_pauses: List<Duration> = polling.pauses(shortest: 100us, limit: 2s)
 
 pub unique type Channel {
+  pub readonly session: Session,
   pub readonly delay_count: DelayCount,
   pub readonly window: Window,
   pub readonly tunings: Size,
@@ -19,7 +20,7 @@ pub unique type Channel {
     @delay_count == old @delay_count and @keeps_track_of_delay(old self)
   }
   claim every method {
-    before Slot.command(command, _) { command is not (:read | :write) }
+    before Slot.command(_, command, _) { command is not (:read | :write) }
   }
 
 // Whether the latest delay that was set is the middle of this window, which the latest tuning
@@ -27,7 +28,7 @@ pub unique type Channel {
 pub spec fn is_tuned_to(window: Window) -> Bool {
   last tuning.tune returned found
     and found == window
-    and last Slot.set_delay(delay) returned _
+    and last Slot.set_delay(_, delay) returned _
     and delay == window.middle
 }
 
@@ -51,11 +52,11 @@ pub spec fn is_delay_tuned(earlier: Channel) -> Bool {
   }
 }
 
-pub fn Channel.open(delay_count: DelayCount) -> Channel {
+pub fn Channel.open(session: Session, delay_count: DelayCount) -> Channel {
   claim if succeeds { is_tuned_to(result.window) and not result.needs_tuning }
-  claim before tuning.tune(count) { count == delay_count }
+  claim before tuning.tune(_, count) { count == delay_count }
 
-  Channel { delay_count, window: tuning.tune(delay_count), tunings: 1 }
+  Channel { session, delay_count, window: tuning.tune(session, delay_count), tunings: 1 }
 }
 
 // Repeats a command until it's answered, so it mustn't be one that starts a transfer.
@@ -69,7 +70,7 @@ pub fn Channel.ask(edit self, command: Command, argument: u32 = 0) -> u32 {
     invariant @delay_count == old @delay_count and @keeps_track_of_delay(old self)
     invariant old @needs_tuning or not @needs_tuning
 
-    match Slot.command(command, argument) {
+    match Slot.command(@session, command, argument) {
       :answered(answer) => return answer
       :silent => {
         silences += 1
@@ -114,10 +115,10 @@ pub fn Channel.settle(edit self) {
 }
 
 fn Channel.tune(edit self) {
-  claim before tuning.tune(count) { count == old @delay_count }
+  claim before tuning.tune(_, count) { count == old @delay_count }
 
   @needs_tuning = true  // A tuning that fails leaves the delay anywhere.
-  @window = tuning.tune(@delay_count)
+  @window = tuning.tune(@session, @delay_count)
   @needs_tuning = false
   @tunings += 1
 }

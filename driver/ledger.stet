@@ -90,16 +90,16 @@ pub fn Ledger.begin(
     @flow == direction
       and @first_block == block
       and @blocks_moved == 0
-      and last Slot.command(command, offset) returned :answered(_)
+      and last Slot.command(_, command, offset) returned :answered(_)
       and command == (if direction == :read { Command.read } else { Command.write })
       and offset == address.offset
   }
 
   claim if succeeds and address.page is some(page) {
-    Slot.command(:set_page, page) returned :answered(_)
+    Slot.command(_, :set_page, page) returned :answered(_)
   }
 
-  claim before Slot.command(command, page) { command != :set_page or address.page == page }
+  claim before Slot.command(_, command, page) { command != :set_page or address.page == page }
 
   // Each write has a number of its own, so that no other's count is taken for it.
   claim @is_count_owed == (@flow == :write)
@@ -114,7 +114,7 @@ pub fn Ledger.begin(
   @flow = none
   start = address_of(addressing, block)
   if start.page is some(page) { _ = channel.ask(:set_page, page) }
-  match Slot.command(direction.command, start.offset) {
+  match Slot.command(channel.session, direction.command, start.offset) {
     :answered(_) => {
       (@flow, @first_block, @blocks_moved) = (direction, block, 0)
       if direction == :write {
@@ -131,14 +131,17 @@ pub fn Ledger.begin(
 pub fn Ledger.receive(edit self, edit channel: Channel, edit block: [u8]) -> ProofOnly<Receipt>? {
   proved require @flow == :read and not channel.needs_tuning
 
-  claim Slot.receive.calls.size == 1
-  claim every Slot.receive(arrived) returned checksum {
-    block == arrived
+  claim Slot.receive.calls.size == 1 and fails == (Slot.receive failed _)
+  claim every Slot.receive(_, arrived) returned checksum {
+    succeeds
+      and block == arrived
       and (result is not none) == (checksum == crc.crc32c(0, arrived))
       and channel.needs_tuning == (checksum is not none and result is none)
   }
 
-  claim if result is some(receipt) {
+  claim if fails {
+    identical(self, old self) and identical(channel, old channel)
+  } else if result is some(receipt) {
     receipt.direction == :read
       and receipt.block == @first_block + old @blocks_moved
       and receipt.data == block
@@ -148,7 +151,7 @@ pub fn Ledger.receive(edit self, edit channel: Channel, edit block: [u8]) -> Pro
     @flow is none
   }
 
-  checksum = Slot.receive(edit block)
+  checksum = Slot.receive(channel.session, edit block)
   if checksum != crc.crc32c(0, block) {
     if checksum is not none { channel.note_checksum_error() }
     @flow = none
@@ -174,8 +177,8 @@ pub fn Ledger.send(edit self, edit channel: Channel, block: [u8]) -> ProofOnly<R
   require block.size == block_size
   proved require @flow == :write and not channel.needs_tuning
 
-  claim Slot.send.calls.size == 1
-  claim every Slot.send(sent, checksum) returned reply {
+  claim Slot.send.calls.size == 1 and fails == (Slot.send failed _)
+  claim every Slot.send(_, sent, checksum) returned reply {
     sent == block
       and checksum == crc.crc32c(0, block)
       and (@flow == :write) == (reply == :acknowledged)
@@ -183,13 +186,17 @@ pub fn Ledger.send(edit self, edit channel: Channel, block: [u8]) -> ProofOnly<R
       and @blocks_moved == old @blocks_moved + if reply == :rejected { 0 } else { 1 }
   }
 
-  claim result.direction == :write
-    and result.transfer == @transfer
-    and result.block == @first_block + old @blocks_moved
-    and result.data == block
+  claim if fails {
+    identical(self, old self) and identical(channel, old channel)
+  } else {
+    result.direction == :write
+      and result.transfer == @transfer
+      and result.block == @first_block + old @blocks_moved
+      and result.data == block
+  }
 
   spec number = @first_block + @blocks_moved
-  reply = Slot.send(block, crc.crc32c(0, block))
+  reply = Slot.send(channel.session, block, crc.crc32c(0, block))
   if reply is not :rejected { @blocks_moved += 1 }
   if reply is :rejected | :garbled { channel.note_checksum_error() }
   if reply is not :acknowledged { @flow = none }
@@ -208,15 +215,15 @@ pub fn Ledger.finish(edit self, edit channel: Channel) -> Count? {
 
   // The count is what the card has just answered, after it said that it had finished storing.
   claim if succeeds and result is some(count) {
-    last Slot.command(command, _) returned :answered(stored)
+    last Slot.command(_, command, _) returned :answered(stored)
       and command == :count
       and stored <= @blocks_moved
       and count.transfer == @transfer
       and count.end == @first_block + stored
   }
 
-  claim before Slot.command(command, _) {
-    command != :count or Slot.command(:stop, _) returned :answered(0)
+  claim before Slot.command(_, command, _) {
+    command != :count or Slot.command(_, :stop, _) returned :answered(0)
   }
 
   @flow = none

@@ -138,8 +138,9 @@ internal fn send_rest(edit ledger: Ledger, edit channel: Channel, edit request: 
   claim request.continues(old request)
   claim channel.window == old channel.window and (ledger.flow is none or not channel.needs_tuning)
 
-  // Every block that it sends awaits this transfer's count.
-  claim request.transfer == ledger.transfer and request.blocks_uncounted == Slot.send.calls.size
+  // Every block that it sends awaits this transfer's count. One that the slot refused wasn't sent.
+  claim request.transfer == ledger.transfer
+    and request.blocks_uncounted == Slot.send.calls.size - if fails { 1 } else { 0 }
 
   request.transfer = ledger.transfer
   while request.blocks_uncounted < request.blocks_left() and ledger.flow is not none {

@@ -1,5 +1,5 @@
 // What it means when a card doesn't answer.
-import ../protocol { Command, Slot }
+import ../protocol { Command, Session, Slot }
 import ./problem { Problem }
 
 // Noise can swallow a command, so one silence doesn't mean that the card ignores it. Noise
@@ -7,16 +7,25 @@ import ./problem { Problem }
 pub const tries_per_command = 16
 pub const retry_gap = 100us
 
-pub fn is_ignored(command: Command) -> Bool {
+pub fn is_ignored(session: Session, command: Command) -> Bool {
   for _ in 0..tries_per_command {
-    if Slot.command(command, 0) is not :silent { return false }
+    if Slot.command(session, command, 0) is not :silent { return false }
     Slot.pause(retry_gap)
   }
 
   true
 }
 
-// Says why a card that was awake now ignores everything.
+// Whether the slot has refused an operation, because a later mount has restarted the card.
+pub spec fn is_refused() -> Bool {
+  Slot.set_link failed _
+    or Slot.set_delay failed _
+    or Slot.command failed _
+    or Slot.receive failed _
+    or Slot.send failed _
+}
+
+// Says why a card that was awake now ignores everything, or is out of this session's reach.
 pub fn why_silent() -> Problem {
   if Slot.has_card() { :card_changed } else { :no_card }
 }

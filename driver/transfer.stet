@@ -38,7 +38,7 @@ pub fn run(edit ledger: Ledger, edit channel: Channel, edit requests: [Request])
 
   // Card.run's rules on the delay are repeated here and below, which keeps their proofs short.
   claim channel.keeps_track_of_delay(old channel)
-  claim before Slot.send(_, _) { is_delay_tuned(old channel) }
+  claim before Slot.send(_, _, _) { is_delay_tuned(old channel) }
   claim before Ledger.receive(_, _, _) { is_delay_tuned(old channel) }
   claim never fails :wrong_card
   claim if succeeds {
@@ -109,7 +109,7 @@ fn transfer_once(edit ledger: Ledger, edit channel: Channel, edit requests: [Req
   claim if succeeds { is_ready(ledger, channel, requests) }
 
   claim channel.keeps_track_of_delay(old channel)
-  claim before Slot.send(_, _) { is_delay_tuned(old channel) }
+  claim before Slot.send(_, _, _) { is_delay_tuned(old channel) }
   claim before Ledger.receive(_, _, _) { is_delay_tuned(old channel) }
   claim never fails :wrong_card
 
@@ -167,7 +167,7 @@ fn move_blocks(edit ledger: Ledger, edit channel: Channel, edit requests: [Reque
   claim channel.window == old channel.window
     and (channel.needs_tuning or not old channel.needs_tuning)
   claim await_latest_count(requests, ledger)
-  claim result <= requests.size and are_counted(requests[result..])
+  claim if succeeds { result <= requests.size and are_counted(requests[result..]) }
   claim all_continue(requests, old requests)
 
   for at in 0..requests.size {

@@ -1,4 +1,3 @@
-import ../protocol { Session }
 import ../simulator { Eye, Model, SimulatedSlot }
 import ./handshake
 
@@ -10,7 +9,7 @@ fn configured(eye: Eye) -> SimulatedSlot {
 }
 
 fn tune_in(edit slot: SimulatedSlot) -> Window {
-  with Slot = edit slot { tune(64) }
+  with Slot = edit slot { tune(Slot.session(), 64) }
 }
 
 test "the delay lands on the eye's center, wherever that is, and not on its edges or its echo" {
@@ -33,7 +32,11 @@ test "a tuning makes three sweeps, and no more" {
   // With only one delay to try, a sweep that fails takes one operation.
   for sweep in 0..spoiled { slot.schedule(sweep, :noise(:lost_out)) }
   with Slot = edit slot {
-    if spoiled < 3 { expect tune(1) succeeds } else { expect tune(1) fails :no_window }
+    if spoiled < 3 {
+      expect tune(Slot.session(), 1) succeeds
+    } else {
+      expect tune(Slot.session(), 1) fails :no_window
+    }
   }
 }
 
@@ -45,13 +48,13 @@ type Spoiler { flaw: Flaw, spoiled_trial: Int, delay: Size = 0, trials: Int = 0 
 Spoiler is Slot {
   forward abilities, has_card, power_cycle, session, set_link, pause, command, send
 
-  fn set_delay(edit self, delay: Size) {
+  fn set_delay(edit self, session: Session, delay: Size) {
     (@delay, @trials) = (delay, 0)
-    Slot.set_delay(delay)
+    Slot.set_delay(session, delay)
   }
 
-  fn receive(edit self, edit block: [u8]) -> u32? {
-    checksum = try Slot.receive(edit block)
+  fn receive(edit self, session: Session, edit block: [u8]) -> u32? {
+    checksum = try Slot.receive(session, edit block)
     @trials += 1
     if @delay != 21 or @trials != @spoiled_trial { return checksum }
     match @flaw {
@@ -70,7 +73,7 @@ Spoiler is Slot {
 test "a delay passes only if it reads the pattern and its checksum 8 times in a row" {
   var slot = configured(Eye {})
   var spoiler = Spoiler { flaw: each(Flaw.all), spoiled_trial: each(1..=9) }
-  found = with Slot = edit slot, Slot = edit spoiler { tune(64) }
+  found = with Slot = edit slot, Slot = edit spoiler { tune(Slot.session(), 64) }
   expect (found.start, found.width) == if spoiler.spoiled_trial <= 8 { (22, 22) } else { (21, 23) }
 }
 

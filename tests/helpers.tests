@@ -1,6 +1,6 @@
 import random
 import ../cardhost { Card, Request }
-import ../protocol { Command, Generation, Slot }
+import ../protocol { Command, Generation, Session, Slot }
 import ../simulator { Event, Model, SimulatedCard, SimulatedSlot }
 
 pub fn slot_with(generation: Generation) -> SimulatedSlot {
@@ -53,8 +53,8 @@ pub data Tamper { command_to_change: Command, reply: Slot.command }
 pub Tamper is Slot {
   forward abilities, has_card, power_cycle, session, set_link, set_delay, pause, receive, send
 
-  fn command(self, command: Command, argument: u32) -> Slot.command {
-    reply = Slot.command(command, argument)
+  fn command(self, session: Session, command: Command, argument: u32) -> Slot.command {
+    reply = Slot.command(session, command, argument)
     if command == @command_to_change { @reply } else { reply }
   }
 }
@@ -65,8 +65,8 @@ pub data Tap { starts: List<(Command, u32)> = [] }
 pub Tap is Slot {
   forward abilities, has_card, power_cycle, session, set_link, set_delay, pause, receive, send
 
-  fn command(edit self, command: Command, argument: u32) -> Slot.command {
+  fn command(edit self, session: Session, command: Command, argument: u32) -> Slot.command {
     if command is :read | :write { @starts.push((command, argument)) }
-    Slot.command(command, argument)
+    Slot.command(session, command, argument)
   }
 }

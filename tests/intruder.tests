@@ -76,28 +76,28 @@ pub Intruder is Slot {
     with Slot = edit @slot { Slot.power_cycle(session) }
   }
 
-  fn set_link(edit self, link: Link) {
+  fn set_link(edit self, session: Session, link: Link) {
     @before_call(is_on_bus: false)
-    with Slot = edit @slot { Slot.set_link(link) }
+    with Slot = edit @slot { Slot.set_link(session, link) }
   }
 
-  fn set_delay(edit self, delay: Size) {
+  fn set_delay(edit self, session: Session, delay: Size) {
     @before_call(is_on_bus: false)
-    with Slot = edit @slot { Slot.set_delay(delay) }
+    with Slot = edit @slot { Slot.set_delay(session, delay) }
   }
 
-  fn command(edit self, command: Command, argument: u32) -> Slot.command {
+  fn command(edit self, session: Session, command: Command, argument: u32) -> Slot.command {
     @before_call(is_on_bus: true)
-    with Slot = edit @slot { Slot.command(command, argument) }
+    with Slot = edit @slot { Slot.command(session, command, argument) }
   }
 
-  fn receive(edit self, edit block: [u8]) -> u32? {
+  fn receive(edit self, session: Session, edit block: [u8]) -> u32? {
     @before_call(is_on_bus: true)
-    with Slot = edit @slot { Slot.receive(edit block) }
+    with Slot = edit @slot { Slot.receive(session, edit block) }
   }
 
-  fn send(edit self, block: [u8], checksum: u32) -> Slot.send {
+  fn send(edit self, session: Session, block: [u8], checksum: u32) -> Slot.send {
     @before_call(is_on_bus: true)
-    with Slot = edit @slot { Slot.send(block, checksum) }
+    with Slot = edit @slot { Slot.send(session, block, checksum) }
   }
 }

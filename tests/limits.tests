@@ -1,6 +1,6 @@
 // Tries each limit in NOTES.md on both sides.
 import ../cardhost { Problem }
-import ../protocol { Command, Slot }
+import ../protocol { Command, Session, Slot }
 import ../simulator { Eye, Model, SimulatedSlot }
 import ./helpers { blocks, card_in, mount_in, slot_with, write_in }
 
@@ -16,8 +16,8 @@ Script is Slot {
     Slot.pause(time)
   }
 
-  fn command(edit self, command: Command, argument: u32) -> Slot.command {
-    reply = Slot.command(command, argument)
+  fn command(edit self, session: Session, command: Command, argument: u32) -> Slot.command {
+    reply = Slot.command(session, command, argument)
     if command != @command_to_change or @replies.is_empty() { return reply }
     @replies.remove(0) else reply
   }

@@ -144,7 +144,7 @@ test "in a storm, with runs taken in any order, what's done is on the card and w
 
     // This takes the bus past the end of the burst, without the driver.
     with Slot = edit slot {
-      for _ in 0..100 { _ = Slot.command(:probe_second, 0) }
+      for _ in 0..100 { _ = Slot.command(Slot.session(), :probe_second, 0) }
     }
   }
 

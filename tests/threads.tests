@@ -1,7 +1,7 @@
 // Threads share a slot that has a lock on each of its operations.
 import cores
 import ../cardhost { Mount }
-import ../protocol { Abilities, Command, Link, Session, Slot }
+import ../protocol { Abilities, Command, Link, Overtaken, Session, Slot }
 import ../simulator { Event, Eye, Model, SimulatedCard, SimulatedSlot }
 import ./helpers { blocks, card_in, stored_on }
 
@@ -32,28 +32,29 @@ SharedSlot is Slot {
     with Slot = edit @slot { Slot.power_cycle(session) }
   }
 
-  fn set_link(edit self, link: Link) {
-    with Slot = edit @slot { Slot.set_link(link) }
+  fn set_link(edit self, session: Session, link: Link) fails Overtaken {
+    with Slot = edit @slot { Slot.set_link(session, link) }
   }
 
-  fn set_delay(edit self, delay: Size) {
-    with Slot = edit @slot { Slot.set_delay(delay) }
+  fn set_delay(edit self, session: Session, delay: Size) fails Overtaken {
+    with Slot = edit @slot { Slot.set_delay(session, delay) }
   }
 
   fn pause(edit self, time: Duration) {
     with Slot = edit @slot { Slot.pause(time) }
   }
 
-  fn command(edit self, command: Command, argument: u32) -> Slot.command {
-    with Slot = edit @slot { Slot.command(command, argument) }
+  fn command(edit self, session: Session, command: Command, argument: u32) -> Slot.command
+      fails Overtaken {
+    with Slot = edit @slot { Slot.command(session, command, argument) }
   }
 
-  fn receive(edit self, edit block: [u8]) -> u32? {
-    with Slot = edit @slot { Slot.receive(edit block) }
+  fn receive(edit self, session: Session, edit block: [u8]) -> u32? fails Overtaken {
+    with Slot = edit @slot { Slot.receive(session, edit block) }
   }
 
-  fn send(edit self, block: [u8], checksum: u32) -> Slot.send {
-    with Slot = edit @slot { Slot.send(block, checksum) }
+  fn send(edit self, session: Session, block: [u8], checksum: u32) -> Slot.send fails Overtaken {
+    with Slot = edit @slot { Slot.send(session, block, checksum) }
   }
 }
 

@@ -1,6 +1,6 @@
 // However bad the bus is, a slow card gets all of its time, and a stuck one not much more.
 import ../cardhost
-import ../protocol { Abilities, Command, Generation, Slot }
+import ../protocol { Abilities, Command, Generation, Session, Slot }
 import ../simulator { Model, SimulatedCard, SimulatedSlot }
 import ./helpers { blocks, mount_in, write_in }
 
@@ -12,8 +12,8 @@ Flicker is Slot {
   forward abilities, has_card, power_cycle, session, set_link, set_delay, pause, receive, send
 
   // After the spoiled replies, one gets through.
-  fn command(edit self, command: Command, argument: u32) -> Slot.command {
-    reply = Slot.command(command, argument)
+  fn command(edit self, session: Session, command: Command, argument: u32) -> Slot.command {
+    reply = Slot.command(session, command, argument)
     if command != @command_to_change { return reply }
     flaw = @spoiled.get(@replies % (@spoiled.size + 1))
     @replies += 1
