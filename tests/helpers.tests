@@ -70,3 +70,11 @@ pub Tap is Slot {
     Slot.command(session, command, argument)
   }
 }
+
+// A device whose random bytes are the same at every draw.
+pub data StuckRandom {}
+
+pub StuckRandom is Random {
+  fn below(self, _n: Int) -> Int { 0 }
+  fn bytes(self, n: Int) -> List<u8> { List.filled(n, u8(0)) }
+}

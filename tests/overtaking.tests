@@ -3,7 +3,8 @@ import ../cardhost { Card, Identity, Problem, Request }
 import ../protocol { Abilities, Generation, Slot }
 import ../simulator { Event, Eye, Model, Noise, SimulatedCard, SimulatedSlot }
 import ./helpers {
-  blocks, card_in, insertion, mount_in, read_in, run_in, slot_with, stored_on, write_in,
+  StuckRandom, blocks, card_in, insertion, mount_in, read_in, run_in, slot_with, stored_on,
+  write_in,
 }
 import ./intruder { Intruder }
 
@@ -143,6 +144,10 @@ fn overtake_a_mount_everywhere() {
 
 test "of two mounts that overlap, only one gives a Card that works, and it's the replacement's" {
   overtake_a_mount_everywhere()
+}
+
+test "two mounts that overlap are told apart even if every draw of random bytes is alike" {
+  with Random = StuckRandom {} { overtake_a_mount_everywhere() }
 }
 
 type Start = Int where 0 <= it < 8
