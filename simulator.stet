@@ -134,6 +134,9 @@ pub SimulatedSlot is Slot {
   fn pause(edit self, time: Duration) { @paused += time }
 
   fn power_cycle(edit self, session: Session) {
+    // Its numbers only count up, so no two mounts get the same one, whatever their tags are.
+    claim if succeeds { @latest_session.number == old @latest_session.number +% 1 }
+
     @apply(:brown_out)
     @link = waking_link
     @latest_session = session

@@ -3,7 +3,7 @@ import cores
 import ../cardhost { Mount }
 import ../protocol { Abilities, Command, Link, Overtaken, Session, Slot }
 import ../simulator { Event, Eye, Model, SimulatedCard, SimulatedSlot }
-import ./helpers { blocks, card_in, stored_on }
+import ./helpers { StuckRandom, blocks, card_in, stored_on }
 
 port Owner {
   look() -> SimulatedSlot
@@ -113,7 +113,7 @@ fn race_to_write(thread: Int) -> (Mount, Bool)? {
   (card.mount(), true)
 }
 
-test "in any order, threads that don't hold the slot only write to the cards that they mounted" {
+fn race_three_threads() {
   var slot = SimulatedSlot(Abilities { voltages: [:v3_3], widths: [:one], delay_count: 1 })
   slot.apply(quick_card(0))
   slot.schedule(each(10, 32, 60), quick_card(1))
@@ -138,4 +138,12 @@ test "in any order, threads that don't hold the slot only write to the cards tha
       else panic("there isn't exactly one Card with the slot's session")
     expect is_written or last_mount.identity.serial == 0
   }
+}
+
+test "in any order, threads that don't hold the slot only write to the cards that they mounted" {
+  race_three_threads()
+}
+
+test "threads that race are told apart even if every draw of random bytes is alike" {
+  with Random = StuckRandom {} { race_three_threads() }
 }
