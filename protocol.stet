@@ -80,7 +80,7 @@ pub type Tag = [u8; 16]
 // is random, from those of other slots. A slot starts with the default.
 pub data Session { number: u64 = 0, tag: Tag = [0; 16] }
 
-// A slot's refusal of an operation, because a later mount has restarted the card.
+// A slot's refusal of an operation, because another mount has restarted the card since.
 pub data Overtaken {}
 
 // The controller of one card slot. Each operation returns when it's done, or when the card has had
@@ -91,15 +91,17 @@ pub data Overtaken {}
 // - Each operation but `pause` happens whole, as it would with a lock on each.
 // - `set_link`, `set_delay`, `command`, `receive` and `send` fail with Overtaken exactly if their
 //   session isn't the slot's, in number and tag. That test is part of the operation.
+// - `power_cycle` fails with Overtaken exactly if its session's number isn't the slot's plus one,
+//   wrapping around. That's part of the operation too, so two mounts can't take the same number.
 // - An operation that fails does nothing else. Nothing goes over the bus, and nothing changes.
 pub port Slot {
   abilities() readonly -> Abilities
   has_card() -> Bool
 
   // Turns the card off and on, goes back to `waking_link`, and remembers the session.
-  power_cycle(session: Session)
+  power_cycle(session: Session) fails Overtaken
 
-  // What the latest `power_cycle` was given.
+  // The slot's session, which is that of the latest `power_cycle` to succeed.
   session() readonly -> Session
 
   set_link(session: Session, link: Link) fails Overtaken

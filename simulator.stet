@@ -137,6 +137,7 @@ pub SimulatedSlot is Slot {
     // Its numbers only count up, so no two mounts get the same one, whatever their tags are.
     claim if succeeds { @latest_session.number == old @latest_session.number +% 1 }
 
+    if session.number != @latest_session.number +% 1 { fail Overtaken {} }
     @apply(:brown_out)
     @link = waking_link
     @latest_session = session

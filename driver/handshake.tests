@@ -1,7 +1,9 @@
 import ../simulator { Model, SimulatedCard, SimulatedSlot }
 
 fn shake(edit slot: SimulatedSlot) -> (Identity, Link) {
-  with Slot = edit slot { shake_hands(Slot.abilities(), Session {}) }
+  with Slot = edit slot {
+    shake_hands(Slot.abilities(), Session { number: Slot.session().number + 1 })
+  }
 }
 
 fn shake_with(model: Model) -> (Identity, Link) {

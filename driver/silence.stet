@@ -16,9 +16,10 @@ pub fn is_ignored(session: Session, command: Command) -> Bool {
   true
 }
 
-// Whether the slot has refused an operation, because a later mount has restarted the card.
+// Whether the slot has refused an operation, because another mount has restarted the card since.
 pub spec fn is_refused() -> Bool {
-  Slot.set_link failed _
+  Slot.power_cycle failed _
+    or Slot.set_link failed _
     or Slot.set_delay failed _
     or Slot.command failed _
     or Slot.receive failed _

@@ -4,7 +4,10 @@ import ./handshake
 // The slot has 64 delays, so delay n samples at phase 4 n.
 fn configured(eye: Eye) -> SimulatedSlot {
   var slot = SimulatedSlot.holding(Model { ..Model.typical(:second, 7), eye })
-  with Slot = edit slot { _ = handshake.shake_hands(Slot.abilities(), Session {}) }
+  with Slot = edit slot {
+    _ = handshake.shake_hands(Slot.abilities(), Session { number: 1 })
+  }
+
   slot
 }
 

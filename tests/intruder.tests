@@ -50,8 +50,8 @@ pub fn Intruder.is_undisturbed(self) -> Bool {
     and @slot.delay == left.delay
 }
 
-// The two `readonly` operations can't let it in. They come first in a mount or a run, where it
-// would be just an earlier mount.
+// The two `readonly` operations can't let it in. They come first in a run, or in a try of a
+// mount, where it would be just an earlier mount.
 pub Intruder is Slot {
   fn abilities(self) -> Abilities {
     with Slot = copy @slot { Slot.abilities() }

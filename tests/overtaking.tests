@@ -121,14 +121,14 @@ test "a write that's cut off by a mount of the empty slot finds no card" {
 
 // Mounts a card, and has its replacement mounted in full before each of that mount's calls in turn.
 fn overtake_a_mount_everywhere() {
-  var alone = Intruder { slot: slot_with(:second), cue: :no_cue }
+  // 16 lost commands make it start over, so it's also overtaken between two of its tries.
+  var slot = slot_with(:second)
+  for at in 0..each(0, 16) { slot.schedule(at, :noise(:lost_out)) }
+
+  var alone = Intruder { slot, cue: :no_cue }
   _ = mount_with(edit alone)
   for at in 0..alone.calls {
-    var intruder = Intruder {
-      slot: slot_with(:second),
-      cue: :after_calls(at),
-      swap: insertion(:third, 9),
-    }
+    var intruder = Intruder { slot, cue: :after_calls(at), swap: insertion(:third, 9) }
 
     var cards = List<Card>(), writers = List<Identity>()
     cards.push(mount_with(edit intruder)) catch :card_changed {}
@@ -233,8 +233,7 @@ test "wherever a mount cuts off another, that one fails and leaves the slot alon
   var alone = Intruder { slot: small_slot_with(generation), cue: :no_cue }
   _ = mount_with(edit alone)
 
-  // Its first call restarts the card, so before that, it's the later of the two.
-  for at in 1..alone.calls {
+  for at in 0..alone.calls {
     var intruder = Intruder {
       slot: small_slot_with(generation),
       cue: :after_calls(at),

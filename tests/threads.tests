@@ -28,7 +28,7 @@ SharedSlot is Slot {
     with Slot = edit @slot { Slot.has_card() }
   }
 
-  fn power_cycle(edit self, session: Session) {
+  fn power_cycle(edit self, session: Session) fails Overtaken {
     with Slot = edit @slot { Slot.power_cycle(session) }
   }
 
