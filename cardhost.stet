@@ -11,7 +11,7 @@ import ./driver/handshake { is_offered }
 import ./driver/ledger { Ledger }
 import ./driver/problem
 import ./driver/request
-import ./driver/silence
+import ./driver/silence { is_refused }
 import ./driver/transfer
 import ./driver/tuning
 import ./driver/window
@@ -58,6 +58,11 @@ spec fn is_linked_at(link: Link) -> Bool {
     and after Slot.power_cycle(_) returned _ { Slot.set_link called }
 }
 
+// Whether the latest power cycle succeeded, and had this session.
+spec fn is_restarted_under(session: Session) -> Bool {
+  last Slot.power_cycle(latest) returned _ and latest == session
+}
+
 // Restarts whichever card is in the slot, identifies it, agrees on a link and tunes it.
 pub fn mount() -> Card fails Problem uses Slot, Random {
   // A card is only restarted under a new session, and the Card has the one that the slot now has.
@@ -73,8 +78,16 @@ pub fn mount() -> Card fails Problem uses Slot, Random {
     last Slot.power_cycle(session) returned _ and session == result.channel.session
   }
 
-  // No card is woken under an earlier Card's session, even by a mount that goes on to fail.
-  claim before Slot.command(_, _, _) { Slot.power_cycle returned _ }
+  // All that it does is under the session that it started, so the slot can tell it from another
+  // mount. No card is woken under an earlier Card's, even by a mount that goes on to fail.
+  claim before Slot.command(session, _, _) { is_restarted_under(session) }
+  claim before Slot.receive(session, _) { is_restarted_under(session) }
+  claim before Slot.set_link(session, _) { is_restarted_under(session) }
+  claim before Slot.set_delay(session, _) { is_restarted_under(session) }
+
+  // Once the slot has refused it, it leaves the card to the other mount, and fails.
+  claim before Slot.power_cycle(_) { not is_refused() }
+  claim if is_refused() { fails :card_changed or fails :no_card }
 
   claim if succeeds { channel.is_tuned_to(result.window()) }
 
@@ -97,7 +110,7 @@ pub fn mount() -> Card fails Problem uses Slot, Random {
   var tag: Tag = [0; 16]
   tag.copy_from(Random.bytes(16))
 
-  // To start over would cut off the later mount, whose Card may already be in use.
+  // To start over would cut off the other mount, whose Card may already be in use.
   mount_with_retries(tag) catch Overtaken(_) { fail silence.why_silent() }
 }
 
@@ -118,6 +131,11 @@ fn mount_with_retries(tag: Tag) -> Card {
 fn may_be_passing(problem: Problem) -> Bool { problem is :no_answer | :bad_answer | :card_changed }
 
 fn mount_once(tag: Tag) -> Card {
+  claim if is_refused() { fails Overtaken {} }
+  claim if succeeds {
+    is_restarted_under(result.channel.session) and is_linked_at(result.link)
+  }
+
   slot = Slot.abilities()
   session = Session { number: Slot.session().number +% 1, tag }
   (identity, link) = handshake.shake_hands(slot, session)
@@ -221,7 +239,14 @@ pub fn Card.run(edit self, edit requests: [Request]) fails Problem uses Slot {
   claim before Slot.command(_, _, _) { are_mine and is_in_session(old @channel.session) }
   claim (fails :wrong_card) == not are_mine
 
-  // A card that arrives after those checks is asleep, and stays so.
+  // All that it does is under this Card's session, so the slot can refuse it after a later mount.
+  claim before Slot.send(session, _, _) { session == old @channel.session }
+  claim before Slot.receive(session, _) { session == old @channel.session }
+  claim before Slot.command(session, _, _) { session == old @channel.session }
+  claim before Slot.set_delay(session, _) { session == old @channel.session }
+  claim if is_refused() { fails :card_changed or fails :no_card }
+
+  // A card that arrives after those checks is asleep, and stays so until it's mounted.
   claim before Slot.command(_, command, _) { command != :wake }
   claim never uses Slot.power_cycle
 
@@ -250,6 +275,8 @@ pub fn Card.run(edit self, edit requests: [Request]) fails Problem uses Slot {
 }
 
 fn Card.carry_out(edit self, edit requests: [Request]) {
+  claim if is_refused() { fails Overtaken {} }
+
   @channel.settle()  // A run that failed may have left a transfer open.
 
   // Nothing should have woken another card in this session, but asking costs little.

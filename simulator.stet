@@ -45,6 +45,7 @@ pub type SimulatedSlot {
   noise: Noise? = none,
   events: Map<Int, List<Event>> = Map(),  // By the operation that they come before.
 }
+  claim every method except [power_cycle] { @latest_session == old @latest_session }
 
 // Returns an empty slot at 25 °C. By default it has every voltage and width, and 64 delays.
 pub fn SimulatedSlot.new(
@@ -136,6 +137,8 @@ pub SimulatedSlot is Slot {
   fn power_cycle(edit self, session: Session) {
     // Its numbers only count up, so no two mounts get the same one, whatever their tags are.
     claim if succeeds { @latest_session.number == old @latest_session.number +% 1 }
+    claim fails == (session.number != old @latest_session.number +% 1)
+    claim if fails { identical(self, old self) } else { @latest_session == session }
 
     if session.number != @latest_session.number +% 1 { fail Overtaken {} }
     @apply(:brown_out)
@@ -144,6 +147,9 @@ pub SimulatedSlot is Slot {
   }
 
   fn set_link(edit self, session: Session, link: Link) {
+    claim fails == (session != old @latest_session)
+    claim if fails { identical(self, old self) }
+
     @check_session(session)
     if not @features.voltages.has(link.voltage) or not @features.widths.has(link.width) {
       panic("the slot doesn't have that voltage or width")
@@ -154,12 +160,18 @@ pub SimulatedSlot is Slot {
   }
 
   fn set_delay(edit self, session: Session, delay: Size) {
+    claim fails == (session != old @latest_session)
+    claim if fails { identical(self, old self) }
+
     @check_session(session)
     if delay >= @features.delay_count { panic("the slot doesn't have that delay") }
     @delay = delay
   }
 
   fn command(edit self, session: Session, command: Command, argument: u32) -> Slot.command {
+    claim fails == (session != old @latest_session)
+    claim if fails { identical(self, old self) }
+
     @check_session(session)
     noise = @begin_operation(clocks_per_command)
     if noise is some(:lost_out | :damaged_out) { return :silent }
@@ -173,6 +185,9 @@ pub SimulatedSlot is Slot {
   }
 
   fn receive(edit self, session: Session, edit block: [u8]) -> u32? {
+    claim fails == (session != old @latest_session)
+    claim if fails { identical(self, old self) and block == old block }
+
     @check_session(session)
     noise = @begin_operation(@block_clocks(block))
     edit inserted = try @card
@@ -184,6 +199,9 @@ pub SimulatedSlot is Slot {
   }
 
   fn send(edit self, session: Session, block: [u8], checksum: u32) -> Slot.send {
+    claim fails == (session != old @latest_session)
+    claim if fails { identical(self, old self) }
+
     @check_session(session)
     noise = @begin_operation(@block_clocks(block))
     if noise == :lost_out { return :silent }

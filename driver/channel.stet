@@ -1,8 +1,8 @@
 // Gets commands through to a configured card, despite noise and drift.
-import ../protocol { Command, DelayCount, Session, Slot }
+import ../protocol { Command, DelayCount, Overtaken, Session, Slot }
 import ./polling
 import ./problem { Problem }
-import ./silence
+import ./silence { is_refused }
 import ./tuning
 import ./window { Window }
 
@@ -19,6 +19,7 @@ pub unique type Channel {
   claim every method {
     @delay_count == old @delay_count and @keeps_track_of_delay(old self)
   }
+  claim every method { @session == old @session }
   claim every method {
     before Slot.command(_, command, _) { command is not (:read | :write) }
   }
@@ -63,6 +64,7 @@ pub fn Channel.open(session: Session, delay_count: DelayCount) -> Channel {
 pub fn Channel.ask(edit self, command: Command, argument: u32 = 0) -> u32 {
   proved require command is not (:read | :write)
 
+  claim if is_refused() { fails Overtaken {} }
   claim if succeeds and not old @needs_tuning { not @needs_tuning }
 
   var silences = 0, garbled = 0
@@ -98,6 +100,7 @@ pub fn Channel.note_checksum_error(edit self) { @needs_tuning = true }
 // Ends any transfer, waits until the card has stored what it was sent, and tunes again if there has
 // been a checksum error.
 pub fn Channel.settle(edit self) {
+  claim if is_refused() { fails Overtaken {} }
   claim if succeeds { not @needs_tuning }
 
   for pause in storing_pauses {

@@ -1,9 +1,9 @@
 // Wakes whatever card is in the slot, finds out what it is, and agrees on how to talk to it.
-import ../protocol { Abilities, Command, Generation, Link, Session, Slot, StartUp }
+import ../protocol { Abilities, Command, Generation, Link, Overtaken, Session, Slot, StartUp }
 import ./agreement
 import ./polling
 import ./problem { Problem }
-import ./silence { is_ignored, retry_gap, tries_per_command }
+import ./silence { is_ignored, is_refused, retry_gap, tries_per_command }
 
 const start_up_pauses: List<Duration> = polling.pauses(shortest: 1ms, limit: 1s)
 
@@ -32,6 +32,8 @@ fn find_generation(session: Session) -> Generation {
 // The card has to accept the addressing. So if noise hid every probe, and the generation is wrong,
 // that ends here and not in a write to the wrong block.
 fn start_up(session: Session, generation: Generation) {
+  claim if is_refused() { fails Overtaken {} }
+
   for pause in start_up_pauses {
     answer = ask(session, :start_up, u32(Int(generation.addressing)))
     match StartUp.all.get(answer) else fail Problem.bad_answer {
@@ -85,6 +87,8 @@ fn agree_on_link(slot: Abilities, session: Session, generation: Generation) -> L
 }
 
 fn ask(session: Session, command: Command, argument: u32 = 0) -> u32 {
+  claim if is_refused() { fails Overtaken {} }
+
   for _ in 0..tries_per_command {
     if Slot.command(session, command, argument) is :answered(answer) { return answer }
     Slot.pause(retry_gap)

@@ -226,6 +226,10 @@ pub fn Ledger.finish(edit self, edit channel: Channel) -> Count? {
     command != :count or Slot.command(_, :stop, _) returned :answered(0)
   }
 
+  claim before Slot.command(session, command, _) {
+    session == old channel.session and command != :wake
+  }
+
   @flow = none
   channel.settle()
   if not @is_count_owed { return none }

@@ -1,9 +1,10 @@
 // A read or a write of consecutive blocks, and how far it has got.
-import ../protocol { Session, Slot }
+import ../protocol { Overtaken, Session, Slot }
 import ./addressing { block_size }
 import ./channel { Channel }
 import ./handshake { Identity }
 import ./ledger { Count, Direction, Ledger, Receipt }
+import ./silence { is_refused }
 
 // One mount of one card. An identity alone wouldn't do, since counterfeit cards share theirs.
 pub data Mount { session: Session, identity: Identity }
@@ -115,6 +116,7 @@ internal fn receive_rest(edit ledger: Ledger, edit channel: Channel, edit reques
   require request.direction == :read
   proved require ledger.is_at(:read, request.next_block()) and not channel.needs_tuning
 
+  claim if is_refused() { fails Overtaken {} } else { succeeds }
   claim request.continues(old request)
   claim channel.window == old channel.window and (ledger.flow is none or not channel.needs_tuning)
 
@@ -135,6 +137,7 @@ internal fn send_rest(edit ledger: Ledger, edit channel: Channel, edit request: 
     and not request.awaits_count()
     and not channel.needs_tuning
 
+  claim if is_refused() { fails Overtaken {} } else { succeeds }
   claim request.continues(old request)
   claim channel.window == old channel.window and (ledger.flow is none or not channel.needs_tuning)
 

@@ -1,9 +1,10 @@
 // Carries out requests in order, joining adjacent ones into long transfers.
-import ../protocol { Slot }
+import ../protocol { Overtaken, Slot }
 import ./channel { Channel, is_delay_tuned }
 import ./ledger { Ledger }
 import ./problem { Problem }
 import ./request { Request, all_continue, receive_rest, send_rest }
+import ./silence { is_refused }
 
 // The driver gives up after this many transfers in a row that move nothing.
 const max_setbacks = 16
@@ -28,6 +29,7 @@ spec fn await_latest_count(requests: [Request], ledger: Ledger) -> Bool {
 pub fn run(edit ledger: Ledger, edit channel: Channel, edit requests: [Request]) {
   proved require not channel.needs_tuning
 
+  claim if is_refused() { fails Overtaken {} }
   claim never uses Slot except [
     Ledger.catch_up,
     Ledger.begin,
@@ -36,9 +38,13 @@ pub fn run(edit ledger: Ledger, edit channel: Channel, edit requests: [Request])
     Ledger.finish,
   ]
 
-  // Card.run's rules on the delay are repeated here and below, which keeps their proofs short.
+  // Card.run's rules on the session and the delay are repeated here and below, which keeps their
+  // proofs short.
   claim channel.keeps_track_of_delay(old channel)
-  claim before Slot.send(_, _, _) { is_delay_tuned(old channel) }
+  claim before Slot.send(session, _, _) {
+    session == old channel.session and is_delay_tuned(old channel)
+  }
+
   claim before Ledger.receive(_, _, _) { is_delay_tuned(old channel) }
   claim never fails :wrong_card
   claim if succeeds {
@@ -47,18 +53,19 @@ pub fn run(edit ledger: Ledger, edit channel: Channel, edit requests: [Request])
 
   claim all_continue(requests, old requests)
 
-  catch_up(edit ledger, edit channel, edit requests)
+  ledger.catch_up(edit channel)
+  catch_up(ledger, edit requests)
   for at in 0..requests.size {
     invariant is_ready(ledger, channel, requests) and all_continue(requests, old requests)
     invariant every earlier in 0..at { requests[earlier].is_done() }
-    invariant channel.keeps_track_of_delay(old channel)
+    invariant channel.keeps_track_of_delay(old channel) and not is_refused()
 
     var blocks_left = requests[at].blocks_left(), setbacks = 0
     while not requests[at].is_done() {
       decreases (blocks_left, max_setbacks - setbacks)
       invariant is_ready(ledger, channel, requests) and all_continue(requests, old requests)
       invariant every earlier in 0..at { requests[earlier].is_done() }
-      invariant channel.keeps_track_of_delay(old channel)
+      invariant channel.keeps_track_of_delay(old channel) and not is_refused()
 
       transfer_once(edit ledger, edit channel, edit requests[at..])
       if requests[at].blocks_left() < blocks_left {
@@ -73,21 +80,14 @@ pub fn run(edit ledger: Ledger, edit channel: Channel, edit requests: [Request])
 }
 
 // Gives each request the count that it was still waiting for when an earlier run failed.
-fn catch_up(edit ledger: Ledger, edit channel: Channel, edit requests: [Request]) {
-  proved require not channel.needs_tuning
+fn catch_up(ledger: Ledger, edit requests: [Request]) {
+  proved require not ledger.is_count_owed
 
-  claim channel.keeps_track_of_delay(old channel)
-  claim all_continue(requests, old requests)
-  claim if succeeds { is_ready(ledger, channel, requests) }
+  claim all_continue(requests, old requests) and are_counted(requests)
   claim every at, earlier in old requests {
-    if succeeds {
-      requests[at].next_block() == earlier.resumes_at(ledger.late_count(earlier.transfer))
-    } else {
-      identical(requests[at], earlier)
-    }
+    requests[at].next_block() == earlier.resumes_at(ledger.late_count(earlier.transfer))
   }
 
-  ledger.catch_up(edit channel)
   for at in 0..requests.size {
     invariant all_continue(requests, old requests)
     invariant every other in at..requests.size { identical(requests[other], (old requests)[other]) }
@@ -106,6 +106,7 @@ fn transfer_once(edit ledger: Ledger, edit channel: Channel, edit requests: [Req
   require requests.size > 0 and not requests[0].is_done()
   proved require is_ready(ledger, channel, requests)
 
+  claim if is_refused() { fails Overtaken {} }
   claim if succeeds { is_ready(ledger, channel, requests) }
 
   claim channel.keeps_track_of_delay(old channel)
@@ -138,8 +139,11 @@ fn transfer_once(edit ledger: Ledger, edit channel: Channel, edit requests: [Req
 
   addressing = requests[0].meant_for.identity.generation.addressing
   ledger.begin(edit channel, requests[0].direction, addressing, requests[0].next_block())
+  prove not is_refused()
   joined = move_blocks(edit ledger, edit channel, edit requests)
+  prove not is_refused()
   count = ledger.finish(edit channel)
+  prove not is_refused()
   spec moved = requests
   for at in 0..joined {
     invariant every other in 0..at {
@@ -164,6 +168,7 @@ fn transfer_once(edit ledger: Ledger, edit channel: Channel, edit requests: [Req
 fn move_blocks(edit ledger: Ledger, edit channel: Channel, edit requests: [Request]) -> Size {
   proved require are_counted(requests) and (ledger.flow is none or not channel.needs_tuning)
 
+  claim if is_refused() { fails Overtaken {} } else { succeeds }
   claim channel.window == old channel.window
     and (channel.needs_tuning or not old channel.needs_tuning)
   claim await_latest_count(requests, ledger)

@@ -1,6 +1,6 @@
 // Sweeps the sampling delay, and sets it to the middle of the widest window.
 import crc
-import ../protocol { DelayCount, Session, Slot, tuning_pattern }
+import ../protocol { DelayCount, Overtaken, Session, Slot, tuning_pattern }
 import ./problem { Problem }
 import ./silence { is_refused }
 import ./window { Window }
@@ -13,6 +13,8 @@ const max_sweeps = 3
 
 // The card has to be configured, and not in a transfer.
 pub fn tune(session: Session, delay_count: DelayCount) -> Window {
+  claim if is_refused() { fails Overtaken {} }
+
   // The delay is left at the middle of the widest run in the latest sweep.
   claim if succeeds {
     last sweep(_, count) returned passes
@@ -41,6 +43,7 @@ pub fn tune(session: Session, delay_count: DelayCount) -> Window {
 
 // Returns whether each delay passed.
 fn sweep(session: Session, delay_count: DelayCount) -> List<Bool> {
+  claim if is_refused() { fails Overtaken {} } else { succeeds }
   claim if succeeds {
     result.size == delay_count and is_reliable.calls.size == delay_count
   }
@@ -56,6 +59,8 @@ fn sweep(session: Session, delay_count: DelayCount) -> List<Bool> {
 }
 
 fn is_reliable(session: Session, delay: Size) -> Bool {
+  claim if is_refused() { fails Overtaken {} } else { succeeds }
+
   // It passes exactly if the pattern and its checksum arrived 8 times, all at this delay.
   claim before Slot.receive(_, _) {
     last Slot.set_delay(_, latest) returned _ and latest == delay
