@@ -41,10 +41,8 @@ pub fn run(edit ledger: Ledger, edit channel: Channel, edit requests: [Request])
   // Card.run's rules on the session and the delay are repeated here and below, which keeps their
   // proofs short.
   claim channel.keeps_track_of_delay(old channel)
-  claim before Slot.send(session, _, _) {
-    session == old channel.session and is_delay_tuned(old channel)
-  }
-
+  claim before Slot.send(session, _, _) { session == old channel.session }
+  claim before Slot.send(_, _, _) { is_delay_tuned(old channel) }
   claim before Ledger.receive(_, _, _) { is_delay_tuned(old channel) }
   claim never fails :wrong_card
   claim if succeeds {
@@ -110,6 +108,7 @@ fn transfer_once(edit ledger: Ledger, edit channel: Channel, edit requests: [Req
   claim if succeeds { is_ready(ledger, channel, requests) }
 
   claim channel.keeps_track_of_delay(old channel)
+  claim before Slot.send(session, _, _) { session == old channel.session }
   claim before Slot.send(_, _, _) { is_delay_tuned(old channel) }
   claim before Ledger.receive(_, _, _) { is_delay_tuned(old channel) }
   claim never fails :wrong_card
