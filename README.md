@@ -47,16 +47,26 @@ demo/main.stet is a camera that warms up and has its card swapped. To see it, ru
 
 protocol.stet describes the commands, and the port `Slot`, which you provide to drive other hardware. Its operations can't wait for a task's timer, so `pause` has to spin or call foreign code. Each mount draws 16 bytes from `Random` for its `Session`, which the slot remembers, so a `Card` fails with `:card_changed` in any other slot. In simulator.stet, `slot.schedule(after, event)` brings noise, warmth, a brown-out or a swap at any bus operation, for your own tests too.
 
-**Keep a slot on one thread, or hold it for the whole of each `mount`, `run`, `read` and `write`.** A lock on each of its operations isn't enough: if another thread mounts during a run, the rest of that run can go to the replacement. With a `locked` provider, put each call in `atomic Slot { … }`, as tests/threads.tests does. Such a block can't call foreign code, so a slot that does has to stay on one thread. A provider mustn't call `mount` itself, either.
+## Sharing a slot
+Any thread may call `mount` at any time, even during another's `run` or `mount`, and no caller has to hold the slot. Once a mount has restarted the card, even if it goes on to fail, the slot refuses whatever an earlier mount or its `Card` tries on the card, the link or the delay. A call that's cut off like that fails with `:card_changed`, or `:no_card` if the slot is empty, and its requests keep just what their own card had counted or sent. Of mounts that overlap, only the one that restarted the card last gives a `Card` that works. That can be the one that began first, if noise or a swap made it start over.
+
+That rests on the provider, which has these duties:
+1. **Each operation but `pause` happens whole,** with its test of the session. Between threads, a lock on each is enough. Make the provider a `locked type`, as tests/threads.tests does. One that calls foreign code can take the lock, and keep the session, in that code.
+2. **`set_link`, `set_delay`, `command`, `receive` and `send` fail with `Overtaken`** exactly if the session that they're given isn't the slot's, in number and tag.
+3. **`power_cycle` fails with `Overtaken`** exactly if its session's number isn't the slot's plus one, wrapping around. Otherwise that becomes the slot's session, which nothing else changes.
+4. **An operation that fails does nothing else.** Nothing goes over the bus, and nothing changes.
+
+A provider that only wraps another passes on the session and the failure.
 
 ## What's proved
-The proofs are about the calls that the driver makes to a `Slot`, for any answers. They stop there: that a slot and a card do what protocol.stet says is assumed, and tested on the simulator. So is that nothing else uses the slot during a call.
+The proofs are about the calls that the driver makes to a `Slot`, for any answers. They stop there: that a slot and a card do what protocol.stet says is assumed, and tested on the simulator. That includes your provider's duties above.
 
-- **Swaps.** `run` only speaks to the card if every request has that `Card`'s session and identity, and the slot said as the run began that it was still in that session. It never wakes or powers a card, and nothing but `mount` and `run` reaches the slot. A mount gives the slot a new session before it speaks to any card. That has the slot's last number plus one, and 16 new bytes from `Random`. So two mounts in different slots are told apart unless those bytes repeat, which isn't proved. The rest depends on the card, which has to ignore everything until it's woken. That's proved of a sleeping simulated card's commands and writes.
+- **Swaps.** `run` only speaks to the card if every request has that `Card`'s session and identity, and the slot said as the run began that it was still in that session. It never wakes or powers a card, and nothing but `mount` and `run` reaches the slot. A mount gives the slot a new session before it speaks to any card. That has the slot's last number plus one, and 16 new bytes from `Random`. So two mounts in different slots are told apart unless those bytes repeat, which isn't proved. Until a replacement is mounted, the rest depends on the card, which has to ignore everything until it's woken. That's proved of a sleeping simulated card's commands and writes.
+- **Other mounts.** Each operation of a run on the card or the delay carries its `Card`'s session. Each of a mount's on the card, the link or the delay carries the session that it has just started, and so does the `Card` that it returns. If the slot refuses an operation, the call fails with `:card_changed` or `:no_card`, and a mount doesn't restart the card again. The refusing is the provider's job. The simulated slot is proved to do duties 2 to 4, and needs a lock around it for the first.
 - **Writes.** A block only counts as done if its bytes were sent at its place in a transfer, joined or not, and the card's count for that same transfer covered it. Within a transfer, no block follows one that wasn't acknowledged, and a count is only taken once the card has said that it's no longer busy. `write` and `run` only succeed if every block is done. That a counted block is really stored is the card's word.
 - **Reads.** Every block that `read` or `data()` hands over arrived at its place in a transfer, with a checksum that matched. That uses std's CRC-32C, and says nothing of damage that leaves the checksum matching.
 - **Resuming.** A write goes on from exactly the count for its own transfer, in the same run or a later one. No transfer begins while a count is owed, and a count that came late is kept. The exception is a count of more blocks than were sent, which is thrown away. A run never changes what a request asks for, or takes back its progress.
-- **Tuning.** A sweep tries each of the slot's delays, and one passes exactly if it reads the pattern and its checksum 8 times. A tuning leaves the delay at the middle of the widest run in its last sweep, counting runs that wrap around, and only fails after 3 sweeps in which none passed. A request's blocks only move at the delay that the latest tuning chose, and never after one that failed, in that run or an earlier one. After a checksum error on a block, on its acknowledgment or on the reply that begins a transfer, no block moves until there's been a new tuning.
+- **Tuning.** A sweep tries each of the slot's delays, and one passes exactly if it reads the pattern and its checksum 8 times. A tuning leaves the delay at the middle of the widest run in its last sweep, counting runs that wrap around, and unless the slot refuses it, only fails after 3 sweeps in which none passed. A request's blocks only move at the delay that the latest tuning chose, and never after one that failed, in that run or an earlier one. After a checksum error on a block, on its acknowledgment or on the reply that begins a transfer, no block moves until there's been a new tuning.
 - **Addressing.** Under every addressing, block n's address stands for byte 512 n, no two blocks share one, and the simulated card reads it back as block n. A transfer begins at the address of its first block that isn't done, under the addressing of the generation that was found. A request is accepted exactly if it's whole blocks that are on the card.
 - **The link.** `mount` only sets a voltage and a width that the slot has and that the card has offered and echoed, and it does so before any block moves. That's the `Card`'s link, and `run` never changes it. Of the slot's choices and an offer, the choosing functions return the lowest voltage and the widest bus.
 - **Broken cards.** Whatever a card answers, no index, sum or conversion in the driver can fail, short of overflowing a count of tunings, transfers or blocks at 2^56. It has no call of `panic` either, though no proof would refuse one. `mount` and `run` end, provided that the slot's own operations do. That leaves out `mount`'s one call of `Random`, and doesn't say how soon they end. The simulator does panic, on purpose, if it's driven against the protocol.
@@ -66,9 +76,10 @@ The proofs are about the calls that the driver makes to a `Slot`, for any answer
 - Telling the generations apart, and reading a card's serial number and size, all from the same card.
 - That requests are carried out in order, so that a read sees the writes before it, and that adjacent ones are joined.
 - Tuning again after a garbled reply to any other command, how soon a card that stays busy is given up on, and the other limits and pauses in NOTES.md.
+- That a call which is cut off gives the right one of `:card_changed` and `:no_card`, and that the later mount and its `Card` work as if they'd been alone.
 - That the driver and the simulated card, together, store each block exactly once and leave a replacement blank.
 
-The tests put noise, warmth or a swap at each operation of a mount and of a run, fail a write at each operation and then again at each of the next run's, and compare generated requests with a plain array of blocks. Others mount generated cards in generated slots, mix swaps with failed mounts and stale `Card`s, and share a slot among three threads. The scripts in test/ run 200,000 requests at once, and see that a copy of a `Card` doesn't compile. Nothing has run on real hardware.
+The tests put noise, warmth or a swap at each operation of a mount and of a run, fail a write at each operation and then again at each of the next run's, and compare generated requests with a plain array of blocks. Others mount generated cards in generated slots, mix swaps with failed mounts and stale `Card`s, bring a second mount at each point of generated runs and mounts, and race three threads with only a lock on each operation. The scripts in test/ run 200,000 requests at once, and see that a copy of a `Card` doesn't compile. Nothing has run on real hardware, or on a provider that calls foreign code.
 
 ## Speed
 bench/main.stet writes 1 GiB in 4 KiB requests and reads it back. These are MB/s on the simulated bus:

@@ -63,7 +63,8 @@ spec fn is_restarted_under(session: Session) -> Bool {
   last Slot.power_cycle(latest) returned _ and latest == session
 }
 
-// Restarts whichever card is in the slot, identifies it, agrees on a link and tunes it.
+// Restarts whichever card is in the slot, identifies it, agrees on a link and tunes it. That
+// cuts off any earlier mount and its Card, even in the middle of a call on another thread.
 pub fn mount() -> Card fails Problem uses Slot, Random {
   // A card is only restarted under a new session, and the Card has the one that the slot now has.
   claim before Slot.power_cycle(session) {

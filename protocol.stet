@@ -93,6 +93,7 @@ pub data Overtaken {}
 //   session isn't the slot's, in number and tag. That test is part of the operation.
 // - `power_cycle` fails with Overtaken exactly if its session's number isn't the slot's plus one,
 //   wrapping around. That's part of the operation too, so two mounts can't take the same number.
+//   Nothing but a `power_cycle` that succeeds changes the slot's session.
 // - An operation that fails does nothing else. Nothing goes over the bus, and nothing changes.
 pub port Slot {
   abilities() readonly -> Abilities
