@@ -11,16 +11,22 @@ None.
 5. A block that I'm handed came from the card that I meant, and didn't fail its checksum.
 6. Data only moves at a voltage and a bus width that both the card and the slot offer.
 7. A broken or missing card gets me an error, and never a hang or a crash.
-8. Once a mount has restarted the card, nothing that an earlier mount or its `Card` does affects the card, the link or the delay, or takes anything from the card. No `Card` mixes the facts of two cards.
+8. Once a mount has restarted the card, nothing that an earlier mount or its `Card` does affects the card, the link, its clock or the delay, or takes anything from the card. No `Card` mixes the facts of two cards.
+9. A block only moves at the fastest clock at which the latest tuning found a window, and at the middle of the window found at that very clock. After a tuning that fails, none moves until another succeeds.
+10. The clock never exceeds the card's or the slot's fastest.
+11. A change of clock never loses a block, or stores one twice or in the wrong place.
 
 ## Other rules
 - Of two passing runs that are equally wide, the one that starts at the lower delay wins. A run of even width has two middles, and the earlier one is used. If every delay passes, the run starts at 0.
-- A delay passes if it reads the tuning pattern 8 times in a row. A tuning makes up to 3 sweeps before it fails with `:no_window`.
-- Any checksum error brings a new tuning, even one that noise caused.
+- A delay passes if it reads the tuning pattern 8 times in a row.
+- The top clock is the lower of the card's full clock and the slot's fastest. Every tuning starts there, and makes up to 3 sweeps at each of it, its half, its quarter and its eighth, rounded down to whole kilohertz. Only then does it ask whether the card has gone, or fail with `:no_window`. The voltage and the width stay as they were agreed.
+- A tuning that succeeds counts as one, however many clocks it tried. One that fails doesn't change the link, the window or the count that I'm told, though it leaves the slot at the slowest clock.
+- Below the top clock, at most 8,192 blocks move after a tuning, reads and writes together, across runs. When another is due, the driver ends the transfer, takes a write's count and tunes again. Every try at a block counts, even one that's rejected or met by silence. The tuning pattern doesn't.
+- Any checksum error brings a new tuning, even one that noise caused. At the top clock, nothing else does.
 - A card ignores a command if it's silent 16 times in a row. If it was mounted, it then counts as swapped, or as missing if the slot is empty. So does one behind a longer burst of noise, though its `Card` works again once that has passed.
 - After 16 transfers in a row that move nothing, a run fails with `:stuck_at`, and the requests after that block aren't started. After 16 garbled replies to one command, it fails with `:no_answer`.
 - A card has 1 second to start up and 2 seconds to store a write, and then it's `:too_slow`. The driver has no clock and only counts its pauses, so retries and tunings come on top: on the worst bus, a slot with 64 delays gives up on a card that stays busy within 10 seconds.
-- A mount starts over, up to 3 tries in all, after noise or a swap. It returns whichever card is in the slot by then. Noise that spoils all 3 sweeps of its tuning looks like a card with no window, and fails it at once.
+- A mount starts over, up to 3 tries in all, after noise or a swap. It returns whichever card is in the slot by then. Noise that spoils all 12 sweeps of its tuning looks like a card with no window, and fails it at once.
 - A mount that the slot refuses, because another has restarted the card, fails and doesn't start over. But one that was already about to start over, after noise or a swap, does, and is then the later of the two.
 - A card that's put back or loses power needs a new mount, whose `Card` refuses the old requests.
 - `mount` uses `Random`. If its bytes repeat, mounts in one slot are still told apart, even if they overlap. Twins in two slots that have had as many mounts aren't, and run each other's requests.
