@@ -71,8 +71,17 @@ pub const tuning_pattern: List<u8> = List.filled_by(64, at => {
 
 pub type DelayCount = Size where it >= 1
 
-// What a slot can do. Its sampling delays are spread evenly over one clock period.
-pub data Abilities { voltages: List<Voltage>, widths: List<Width>, delay_count: DelayCount }
+// In kilohertz. Even an eighth of it is faster than `waking_link`.
+pub type ClockLimit = Int where it >= 4000
+
+// What a slot can do. Its sampling delays are spread evenly over one period of whichever clock is
+// set.
+pub data Abilities {
+  voltages: List<Voltage>,
+  widths: List<Width>,
+  delay_count: DelayCount,
+  fastest_kilohertz: ClockLimit? = none,
+}
 
 pub type Tag = [u8; 16]
 

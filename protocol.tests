@@ -17,3 +17,7 @@ test "each word on the wire has the number that cards know it by" {
 }
 
 expect waking_link == Link { voltage: :v3_3, width: :one, kilohertz: 400 }
+
+test "a slot's fastest clock is at least 4 MHz" {
+  expect ClockLimit.of(3999) is none and ClockLimit.of(4000) == 4000
+}

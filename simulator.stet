@@ -47,7 +47,7 @@ pub type SimulatedSlot {
 }
   claim every method except [power_cycle] { @latest_session == old @latest_session }
 
-// Returns an empty slot at 25 °C. By default it has every voltage and width, and 64 delays.
+// Returns an empty slot at 25 °C. By default it has every voltage, width and clock, and 64 delays.
 pub fn SimulatedSlot.new(
   take abilities: Abilities = Abilities {
     voltages: Voltage.all.list(),
@@ -153,6 +153,10 @@ pub SimulatedSlot is Slot {
     @check_session(session)
     if not @features.voltages.has(link.voltage) or not @features.widths.has(link.width) {
       panic("the slot doesn't have that voltage or width")
+    }
+
+    if @features.fastest_kilohertz is some(fastest) and link.kilohertz > fastest {
+      panic("the slot doesn't have that clock")
     }
 
     if link.kilohertz <= 0 { panic("the clock has to run") }

@@ -1,3 +1,5 @@
+import sim
+import tasks
 import ./protocol { tuning_pattern }
 
 // A slot has this one until its first power cycle.
@@ -82,4 +84,22 @@ test "a pause of any length is counted" (time: Duration) {
   var slot = SimulatedSlot()
   with Slot = edit slot { Slot.pause(time) }
   expect slot.elapsed() == time
+}
+
+fn set_link_in_48_megahertz_slot(link: Link) {
+  var slot = SimulatedSlot(Abilities {
+    voltages: [:v3_3],
+    widths: [:one],
+    delay_count: 16,
+    fastest_kilohertz: 48_000,
+  })
+
+  with Slot = edit slot { Slot.set_link(first_session, link) }
+}
+
+test "a slot panics at a clock above its fastest, as it does at a voltage that it lacks" {
+  set_link_in_48_megahertz_slot(Link { ..waking_link, kilohertz: 48_000 })
+  link = each(Link { ..waking_link, kilohertz: 48_001 }, Link { ..waking_link, voltage: :v1_8 })
+  sim.allow_panics(1)
+  expect tasks.isolated(() => set_link_in_48_megahertz_slot(link)) fails tasks.StopReport { .. }
 }

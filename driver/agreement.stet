@@ -1,5 +1,5 @@
-// Chooses the voltage and the bus width that a card and a slot will use.
-import ../protocol { Abilities, Voltage, Width }
+// Chooses the voltage, the bus width and the top clock that a card and a slot will use.
+import ../protocol { Abilities, Generation, Voltage, Width }
 
 // Returns the lowest voltage that the slot has and the card offers, since it draws the least power.
 pub fn choose_voltage(slot: Abilities, offer: u32) -> Voltage? {
@@ -23,4 +23,10 @@ pub fn choose_width(slot: Abilities, offer: u32) -> Width? {
   }
 
   slot.widths.filter(width => (offer & width.bit) != 0).max_by(width => width.lanes)
+}
+
+// Returns the fastest clock that both the slot and the card have, in kilohertz.
+pub fn top_clock(slot: Abilities, generation: Generation) -> Int {
+  fastest = slot.fastest_kilohertz else return generation.kilohertz
+  min(fastest, generation.kilohertz)
 }

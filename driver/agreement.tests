@@ -11,3 +11,9 @@ test "the widest bus that both sides have is chosen" {
   expect choose_width(slot, 0x500) == :one
   expect choose_width(slot, 0x407) is none
 }
+
+test "the top clock is the lower of the slot's fastest and the card's" {
+  expect top_clock(slot, :third) == 200_000
+  expect top_clock(Abilities { ..slot, fastest_kilohertz: 48_000 }, :second) == 48_000
+  expect top_clock(Abilities { ..slot, fastest_kilohertz: 48_000 }, :first) == 25_000
+}

@@ -81,7 +81,7 @@ fn agree_on_link(slot: Abilities, session: Session, generation: Generation) -> L
   :answered(echo) = Slot.command(session, :configure, choice) else fail Problem.no_answer
   if echo != choice { fail Problem.bad_answer }
 
-  link = Link { voltage, width, kilohertz: generation.kilohertz }
+  link = Link { voltage, width, kilohertz: agreement.top_clock(slot, generation) }
   Slot.set_link(session, link)
   link
 }

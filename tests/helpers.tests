@@ -1,10 +1,18 @@
 import random
 import ../cardhost { Card, Request }
-import ../protocol { Command, Generation, Session, Slot }
+import ../protocol { Abilities, ClockLimit, Command, Generation, Session, Slot }
 import ../simulator { Event, Model, SimulatedCard, SimulatedSlot }
 
 pub fn slot_with(generation: Generation) -> SimulatedSlot {
   SimulatedSlot.holding(Model.typical(generation, 7))
+}
+
+// The simulator's default slot, but for its fastest clock.
+pub fn limited_slot(fastest_kilohertz: ClockLimit, take model: Model) -> SimulatedSlot {
+  usual = with Slot = SimulatedSlot() { Slot.abilities() }
+  var slot = SimulatedSlot(Abilities { ..usual, fastest_kilohertz })
+  slot.apply(:insert(SimulatedCard(model)))
+  slot
 }
 
 pub fn insertion(generation: Generation, serial: u32) -> Event {
