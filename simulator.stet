@@ -13,6 +13,7 @@ import ./simulation/eye
 pub type Eye = eye.Eye
 pub type Model = card.Model
 pub type SimulatedCard = card.SimulatedCard
+pub type SlowEye = eye.SlowEye
 
 const clocks_per_command = 112
 const clocks_around_block = 24
@@ -118,7 +119,8 @@ fn SimulatedSlot.samples_well(edit self, noise: Noise?) -> Bool {
   if @link == waking_link { return true }
   inserted = @card else return false
   phase = @delay * 256 / @features.delay_count
-  match eye.signal_at(inserted.model.eye, phase, @celsius) {
+  shown = eye.shown_at(@link.kilohertz, inserted.model.eye, inserted.model.slow_eyes)
+  match eye.signal_at(shown, phase, @celsius) {
     :steady => true
     :unreadable => false
     :marginal => {

@@ -6,9 +6,9 @@ import ./protocol { tuning_pattern }
 const first_session: Session = Session {}
 
 // Returns a slot whose card is configured and at full speed.
-fn running(eye: Eye) -> SimulatedSlot {
+fn running(eye: Eye, take slow_eyes: List<SlowEye> = []) -> SimulatedSlot {
   var slot = SimulatedSlot(Abilities { voltages: [:v3_3], widths: [:one], delay_count: 16 })
-  slot.apply(:insert(SimulatedCard(Model { ..Model.typical(:first, 7), eye })))
+  slot.apply(:insert(SimulatedCard(Model { ..Model.typical(:first, 7), eye, slow_eyes })))
   with Slot = edit slot {
     _ = Slot.command(first_session, :wake, 0)
     Slot.pause(1s)
@@ -22,10 +22,11 @@ fn running(eye: Eye) -> SimulatedSlot {
 }
 
 // Draws each delay as # if three replies in a row were readable, ~ if some were, and . if none was.
-fn picture(eye: Eye, celsius: i16) -> Text {
-  var slot = running(eye), marks = ""
+fn picture(eye: Eye, celsius: i16, slow_eyes: [SlowEye] = [], kilohertz: Int = 25_000) -> Text {
+  var slot = running(eye, copy slow_eyes), marks = ""
   slot.apply(:warm_to(celsius))
   with Slot = edit slot {
+    Slot.set_link(first_session, Link { ..waking_link, kilohertz })
     for delay in 0..16 {
       Slot.set_delay(first_session, delay)
       readable = List
@@ -47,6 +48,37 @@ test "the eye has marginal edges, and moves around the period as the card warms"
   expect picture(Eye {}, 33) == "......~#####~..."
   expect picture(Eye {}, 81) == "##~.........~###"
   expect picture(Eye { echo_width: 40 }, 25) == "##...~#####~...#"
+}
+
+test "above its temperature an eye is shut, with its edges and its echo" {
+  eye = Eye { echo_width: 40, shut_above: 25 }
+  expect picture(eye, 25) == "##...~#####~...#"
+  expect picture(eye, 26) == "................"
+}
+
+test "of the slow eyes that apply, a card shows the one for the lowest clock, and then the first" {
+  slow_eyes = [
+    SlowEye { kilohertz: 20_000, eye: Eye { center: 64 } },
+    SlowEye { kilohertz: 10_000, eye: Eye { center: 192, shut_above: 33 } },
+    SlowEye { kilohertz: 10_000, eye: Eye { center: 0 } },
+    SlowEye { kilohertz: 15_000, eye: Eye { center: 96 } },
+  ]
+
+  expect picture(Eye {}, 25, slow_eyes, 20_001) == ".....~#####~...."
+  expect picture(Eye {}, 25, slow_eyes, 20_000) == ".~#####~........"
+  expect picture(Eye {}, 25, slow_eyes, 10_001) == "...~#####~......"
+  expect picture(Eye {}, 25, slow_eyes, 10_000) == ".........~#####~"
+
+  // It drifts like any other, and no other eye stands in for it once it's shut.
+  expect picture(Eye {}, 33, slow_eyes, 10_000) == "~.........~#####"
+  expect picture(Eye {}, 34, slow_eyes, 10_000) == "................"
+}
+
+test "a card with no slow eye is the same at every clock, and the waking link always works" {
+  expect picture(Eye {}, 25, kilohertz: each(500, 3125, 12_500)) == ".....~#####~...."
+
+  shut = Eye { shut_above: 0 }
+  expect picture(shut, 25, [SlowEye { kilohertz: 400, eye: shut }], 400) == "################"
 }
 
 test "noise spoils just the operation that it's scheduled for" {

@@ -4,7 +4,7 @@ import crc
 import ../protocol {
   Command, Generation, Link, StartUp, Voltage, Width, block_size, tuning_pattern,
 }
-import ./eye { Eye }
+import ./eye { Eye, SlowEye }
 
 // The card acknowledges a block at once, but only stores blocks this many at a time.
 const buffer_blocks = 4
@@ -17,6 +17,7 @@ pub data Model {
   voltages: List<Voltage>,
   widths: List<Width>,
   eye: Eye = Eye {},
+  slow_eyes: List<SlowEye> = [],
   start_up_time: Duration = 20ms,
   storing_time: Duration = 500us,  // How long it's busy after a write transfer.
 }

@@ -9,11 +9,26 @@ const fringe = 8
 
 // The part of the period in which the signal is steady, at 25 °C. It moves later as the card warms.
 // A reflection can open a second, false eye half a period away.
-pub data Eye { center: u8 = 128, width: u8 = 96, echo_width: u8 = 0 }
+pub data Eye {
+  center: u8 = 128,
+  width: u8 = 96,
+  echo_width: u8 = 0,
+  shut_above: i16? = none,  // In °C. When it's warmer than this, nothing can be read.
+}
+
+// An eye that a card shows at this clock and below.
+pub data SlowEye { kilohertz: Int, eye: Eye }
+
+// Of the slow eyes that apply, the one for the lowest clock wins, and then the first.
+pub fn shown_at(kilohertz: Int, usual: Eye, slow_eyes: [SlowEye]) -> Eye {
+  slow_eyes.filter(slow => kilohertz <= slow.kilohertz).min_by(slow => slow.kilohertz)?.eye
+    else usual
+}
 
 pub type Signal = steady | marginal | unreadable
 
 pub fn signal_at(eye: Eye, phase: Int, celsius: i16) -> Signal {
+  if eye.shut_above is some(warmest) and celsius > warmest { return :unreadable }
   center = Int(eye.center) + (Int(celsius) - room_temperature) * drift_per_degree
   distance = ((phase - center + 128).floor_mod(256) - 128).abs()
   if 2 * distance < eye.width or 2 * (128 - distance) < eye.echo_width { return :steady }
