@@ -33,7 +33,7 @@ claim never uses Slot.send except [Card.run]
 // A Card keeps its ledger for life, so no two of its writes have the same number.
 claim never uses Ledger.new except [mount]
 
-// It keeps its channel too, so every later tuning sweeps as many delays as the first did.
+// It keeps its channel too, so every later tuning has the same clocks and delays as the first.
 claim never uses Channel.open except [mount]
 
 const mount_tries = 3
@@ -42,12 +42,16 @@ const mount_tries = 3
 // wouldn't know that the other had changed the delay, or had begun another write.
 pub unique type Card {
   pub readonly identity: Identity,
-  pub readonly link: Link,
+  pub readonly link: Link,  // Its clock is the one that the latest tuning to succeed chose.
   channel: Channel,
   ledger: Ledger,
 }
+  claim @link == @channel.setting.link
   claim every method {
-    @channel.session == old @channel.session and @identity == old @identity and @link == old @link
+    @channel.session == old @channel.session and @identity == old @identity
+  }
+  claim every method {
+    @link.voltage == old @link.voltage and @link.width == old @link.width
   }
   claim every method { @channel.keeps_track_of_delay(old @channel) }
 
@@ -56,6 +60,14 @@ spec fn is_linked_at(link: Link) -> Bool {
   last Slot.set_link(_, latest) returned _
     and latest == link
     and after Slot.power_cycle(_) returned _ { Slot.set_link called }
+}
+
+// Whether the slot already has this link's voltage and width.
+spec fn only_changes_clock(link: Link) -> Bool {
+  last Slot.set_link(_, latest) returned _
+    and is_linked_at(latest)
+    and link.voltage == latest.voltage
+    and link.width == latest.width
 }
 
 // Whether the latest power cycle succeeded, and had this session.
@@ -90,16 +102,17 @@ pub fn mount() -> Card fails Problem uses Slot, Random {
   claim before Slot.power_cycle(_) { not is_refused() }
   claim if is_refused() { fails :card_changed or fails :no_card }
 
-  claim if succeeds { channel.is_tuned_to(result.window()) }
+  claim if succeeds { channel.is_tuned_to(result.channel.setting) }
 
   // Every tuning sweeps all of the slot's delays.
   claim if succeeds {
     last Slot.abilities returned slot and result.channel.delay_count == slot.delay_count
   }
 
-  // A link is one that both sides offer, and the Card's is the one that was set last.
+  // A link is one that both sides offer, and after that only its clock changes. The Card's is the
+  // one that was set last.
   claim before Slot.set_link(_, link) {
-    last Slot.abilities returned slot and is_offered(slot, link)
+    (last Slot.abilities returned slot and is_offered(slot, link)) or only_changes_clock(link)
   }
 
   claim if succeeds { is_linked_at(result.link) }
@@ -139,19 +152,19 @@ fn mount_once(tag: Tag) -> Card {
 
   slot = Slot.abilities()
   session = Session { number: Slot.session().number +% 1, tag }
-  (identity, link) = handshake.shake_hands(slot, session)
-  var channel = Channel.open(session, slot.delay_count)
+  (identity, top_link) = handshake.shake_hands(slot, session)
+  var channel = Channel.open(session, top_link, slot.delay_count)
 
   // A sweep finds a window even if the card left partway through it.
   if channel.ask(:serial) != identity.serial { fail Problem.bad_answer }
-  Card { identity, link, channel, ledger: Ledger.new() }
+  Card { identity, link: channel.setting.link, channel, ledger: Ledger.new() }
 }
 
 // What its requests have as `meant_for`. Mounting the same card again gives another.
 pub fn Card.mount(self) -> Mount { Mount { session: @channel.session, identity: @identity } }
 
 // The window that the latest tuning to succeed found. Blocks move at the delay in its middle.
-pub fn Card.window(self) -> Window { @channel.window }
+pub fn Card.window(self) -> Window { @channel.setting.window }
 
 // How many times the card has been tuned, counting the time when it was mounted.
 pub fn Card.tunings(self) -> Size { @channel.tunings }
@@ -244,6 +257,7 @@ pub fn Card.run(edit self, edit requests: [Request]) fails Problem uses Slot {
   claim before Slot.send(session, _, _) { session == old @channel.session }
   claim before Slot.receive(session, _) { session == old @channel.session }
   claim before Slot.command(session, _, _) { session == old @channel.session }
+  claim before Slot.set_link(session, _) { session == old @channel.session }
   claim before Slot.set_delay(session, _) { session == old @channel.session }
   claim if is_refused() { fails :card_changed or fails :no_card }
 
@@ -251,8 +265,14 @@ pub fn Card.run(edit self, edit requests: [Request]) fails Problem uses Slot {
   claim before Slot.command(_, command, _) { command != :wake }
   claim never uses Slot.power_cycle
 
-  // The link stays as `mount` left it, and blocks only move by way of the ledger.
-  claim never uses Slot.set_link
+  // The voltage and the width stay as `mount` left them, and only a tuning changes the clock.
+  claim before Slot.set_link(_, link) {
+    link.voltage == old @link.voltage and link.width == old @link.width
+  }
+
+  claim never uses Slot.set_link except [tuning.tune]
+
+  // Blocks only move by way of the ledger.
   claim never uses Slot.send except [Ledger.send]
   claim never uses Slot.receive except [Ledger.receive, tuning.tune]
   claim never uses Slot.command except [Ledger.begin, Channel.ask, Channel.settle, tuning.tune]
@@ -272,15 +292,28 @@ pub fn Card.run(edit self, edit requests: [Request]) fails Problem uses Slot {
   if Slot.session() != @channel.session { fail silence.why_silent() }
 
   // Such a mount can also come at any time from here on, and then the slot refuses the rest.
-  @carry_out(edit requests) catch Overtaken(_) { fail silence.why_silent() }
+  carry_out(@identity, edit @ledger, edit @channel, edit requests) catch e {
+    @link = @channel.setting.link  // A tuning may have succeeded before the run failed.
+    match e {
+      Overtaken(_) => fail silence.why_silent()
+      Problem(reason) => fail reason
+    }
+  }
+
+  @link = @channel.setting.link
 }
 
-fn Card.carry_out(edit self, edit requests: [Request]) {
+fn carry_out(
+  identity: Identity,
+  edit ledger: Ledger,
+  edit channel: Channel,
+  edit requests: [Request],
+) {
   claim if is_refused() { fails Overtaken {} }
 
-  @channel.settle()  // A run that failed may have left a transfer open.
+  channel.settle()  // A run that failed may have left a transfer open.
 
   // Nothing should have woken another card in this session, but asking costs little.
-  if @channel.ask(:serial) != @identity.serial { fail Problem.card_changed }
-  transfer.run(edit @ledger, edit @channel, edit requests)
+  if channel.ask(:serial) != identity.serial { fail Problem.card_changed }
+  transfer.run(edit ledger, edit channel, edit requests)
 }

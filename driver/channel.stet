@@ -1,47 +1,47 @@
 // Gets commands through to a configured card, despite noise and drift.
-import ../protocol { Command, DelayCount, Overtaken, Session, Slot }
+import ../protocol { Command, DelayCount, Link, Overtaken, Session, Slot }
 import ./polling
 import ./problem { Problem }
 import ./silence { is_refused }
-import ./tuning
-import ./window { Window }
+import ./tuning { Setting }
 
 const max_garbled_replies = 16
 const storing_pauses: List<Duration> = polling.pauses(shortest: 100us, limit: 2s)
 
 pub unique type Channel {
   pub readonly session: Session,
+  pub readonly top_link: Link,
   pub readonly delay_count: DelayCount,
-  pub readonly window: Window,
+  pub readonly setting: Setting,  // That of the latest tuning to succeed.
   pub readonly tunings: Size,
   pub readonly needs_tuning: Bool = false,
 }
   claim every method {
     @delay_count == old @delay_count and @keeps_track_of_delay(old self)
   }
-  claim every method { @session == old @session }
+  claim every method { @session == old @session and @top_link == old @top_link }
   claim every method {
     before Slot.command(_, command, _) { command is not (:read | :write) }
   }
 
-// Whether the latest delay that was set is the middle of this window, which the latest tuning
-// found.
-pub spec fn is_tuned_to(window: Window) -> Bool {
+// Whether the latest delay that was set is the middle of this setting's window, which the latest
+// tuning found.
+pub spec fn is_tuned_to(setting: Setting) -> Bool {
   last tuning.tune returned found
-    and found == window
+    and found == setting
     and last Slot.set_delay(_, delay) returned _
-    and delay == window.middle
+    and delay == setting.window.middle
 }
 
 // Unless it says that it needs tuning, it has just been tuned, or it didn't need to be and the
 // delay has been left alone.
 pub spec fn Channel.keeps_track_of_delay(self, earlier: Channel) -> Bool {
   @needs_tuning
-    or is_tuned_to(@window)
+    or is_tuned_to(@setting)
     or (Slot.set_delay never called
       and tuning.tune never called
       and not earlier.needs_tuning
-      and @window == earlier.window)
+      and @setting == earlier.setting)
 }
 
 // Whether blocks may move now, given the channel as it was before the calls so far.
@@ -53,11 +53,12 @@ pub spec fn is_delay_tuned(earlier: Channel) -> Bool {
   }
 }
 
-pub fn Channel.open(session: Session, delay_count: DelayCount) -> Channel {
-  claim if succeeds { is_tuned_to(result.window) and not result.needs_tuning }
-  claim before tuning.tune(_, count) { count == delay_count }
+pub fn Channel.open(session: Session, top_link: Link, delay_count: DelayCount) -> Channel {
+  claim if succeeds { is_tuned_to(result.setting) and not result.needs_tuning }
+  claim before tuning.tune(_, link, count) { link == top_link and count == delay_count }
 
-  Channel { session, delay_count, window: tuning.tune(session, delay_count), tunings: 1 }
+  setting = tuning.tune(session, top_link, delay_count)
+  Channel { session, top_link, delay_count, setting, tunings: 1 }
 }
 
 // Repeats a command until it's answered, so it mustn't be one that starts a transfer.
@@ -118,10 +119,10 @@ pub fn Channel.settle(edit self) {
 }
 
 fn Channel.tune(edit self) {
-  claim before tuning.tune(_, count) { count == old @delay_count }
+  claim before tuning.tune(_, link, count) { link == old @top_link and count == old @delay_count }
 
-  @needs_tuning = true  // A tuning that fails leaves the delay anywhere.
-  @window = tuning.tune(@session, @delay_count)
+  @needs_tuning = true  // A tuning that fails leaves the clock and the delay anywhere.
+  @setting = tuning.tune(@session, @top_link, @delay_count)
   @needs_tuning = false
   @tunings += 1
 }

@@ -118,7 +118,7 @@ internal fn receive_rest(edit ledger: Ledger, edit channel: Channel, edit reques
 
   claim if is_refused() { fails Overtaken {} } else { succeeds }
   claim request.continues(old request)
-  claim channel.window == old channel.window and (ledger.flow is none or not channel.needs_tuning)
+  claim channel.setting == old channel.setting and (ledger.flow is none or not channel.needs_tuning)
 
   while not request.is_done() {
     invariant ledger.is_at(:read, request.next_block()) and not channel.needs_tuning
@@ -139,7 +139,7 @@ internal fn send_rest(edit ledger: Ledger, edit channel: Channel, edit request: 
 
   claim if is_refused() { fails Overtaken {} } else { succeeds }
   claim request.continues(old request)
-  claim channel.window == old channel.window and (ledger.flow is none or not channel.needs_tuning)
+  claim channel.setting == old channel.setting and (ledger.flow is none or not channel.needs_tuning)
 
   // Every block that it sends awaits this transfer's count. One that the slot refused wasn't sent.
   claim request.transfer == ledger.transfer

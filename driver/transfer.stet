@@ -168,7 +168,7 @@ fn move_blocks(edit ledger: Ledger, edit channel: Channel, edit requests: [Reque
   proved require are_counted(requests) and (ledger.flow is none or not channel.needs_tuning)
 
   claim if is_refused() { fails Overtaken {} } else { succeeds }
-  claim channel.window == old channel.window
+  claim channel.setting == old channel.setting
     and (channel.needs_tuning or not old channel.needs_tuning)
   claim await_latest_count(requests, ledger)
   claim if succeeds { result <= requests.size and are_counted(requests[result..]) }

@@ -1,6 +1,7 @@
-// Sweeps the sampling delay, and sets it to the middle of the widest window.
+// Sweeps the sampling delay at slower and slower clocks until it finds a window, and sets it to the
+// middle of the widest.
 import crc
-import ../protocol { DelayCount, Overtaken, Session, Slot, tuning_pattern }
+import ../protocol { DelayCount, Link, Overtaken, Session, Slot, tuning_pattern }
 import ./problem { Problem }
 import ./silence { is_refused }
 import ./window { Window }
@@ -9,32 +10,42 @@ import ./window { Window }
 const trials_per_delay = 8
 
 // A burst of noise can hide a narrow window from one sweep.
-const max_sweeps = 3
+const sweeps_per_clock = 3
+
+// The top clock, and its half, quarter and eighth.
+const clock_count = 4
+
+// What a tuning chose: a link, and the window that it found at that link's clock.
+pub data Setting { link: Link, window: Window }
 
 // The card has to be configured, and not in a transfer.
-pub fn tune(session: Session, delay_count: DelayCount) -> Window {
+pub fn tune(session: Session, top_link: Link, delay_count: DelayCount) -> Setting {
   claim if is_refused() { fails Overtaken {} }
 
   // The delay is left at the middle of the widest run in the latest sweep.
   claim if succeeds {
     last sweep(_, count) returned passes
       and count == delay_count
-      and window.widest(passes) == result
+      and window.widest(passes) == result.window
   }
 
   claim if succeeds {
-    last Slot.set_delay(_, delay) returned _ and delay == result.middle
+    last Slot.set_delay(_, delay) returned _ and delay == result.window.middle
   }
 
-  // Unless the slot refuses it, it only gives up after three sweeps in which no delay passed.
+  // Unless the slot refuses it, it only gives up after twelve sweeps in which no delay passed.
   claim if fails and not is_refused() {
-    sweep.calls.size == 3 and every sweep(_, _) returned passes { not passes.has(true) }
+    sweep.calls.size == 12 and every sweep(_, _) returned passes { not passes.has(true) }
   }
 
-  for _ in 0..max_sweeps {
-    found = window.widest(sweep(session, delay_count)) else continue
-    Slot.set_delay(session, found.middle)
-    return found
+  for halvings in 0..clock_count {
+    link = Link { ..top_link, kilohertz: top_link.kilohertz >> halvings }
+    Slot.set_link(session, link)
+    for _ in 0..sweeps_per_clock {
+      found = window.widest(sweep(session, delay_count)) else continue
+      Slot.set_delay(session, found.middle)
+      return Setting { link, window: found }
+    }
   }
 
   if silence.is_ignored(session, :serial) { fail silence.why_silent() }

@@ -1,6 +1,8 @@
 import ../simulator { Eye, Model, SimulatedSlot }
 import ./handshake
 
+const top_link: Link = Link { voltage: :v1_8, width: :four, kilohertz: 100_000 }
+
 // The slot has 64 delays, so delay n samples at phase 4 n.
 fn configured(eye: Eye) -> SimulatedSlot {
   var slot = SimulatedSlot.holding(Model { ..Model.typical(:second, 7), eye })
@@ -12,7 +14,7 @@ fn configured(eye: Eye) -> SimulatedSlot {
 }
 
 fn tune_in(edit slot: SimulatedSlot) -> Window {
-  with Slot = edit slot { tune(Slot.session(), 64) }
+  with Slot = edit slot { tune(Slot.session(), top_link, 64).window }
 }
 
 test "the delay lands on the eye's center, wherever that is, and not on its edges or its echo" {
@@ -28,17 +30,18 @@ test "a window of one delay is found, even if noise hides it from the first swee
   expect tune_in(edit slot) == Window { start: 0, width: 1, middle: 0 }
 }
 
-test "a tuning makes three sweeps, and no more" {
-  spoiled = each(0..=3)
+test "a tuning makes three sweeps at each of four clocks, and no more" {
+  spoiled = each(0..=12)
   var slot = configured(Eye { center: 0 })
 
   // With only one delay to try, a sweep that fails takes one operation.
   for sweep in 0..spoiled { slot.schedule(sweep, :noise(:lost_out)) }
   with Slot = edit slot {
-    if spoiled < 3 {
-      expect tune(Slot.session(), 1) succeeds
+    if spoiled < 12 {
+      kilohertz = [100_000, 50_000, 25_000, 12_500][spoiled / 3]
+      expect tune(Slot.session(), top_link, 1).link == Link { ..top_link, kilohertz }
     } else {
-      expect tune(Slot.session(), 1) fails :no_window
+      expect tune(Slot.session(), top_link, 1) fails :no_window
     }
   }
 }
@@ -76,7 +79,7 @@ Spoiler is Slot {
 test "a delay passes only if it reads the pattern and its checksum 8 times in a row" {
   var slot = configured(Eye {})
   var spoiler = Spoiler { flaw: each(Flaw.all), spoiled_trial: each(1..=9) }
-  found = with Slot = edit slot, Slot = edit spoiler { tune(Slot.session(), 64) }
+  found = with Slot = edit slot, Slot = edit spoiler { tune(Slot.session(), top_link, 64).window }
   expect (found.start, found.width) == if spoiler.spoiled_trial <= 8 { (22, 22) } else { (21, 23) }
 }
 

@@ -22,7 +22,7 @@ fn write_and_check(stride: Int) {
   )
 
   // This is enough noise to defeat a tuning.
-  for at in 0..1 + 3 * 64 { slot.schedule(request_count / 2 + at, :noise(:damaged_back)) }
+  for at in 0..1 + 12 * 64 { slot.schedule(request_count / 2 + at, :noise(:damaged_back)) }
   var failures = 0
   while not requests.all(request => request.is_done()) {
     with Slot = edit slot { card.run(edit requests) } catch :no_window { failures += 1 }

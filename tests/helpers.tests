@@ -1,7 +1,7 @@
 import random
 import ../cardhost { Card, Request }
 import ../protocol { Abilities, ClockLimit, Command, Generation, Session, Slot }
-import ../simulator { Event, Model, SimulatedCard, SimulatedSlot }
+import ../simulator { Event, Eye, Model, SimulatedCard, SimulatedSlot, SlowEye }
 
 pub fn slot_with(generation: Generation) -> SimulatedSlot {
   SimulatedSlot.holding(Model.typical(generation, 7))
@@ -13,6 +13,24 @@ pub fn limited_slot(fastest_kilohertz: ClockLimit, take model: Model) -> Simulat
   var slot = SimulatedSlot(Abilities { ..usual, fastest_kilohertz })
   slot.apply(:insert(SimulatedCard(model)))
   slot
+}
+
+// A card that only has a window at this clock and below.
+pub fn marginal(generation: Generation, kilohertz: Int, eye: Eye = Eye {}) -> Model {
+  Model {
+    ..Model.typical(generation, 7),
+    eye: Eye { width: 0 },
+    slow_eyes: [SlowEye { kilohertz, eye }],
+  }
+}
+
+// A card that needs half its clock above 60 °C.
+pub fn heat_shy() -> Model {
+  Model {
+    ..Model.typical(:second, 7),
+    eye: Eye { shut_above: 60 },
+    slow_eyes: [SlowEye { kilohertz: 50_000, eye: Eye { center: 64 } }],
+  }
 }
 
 pub fn insertion(generation: Generation, serial: u32) -> Event {

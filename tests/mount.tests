@@ -84,7 +84,13 @@ fn obstacle(model: Model, slot: Abilities) -> Problem? {
   if not model.widths.any(width => slot.widths.has(width)) { return :no_common_width }
 
   phases = List.filled_by(slot.delay_count, delay => delay * 256 / slot.delay_count)
-  if phases.all(phase => eye.signal_at(model.eye, phase, 25) != :steady) { return :no_window }
+  top = min(model.generation.kilohertz, slot.fastest_kilohertz else Int.max_value())
+  eyes =
+    [top, top / 2, top / 4, top / 8].map(clock => eye.shown_at(clock, model.eye, model.slow_eyes))
+  if eyes.all(shown => phases.all(phase => eye.signal_at(shown, phase, 25) != :steady)) {
+    return :no_window
+  }
+
   if model.storing_time > 2s { :too_slow } else { none }
 }
 

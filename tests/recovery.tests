@@ -99,8 +99,8 @@ test "the delay that a failed tuning left isn't used, even if it has come to wor
   var slot = slot_with(:second)
   var card = mount_in(edit slot)
 
-  // This garbles one reply, and then all three sweeps.
-  for at in 0..1 + 3 * 64 { slot.schedule(at, :noise(:damaged_back)) }
+  // This garbles one reply, and then all twelve sweeps.
+  for at in 0..1 + 12 * 64 { slot.schedule(at, :noise(:damaged_back)) }
   expect write_in(edit slot, edit card, 0, blocks(1)) fails :no_window
   expect slot.delay == 63
 
