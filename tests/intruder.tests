@@ -12,6 +12,7 @@ pub data Intruder {
   slot: SimulatedSlot,
   cue: Cue,
   swap: Event? = none,
+  mounts: Bool = true,
   write: (Int, List<u8>)? = none,
   calls: Int = 0,
   operations: Size = 0,
@@ -36,6 +37,7 @@ fn Intruder.before_call(edit self, is_on_bus: Bool) {
 
 fn Intruder.intrude(edit self) {
   if @swap is some(event) { @slot.apply(event) }
+  if not @mounts { return }
   var card = mount_in(edit @slot)
   if @write is some((first_block, data)) { write_in(edit @slot, edit card, first_block, data) }
   @card = card

@@ -3,8 +3,8 @@ import ../cardhost { Card, Identity, Problem, Request }
 import ../protocol { Abilities, Generation, Slot }
 import ../simulator { Event, Eye, Model, Noise, SimulatedCard, SimulatedSlot }
 import ./helpers {
-  StuckRandom, blocks, card_in, insertion, mount_in, read_in, run_in, slot_with, stored_on,
-  write_in,
+  StuckRandom, blocks, card_in, heat_shy, insertion, mount_in, read_in, run_in, slot_with,
+  stored_on, write_in,
 }
 import ./intruder { Intruder }
 
@@ -108,6 +108,59 @@ test "a tuning that's cut off by a mount leaves the replacement's delay alone" {
     var newcomer = card_of(edit intruder)
     expect read_in(edit intruder.slot, edit newcomer, 10, 1) == List.filled(512, u8(0))
     expect newcomer.tunings() == 1
+  }
+}
+
+// Returns a slot, its Card and a write, before whose 900th block warmth shuts the card's usual eye.
+fn about_to_slow_down() -> (SimulatedSlot, Card, Request) {
+  var slot = SimulatedSlot.holding(heat_shy())
+  card = mount_in(edit slot)
+  slot.schedule(3 + 899, :warm_to(70))
+  request = card.write_request(0, blocks(1000))
+  (slot, card, request)
+}
+
+test "a tuning that's cut off as it slows the clock leaves the replacement's clock alone" {
+  set_time_limit(120s)
+  (slot, first_card, request) = about_to_slow_down()
+  var alone = Intruder { slot, cue: :no_cue }
+  var same_card = copy first_card
+  var same_requests = [request]
+  run_with(edit alone, edit same_card, edit same_requests)
+  expect same_card.link.kilohertz == 50_000
+
+  for at in 3 + 900..alone.calls {
+    var card = copy first_card, requests = [request]
+    var intruder = Intruder { slot, cue: :after_calls(at), swap: insertion(:third, 8) }
+    expect run_with(edit intruder, edit card, edit requests) fails :card_changed
+    expect card_in(intruder.slot).stores == 0
+    expect intruder.slot.link.kilohertz == 200_000 and intruder.slot.delay == 54
+
+    var newcomer = card_of(edit intruder)
+    expect read_in(edit intruder.slot, edit newcomer, 0, 1) == List.filled(512, u8(0))
+    expect newcomer.tunings() == 1
+  }
+}
+
+test "a replacement that's put in during that tuning, and isn't mounted, is left blank" {
+  set_time_limit(120s)
+  (slot, first_card, request) = about_to_slow_down()
+  var alone = Intruder { slot, cue: :no_cue }
+  var same_card = copy first_card
+  var same_requests = [request]
+  run_with(edit alone, edit same_card, edit same_requests)
+
+  for at in 3 + 900..alone.calls {
+    var card = copy first_card, requests = [request]
+    var intruder = Intruder {
+      slot,
+      cue: :after_calls(at),
+      swap: insertion(:third, 8),
+      mounts: false,
+    }
+
+    expect run_with(edit intruder, edit card, edit requests) fails :card_changed
+    expect card_in(intruder.slot).stores == 0
   }
 }
 
