@@ -8,6 +8,9 @@ import ./tuning { Setting }
 const max_garbled_replies = 16
 const storing_pauses: List<Duration> = polling.pauses(shortest: 100us, limit: 2s)
 
+// Below the top clock, this many blocks can move before the driver tries to speed up again.
+const max_slow_blocks = 8192
+
 pub unique type Channel {
   pub readonly session: Session,
   pub readonly top_link: Link,
@@ -15,6 +18,7 @@ pub unique type Channel {
   pub readonly setting: Setting,  // That of the latest tuning to succeed.
   pub readonly tunings: Size,
   pub readonly needs_tuning: Bool = false,
+  pub readonly blocks_since_tuning: Size = 0,
 }
   claim every method {
     @delay_count == old @delay_count and @keeps_track_of_delay(old self)
@@ -98,6 +102,19 @@ pub fn Channel.ask(edit self, command: Command, argument: u32 = 0) -> u32 {
 // A card can't be tuned in the middle of a transfer, so that waits for `settle`.
 pub fn Channel.note_checksum_error(edit self) { @needs_tuning = true }
 
+// Counts one try at sending or receiving a block, whatever came of it.
+pub fn Channel.note_block(edit self) { @blocks_since_tuning += 1 }
+
+// Whether it has moved all the blocks that it may at a slow clock.
+pub fn Channel.is_spent(self) -> Bool {
+  @setting.link.kilohertz < @top_link.kilohertz and @blocks_since_tuning >= max_slow_blocks
+}
+
+// Call this only when a block is due, and the card isn't in a transfer.
+pub fn Channel.tune_if_spent(edit self) {
+  if @is_spent() { @tune() }
+}
+
 // Ends any transfer, waits until the card has stored what it was sent, and tunes again if there has
 // been a checksum error.
 pub fn Channel.settle(edit self) {
@@ -124,5 +141,6 @@ fn Channel.tune(edit self) {
   @needs_tuning = true  // A tuning that fails leaves the clock and the delay anywhere.
   @setting = tuning.tune(@session, @top_link, @delay_count)
   @needs_tuning = false
+  @blocks_since_tuning = 0
   @tunings += 1
 }

@@ -127,7 +127,8 @@ pub fn Ledger.begin(
   }
 }
 
-// Returns a receipt if the next block arrived intact. If not, the transfer is interrupted.
+// Returns a receipt if the next block arrived intact. If not, the transfer is interrupted. So it is
+// once the channel is spent.
 pub fn Ledger.receive(edit self, edit channel: Channel, edit block: [u8]) -> ProofOnly<Receipt>? {
   proved require @flow == :read and not channel.needs_tuning
 
@@ -146,12 +147,13 @@ pub fn Ledger.receive(edit self, edit channel: Channel, edit block: [u8]) -> Pro
       and receipt.block == @first_block + old @blocks_moved
       and receipt.data == block
       and @blocks_moved == old @blocks_moved + 1
-      and @flow == :read
+      and (@flow == :read) == not channel.is_spent()
   } else {
     @flow is none
   }
 
   checksum = Slot.receive(channel.session, edit block)
+  channel.note_block()
   if checksum != crc.crc32c(0, block) {
     if checksum is not none { channel.note_checksum_error() }
     @flow = none
@@ -159,6 +161,7 @@ pub fn Ledger.receive(edit self, edit channel: Channel, edit block: [u8]) -> Pro
   }
 
   @blocks_moved += 1
+  if channel.is_spent() { @flow = none }
   some(
     proof_only(
       Receipt {
@@ -172,7 +175,7 @@ pub fn Ledger.receive(edit self, edit channel: Channel, edit block: [u8]) -> Pro
 }
 
 // Unless the card acknowledges the block, the transfer is interrupted. Otherwise the blocks after
-// one that was lost would each be stored a place too early.
+// one that was lost would each be stored a place too early. It also ends if the channel is spent.
 pub fn Ledger.send(edit self, edit channel: Channel, block: [u8]) -> ProofOnly<Receipt> {
   require block.size == block_size
   proved require @flow == :write and not channel.needs_tuning
@@ -181,7 +184,7 @@ pub fn Ledger.send(edit self, edit channel: Channel, block: [u8]) -> ProofOnly<R
   claim every Slot.send(_, sent, checksum) returned reply {
     sent == block
       and checksum == crc.crc32c(0, block)
-      and (@flow == :write) == (reply == :acknowledged)
+      and (@flow == :write) == (reply == :acknowledged and not channel.is_spent())
       and channel.needs_tuning == (reply is :rejected | :garbled)
       and @blocks_moved == old @blocks_moved + if reply == :rejected { 0 } else { 1 }
   }
@@ -197,9 +200,10 @@ pub fn Ledger.send(edit self, edit channel: Channel, block: [u8]) -> ProofOnly<R
 
   spec number = @first_block + @blocks_moved
   reply = Slot.send(channel.session, block, crc.crc32c(0, block))
+  channel.note_block()
   if reply is not :rejected { @blocks_moved += 1 }
   if reply is :rejected | :garbled { channel.note_checksum_error() }
-  if reply is not :acknowledged { @flow = none }
+  if reply is not :acknowledged or channel.is_spent() { @flow = none }
   proof_only(Receipt { direction: :write, transfer: @transfer, block: number, data: block })
 }
 

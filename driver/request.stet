@@ -120,8 +120,9 @@ internal fn receive_rest(edit ledger: Ledger, edit channel: Channel, edit reques
   claim request.continues(old request)
   claim channel.setting == old channel.setting and (ledger.flow is none or not channel.needs_tuning)
 
-  while not request.is_done() {
-    invariant ledger.is_at(:read, request.next_block()) and not channel.needs_tuning
+  while not request.is_done() and ledger.flow is not none {
+    invariant ledger.flow is none
+      or (ledger.is_at(:read, request.next_block()) and not channel.needs_tuning)
 
     at = request.blocks_done * block_size
     receipt = ledger.receive(edit channel, edit request.bytes[at..at + block_size]) else return

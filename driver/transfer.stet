@@ -31,6 +31,7 @@ pub fn run(edit ledger: Ledger, edit channel: Channel, edit requests: [Request])
 
   claim if is_refused() { fails Overtaken {} }
   claim never uses Slot except [
+    Channel.tune_if_spent,
     Ledger.catch_up,
     Ledger.begin,
     Ledger.receive,
@@ -136,6 +137,7 @@ fn transfer_once(edit ledger: Ledger, edit channel: Channel, edit requests: [Req
   claim if fails { await_latest_count(requests, ledger) or fails :bad_answer }
   claim all_continue(requests, old requests)
 
+  channel.tune_if_spent()
   addressing = requests[0].meant_for.identity.generation.addressing
   ledger.begin(edit channel, requests[0].direction, addressing, requests[0].next_block())
   prove not is_refused()
