@@ -1,8 +1,8 @@
 // However bad the bus is, a slow card gets all of its time, and a stuck one not much more.
 import ../cardhost
 import ../protocol { Abilities, Command, Generation, Session, Slot }
-import ../simulator { Model, SimulatedCard, SimulatedSlot }
-import ./helpers { blocks, mount_in, write_in }
+import ../simulator { Eye, Model, SimulatedCard, SimulatedSlot }
+import ./helpers { blocks, limited_slot, marginal, mount_in, write_in }
 
 // Passes everything on, but spoils the replies to one command in a pattern that repeats.
 type Flicker { command_to_change: Command, spoiled: List<Flaw>, replies: Int = 0 }
@@ -94,6 +94,34 @@ test "on the worst bus, a slot with 64 delays gives up on a write within 10 seco
   var flicker = Flicker { command_to_change: :stop, spoiled: flaws_of(List.filled(16, 15)) }
   with Slot = edit slot, Slot = edit flicker { expect card.write(0, blocks(1)) fails :too_slow }
   expect slot.elapsed() < 10s
+}
+
+fn time_to_give_up(fastest_kilohertz: Int, model: Model, stretches: [Silences]) -> Duration {
+  var slot = limited_slot(fastest_kilohertz, Model { ..model, storing_time: 1h })
+  var card = mount_in(edit slot)
+  var flicker = Flicker { command_to_change: :stop, spoiled: flaws_of(stretches) }
+  started = slot.elapsed()
+  with Slot = edit slot, Slot = edit flicker { expect card.write(0, blocks(1)) fails :too_slow }
+  slot.elapsed() - started
+}
+
+test "at slower clocks, giving up takes as long as NOTES.md says" {
+  set_time_limit(120s)
+  (fastest_kilohertz, model, limit) = each(
+    (25_000, marginal(:first, 12_500), 17s),
+    (25_000, marginal(:first, 6250), 30s),
+    (25_000, marginal(:first, 3125), 56s),
+    (4000, marginal(:first, 4000), 34s),
+    (4000, marginal(:first, 500), 320s),
+    (
+      4000,
+      Model { ..marginal(:first, 500, Eye { width: 255, echo_width: 255 }), widths: [:one] },
+      25m,
+    ),
+  )
+
+  expect time_to_give_up(fastest_kilohertz, model, [0]) < 2100ms
+  expect time_to_give_up(fastest_kilohertz, model, List.filled(16, 15)) < limit
 }
 
 test "a write returns within a 16th of its storing time, plus 200 µs, of being stored" {
