@@ -21,8 +21,14 @@ pub data SlowEye { kilohertz: Int, eye: Eye }
 
 // Of the slow eyes that apply, the one for the lowest clock wins, and then the first.
 pub fn shown_at(kilohertz: Int, usual: Eye, slow_eyes: [SlowEye]) -> Eye {
-  slow_eyes.filter(slow => kilohertz <= slow.kilohertz).min_by(slow => slow.kilohertz)?.eye
-    else usual
+  var best: SlowEye? = none
+  for slow in slow_eyes {
+    if slow.kilohertz < kilohertz { continue }
+    if best is some(earlier) and earlier.kilohertz <= slow.kilohertz { continue }
+    best = slow
+  }
+
+  best?.eye else usual
 }
 
 pub type Signal = steady | marginal | unreadable
