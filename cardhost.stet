@@ -6,6 +6,7 @@ pub module
 // No answer from a card, however wrong, can crash the driver.
 must only panic explicitly
 
+import ./driver/agreement
 import ./driver/channel { Channel, is_delay_tuned }
 import ./driver/handshake { is_offered }
 import ./driver/ledger { Ledger }
@@ -53,6 +54,7 @@ pub unique type Card {
   claim every method {
     @link.voltage == old @link.voltage and @link.width == old @link.width
   }
+  claim every method { @channel.top_link == old @channel.top_link }
   claim every method { @channel.keeps_track_of_delay(old @channel) }
 
 // Whether this link was the last to be set, and no power cycle has undone that.
@@ -68,6 +70,16 @@ spec fn only_changes_clock(link: Link) -> Bool {
     and is_linked_at(latest)
     and link.voltage == latest.voltage
     and link.width == latest.width
+}
+
+spec fn is_agreed(link: Link) -> Bool {
+  last Slot.abilities returned slot and (is_offered(slot, link) or only_changes_clock(link))
+}
+
+spec fn is_slow_enough(link: Link) -> Bool {
+  last Slot.abilities returned slot
+    and last handshake.identify returned identity
+    and agreement.is_safe_clock(slot, identity.generation, link.kilohertz)
 }
 
 // Whether the latest power cycle succeeded, and had this session.
@@ -111,13 +123,17 @@ pub fn mount() -> Card fails Problem uses Slot, Random {
 
   // A link is one that both sides offer, and after that only its clock changes. The Card's is the
   // one that was set last.
-  claim before Slot.set_link(_, link) {
-    (last Slot.abilities returned slot and is_offered(slot, link)) or only_changes_clock(link)
-  }
-
+  claim before Slot.set_link(_, link) { is_agreed(link) }
   claim if succeeds { is_linked_at(result.link) }
   claim before Slot.receive(_, _) {
     last Slot.set_link(_, link) returned _ and is_linked_at(link)
+  }
+
+  // No clock is too fast for the slot or the card, and the top one is the fastest that isn't.
+  claim before Slot.set_link(_, link) { is_slow_enough(link) }
+  claim if succeeds {
+    last Slot.abilities returned slot
+      and result.channel.top_link.kilohertz == agreement.top_clock(slot, result.identity.generation)
   }
 
   // Two slots can hold twins and have had as many mounts, so only chance can tell them apart.
@@ -129,6 +145,10 @@ pub fn mount() -> Card fails Problem uses Slot, Random {
 }
 
 fn mount_with_retries(tag: Tag) -> Card {
+  // `mount`'s rules on the link are repeated here and below, which keeps their proofs short.
+  claim before Slot.set_link(session, _) { is_restarted_under(session) }
+  claim before Slot.set_link(_, link) { is_agreed(link) }
+  claim before Slot.set_link(_, link) { is_slow_enough(link) }
   claim terminates
 
   for _ in 1..mount_tries {
@@ -146,6 +166,9 @@ fn may_be_passing(problem: Problem) -> Bool { problem is :no_answer | :bad_answe
 
 fn mount_once(tag: Tag) -> Card {
   claim if is_refused() { fails Overtaken {} }
+  claim before Slot.set_link(session, _) { is_restarted_under(session) }
+  claim before Slot.set_link(_, link) { is_agreed(link) }
+  claim before Slot.set_link(_, link) { is_slow_enough(link) }
   claim if succeeds {
     is_restarted_under(result.channel.session) and is_linked_at(result.link)
   }
@@ -270,6 +293,7 @@ pub fn Card.run(edit self, edit requests: [Request]) fails Problem uses Slot {
     link.voltage == old @link.voltage and link.width == old @link.width
   }
 
+  claim before Slot.set_link(_, link) { link.kilohertz <= old @channel.top_link.kilohertz }
   claim never uses Slot.set_link except [tuning.tune]
 
   // Blocks only move by way of the ledger.
@@ -277,7 +301,7 @@ pub fn Card.run(edit self, edit requests: [Request]) fails Problem uses Slot {
   claim never uses Slot.receive except [Ledger.receive, tuning.tune]
   claim never uses Slot.command except [Ledger.begin, Channel.ask, Channel.settle, tuning.tune]
 
-  // Blocks only move at the middle of the window that the latest tuning found. A tuning that failed
+  // Blocks only move at the clock and the delay that the latest tuning chose. A tuning that failed
   // in this run or an earlier one has to be followed by one that succeeds.
   claim before Slot.send(_, _, _) { is_delay_tuned(old @channel) }
   claim before Ledger.receive(_, _, _) { is_delay_tuned(old @channel) }
@@ -310,6 +334,7 @@ fn carry_out(
   edit requests: [Request],
 ) {
   claim if is_refused() { fails Overtaken {} }
+  claim never fails :wrong_card
 
   channel.settle()  // A run that failed may have left a transfer open.
 

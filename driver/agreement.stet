@@ -25,8 +25,16 @@ pub fn choose_width(slot: Abilities, offer: u32) -> Width? {
   slot.widths.filter(width => (offer & width.bit) != 0).max_by(width => width.lanes)
 }
 
+pub spec fn is_safe_clock(slot: Abilities, generation: Generation, kilohertz: Int) -> Bool {
+  kilohertz <= generation.kilohertz
+    and if slot.fastest_kilohertz is some(fastest) { kilohertz <= fastest }
+}
+
 // Returns the fastest clock that both the slot and the card have, in kilohertz.
 pub fn top_clock(slot: Abilities, generation: Generation) -> Int {
+  claim result == generation.kilohertz or slot.fastest_kilohertz == result
+  claim is_safe_clock(slot, generation, result)
+
   fastest = slot.fastest_kilohertz else return generation.kilohertz
   min(fastest, generation.kilohertz)
 }

@@ -3,7 +3,7 @@ import ../protocol { Command, DelayCount, Link, Overtaken, Session, Slot }
 import ./polling
 import ./problem { Problem }
 import ./silence { is_refused }
-import ./tuning { Setting }
+import ./tuning { Setting, is_within }
 
 const max_garbled_replies = 16
 const storing_pauses: List<Duration> = polling.pauses(shortest: 100us, limit: 2s)
@@ -20,6 +20,11 @@ pub unique type Channel {
   pub readonly needs_tuning: Bool = false,
   pub readonly blocks_since_tuning: Size = 0,
 }
+  claim @top_link.kilohertz >= 4000 and is_within(@setting.link, @top_link)
+  claim @setting.link == @top_link or @blocks_since_tuning <= 8192
+
+  // Only a tuning that succeeds changes the setting, or starts the count of blocks again.
+  claim every method except [note_block] { @changes_only_by_tuning(old self) }
   claim every method {
     @delay_count == old @delay_count and @keeps_track_of_delay(old self)
   }
@@ -28,21 +33,32 @@ pub unique type Channel {
     before Slot.command(_, command, _) { command is not (:read | :write) }
   }
 
-// Whether the latest delay that was set is the middle of this setting's window, which the latest
-// tuning found.
+spec fn Channel.changes_only_by_tuning(self, earlier: Channel) -> Bool {
+  if tuning.tune returned _ {
+    @blocks_since_tuning == 0
+  } else {
+    @blocks_since_tuning == earlier.blocks_since_tuning and @setting == earlier.setting
+  }
+}
+
+// Whether the latest tuning chose this setting, and the latest link and delay that were set are its
+// link and its window's middle.
 pub spec fn is_tuned_to(setting: Setting) -> Bool {
   last tuning.tune returned found
     and found == setting
+    and last Slot.set_link(_, link) returned _
+    and link == setting.link
     and last Slot.set_delay(_, delay) returned _
     and delay == setting.window.middle
 }
 
 // Unless it says that it needs tuning, it has just been tuned, or it didn't need to be and the
-// delay has been left alone.
+// link and the delay have been left alone.
 pub spec fn Channel.keeps_track_of_delay(self, earlier: Channel) -> Bool {
   @needs_tuning
     or is_tuned_to(@setting)
     or (Slot.set_delay never called
+      and Slot.set_link never called
       and tuning.tune never called
       and not earlier.needs_tuning
       and @setting == earlier.setting)
@@ -50,7 +66,7 @@ pub spec fn Channel.keeps_track_of_delay(self, earlier: Channel) -> Bool {
 
 // Whether blocks may move now, given the channel as it was before the calls so far.
 pub spec fn is_delay_tuned(earlier: Channel) -> Bool {
-  if tuning.tune called or Slot.set_delay called {
+  if tuning.tune called or Slot.set_link called or Slot.set_delay called {
     last tuning.tune returned found and is_tuned_to(found)
   } else {
     not earlier.needs_tuning
@@ -58,6 +74,8 @@ pub spec fn is_delay_tuned(earlier: Channel) -> Bool {
 }
 
 pub fn Channel.open(session: Session, top_link: Link, delay_count: DelayCount) -> Channel {
+  proved require top_link.kilohertz >= 4000
+
   claim if succeeds { is_tuned_to(result.setting) and not result.needs_tuning }
   claim before tuning.tune(_, link, count) { link == top_link and count == delay_count }
 
@@ -75,6 +93,7 @@ pub fn Channel.ask(edit self, command: Command, argument: u32 = 0) -> u32 {
   var silences = 0, garbled = 0
   while silences < silence.tries_per_command {
     invariant @delay_count == old @delay_count and @keeps_track_of_delay(old self)
+    invariant @changes_only_by_tuning(old self)
     invariant old @needs_tuning or not @needs_tuning
 
     match Slot.command(@session, command, argument) {
@@ -103,15 +122,27 @@ pub fn Channel.ask(edit self, command: Command, argument: u32 = 0) -> u32 {
 pub fn Channel.note_checksum_error(edit self) { @needs_tuning = true }
 
 // Counts one try at sending or receiving a block, whatever came of it.
-pub fn Channel.note_block(edit self) { @blocks_since_tuning += 1 }
+pub fn Channel.note_block(edit self) {
+  proved require not @is_spent()
+
+  @blocks_since_tuning += 1
+}
 
 // Whether it has moved all the blocks that it may at a slow clock.
 pub fn Channel.is_spent(self) -> Bool {
+  claim result == (@setting.link != @top_link and @blocks_since_tuning == 8192)
+
   @setting.link.kilohertz < @top_link.kilohertz and @blocks_since_tuning >= max_slow_blocks
 }
 
+pub spec fn Channel.may_move_block(self) -> Bool { not @needs_tuning and not @is_spent() }
+
 // Call this only when a block is due, and the card isn't in a transfer.
 pub fn Channel.tune_if_spent(edit self) {
+  claim if is_refused() { fails Overtaken {} }
+  claim (tuning.tune called) == (old self).is_spent()
+  claim if succeeds and not old @needs_tuning { @may_move_block() }
+
   if @is_spent() { @tune() }
 }
 
@@ -123,6 +154,7 @@ pub fn Channel.settle(edit self) {
 
   for pause in storing_pauses {
     invariant @delay_count == old @delay_count and @keeps_track_of_delay(old self)
+    invariant @changes_only_by_tuning(old self)
 
     if @ask(:stop) == 0 {
       if @needs_tuning { @tune() }

@@ -82,7 +82,7 @@ pub fn Ledger.begin(
   block: Size,
 ) {
   require block < addressing.reach
-  proved require not @is_count_owed and not channel.needs_tuning
+  proved require not @is_count_owed and channel.may_move_block()
 
   // The card has accepted the page, if there is one, and the last command has the offset.
   spec address = address_of(addressing, block)
@@ -108,7 +108,7 @@ pub fn Ledger.begin(
 
   claim channel.keeps_track_of_delay(old channel)
   claim if succeeds {
-    channel.needs_tuning == (last Slot.command returned :garbled)
+    channel.needs_tuning == (last Slot.command returned :garbled) and not channel.is_spent()
   }
 
   @flow = none
@@ -130,9 +130,10 @@ pub fn Ledger.begin(
 // Returns a receipt if the next block arrived intact. If not, the transfer is interrupted. So it is
 // once the channel is spent.
 pub fn Ledger.receive(edit self, edit channel: Channel, edit block: [u8]) -> ProofOnly<Receipt>? {
-  proved require @flow == :read and not channel.needs_tuning
+  proved require @flow == :read and channel.may_move_block()
 
   claim Slot.receive.calls.size == 1 and fails == (Slot.receive failed _)
+  claim fails or channel.blocks_since_tuning == old channel.blocks_since_tuning + 1
   claim every Slot.receive(_, arrived) returned checksum {
     succeeds
       and block == arrived
@@ -178,9 +179,10 @@ pub fn Ledger.receive(edit self, edit channel: Channel, edit block: [u8]) -> Pro
 // one that was lost would each be stored a place too early. It also ends if the channel is spent.
 pub fn Ledger.send(edit self, edit channel: Channel, block: [u8]) -> ProofOnly<Receipt> {
   require block.size == block_size
-  proved require @flow == :write and not channel.needs_tuning
+  proved require @flow == :write and channel.may_move_block()
 
   claim Slot.send.calls.size == 1 and fails == (Slot.send failed _)
+  claim fails or channel.blocks_since_tuning == old channel.blocks_since_tuning + 1
   claim every Slot.send(_, sent, checksum) returned reply {
     sent == block
       and checksum == crc.crc32c(0, block)
@@ -216,6 +218,7 @@ pub fn Ledger.finish(edit self, edit channel: Channel) -> Count? {
   }
 
   claim if fails and old @is_count_owed { @is_count_owed or fails :bad_answer }
+  claim never fails :wrong_card
 
   // The count is what the card has just answered, after it said that it had finished storing.
   claim if succeeds and result is some(count) {

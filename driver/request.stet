@@ -114,15 +114,15 @@ internal fn Request.awaits_count(self) -> Bool { @blocks_uncounted > 0 }
 // the rule on who may move blocks takes a Request's methods to be open to the package's users.
 internal fn receive_rest(edit ledger: Ledger, edit channel: Channel, edit request: Request) {
   require request.direction == :read
-  proved require ledger.is_at(:read, request.next_block()) and not channel.needs_tuning
+  proved require ledger.is_at(:read, request.next_block()) and channel.may_move_block()
 
   claim if is_refused() { fails Overtaken {} } else { succeeds }
   claim request.continues(old request)
-  claim channel.setting == old channel.setting and (ledger.flow is none or not channel.needs_tuning)
+  claim channel.setting == old channel.setting and (ledger.flow is none or channel.may_move_block())
 
   while not request.is_done() and ledger.flow is not none {
     invariant ledger.flow is none
-      or (ledger.is_at(:read, request.next_block()) and not channel.needs_tuning)
+      or (ledger.is_at(:read, request.next_block()) and channel.may_move_block())
 
     at = request.blocks_done * block_size
     receipt = ledger.receive(edit channel, edit request.bytes[at..at + block_size]) else return
@@ -136,11 +136,11 @@ internal fn send_rest(edit ledger: Ledger, edit channel: Channel, edit request: 
   require request.direction == :write
   proved require ledger.is_at(:write, request.next_block())
     and not request.awaits_count()
-    and not channel.needs_tuning
+    and channel.may_move_block()
 
   claim if is_refused() { fails Overtaken {} } else { succeeds }
   claim request.continues(old request)
-  claim channel.setting == old channel.setting and (ledger.flow is none or not channel.needs_tuning)
+  claim channel.setting == old channel.setting and (ledger.flow is none or channel.may_move_block())
 
   // Every block that it sends awaits this transfer's count. One that the slot refused wasn't sent.
   claim request.transfer == ledger.transfer
@@ -150,7 +150,7 @@ internal fn send_rest(edit ledger: Ledger, edit channel: Channel, edit request: 
   while request.blocks_uncounted < request.blocks_left() and ledger.flow is not none {
     invariant ledger.flow is none
       or (ledger.is_at(:write, request.next_block() + request.blocks_uncounted)
-        and not channel.needs_tuning)
+        and channel.may_move_block())
 
     at = (request.blocks_done + request.blocks_uncounted) * block_size
     receipt = ledger.send(edit channel, request.bytes[at..at + block_size])

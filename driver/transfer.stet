@@ -138,6 +138,7 @@ fn transfer_once(edit ledger: Ledger, edit channel: Channel, edit requests: [Req
   claim all_continue(requests, old requests)
 
   channel.tune_if_spent()
+  prove not is_refused()
   addressing = requests[0].meant_for.identity.generation.addressing
   ledger.begin(edit channel, requests[0].direction, addressing, requests[0].next_block())
   prove not is_refused()
@@ -167,7 +168,7 @@ fn transfer_once(edit ledger: Ledger, edit channel: Channel, edit requests: [Req
 
 // Returns how many of the requests the transfer reached.
 fn move_blocks(edit ledger: Ledger, edit channel: Channel, edit requests: [Request]) -> Size {
-  proved require are_counted(requests) and (ledger.flow is none or not channel.needs_tuning)
+  proved require are_counted(requests) and (ledger.flow is none or channel.may_move_block())
 
   claim if is_refused() { fails Overtaken {} } else { succeeds }
   claim channel.setting == old channel.setting
@@ -179,7 +180,7 @@ fn move_blocks(edit ledger: Ledger, edit channel: Channel, edit requests: [Reque
   for at in 0..requests.size {
     invariant are_counted(requests[at..]) and all_continue(requests, old requests)
     invariant await_latest_count(requests, ledger)
-    invariant ledger.flow is none or not channel.needs_tuning
+    invariant ledger.flow is none or channel.may_move_block()
 
     if ledger.flow is none { return at }
     edit request = requests[at]

@@ -18,9 +18,55 @@ const clock_count = 4
 // What a tuning chose: a link, and the window that it found at that link's clock.
 pub data Setting { link: Link, window: Window }
 
+// Whether it's the top link, or that at a slower clock. It's never as slow as the waking link,
+// where every delay would pass.
+pub spec fn is_within(link: Link, top_link: Link) -> Bool {
+  link.voltage == top_link.voltage
+    and link.width == top_link.width
+    and 500 <= link.kilohertz <= top_link.kilohertz
+}
+
+// The clock for a tuning's sweep, given how many it has made before that one.
+spec fn clock_after(sweeps: Int, top: Int) -> Int {
+  if sweeps < 3 {
+    top
+  } else if sweeps < 6 {
+    top / 2
+  } else if sweeps < 9 {
+    top / 4
+  } else {
+    top / 8
+  }
+}
+
+spec fn has_found_nothing() -> Bool {
+  every sweep(_, _) returned passes { not passes.has(true) }
+}
+
 // The card has to be configured, and not in a transfer.
 pub fn tune(session: Session, top_link: Link, delay_count: DelayCount) -> Setting {
+  proved require top_link.kilohertz >= 4000
+
   claim if is_refused() { fails Overtaken {} }
+  claim before Slot.set_link(given, _) { given == session }
+
+  // It makes three sweeps at each clock, from the top one down, and none after one with a window.
+  claim before Slot.set_link(_, link) { is_within(link, top_link) }
+  claim before sweep(_, _) {
+    has_found_nothing()
+      and sweep.calls.size < 12
+      and last Slot.set_link(_, link) returned _
+      and link.kilohertz == clock_after(sweep.calls.size, top_link.kilohertz)
+  }
+
+  // The link is left as it was for the latest sweep.
+  claim if succeeds {
+    last Slot.set_link(_, link) returned _
+      and link == result.link
+      and link.kilohertz == clock_after(sweep.calls.size - 1, top_link.kilohertz)
+  }
+
+  claim if succeeds { is_within(result.link, top_link) }
 
   // The delay is left at the middle of the widest run in the latest sweep.
   claim if succeeds {
@@ -34,9 +80,7 @@ pub fn tune(session: Session, top_link: Link, delay_count: DelayCount) -> Settin
   }
 
   // Unless the slot refuses it, it only gives up after twelve sweeps in which no delay passed.
-  claim if fails and not is_refused() {
-    sweep.calls.size == 12 and every sweep(_, _) returned passes { not passes.has(true) }
-  }
+  claim if fails and not is_refused() { sweep.calls.size == 12 and has_found_nothing() }
 
   for halvings in 0..clock_count {
     link = Link { ..top_link, kilohertz: top_link.kilohertz >> halvings }
@@ -59,6 +103,7 @@ fn sweep(session: Session, delay_count: DelayCount) -> List<Bool> {
     result.size == delay_count and is_reliable.calls.size == delay_count
   }
 
+  claim never uses Slot.set_link
   claim before is_reliable(_, delay) { delay == is_reliable.calls.size }
   claim if succeeds {
     every is_reliable(_, delay) returned passed { result.get(delay) == passed }
