@@ -1,5 +1,5 @@
 # cardhost
-A driver for three generations of invented memory cards, as a Stet package, with a simulated slot and cards to run it on. It finds a card's generation from the commands that it ignores, agrees on voltage, bus width and addressing, and samples in the middle of the card's timing window. It joins adjacent requests into long transfers, tunes again after a checksum error, resumes an interrupted write from the card's own count, and stops when the card is swapped.
+A driver for three generations of invented memory cards, as a Stet package, with a simulated slot and cards to run it on. It finds a card's generation from the commands that it ignores, agrees on voltage, bus width and addressing, and samples in the middle of the card's timing window. It joins adjacent requests into long transfers, tunes again after a checksum error, slows the clock while a card needs that, resumes an interrupted write from the card's own count, and stops when the card is swapped.
 
 ## Using it
 Add it to your project with `stet add PATH/TO/THIS/FOLDER local/cardhost`, and put `may use Random` below its entry in package.stet.
@@ -30,7 +30,7 @@ fn main() {
 | `card.read(first_block, count)`, `card.write(first_block, data)` | Moves whole blocks of 512 bytes. A write returns once the card has stored them. A read takes the memory for all of its blocks at once, so read a large card in pieces. |
 | `card.read_request(…)`, `card.write_request(…)` | Makes a `Request`, which only this `Card` will run. |
 | `card.run(edit requests)` | Carries out requests in order. Afterward each has `blocks_done`, `is_done()` and `data()`. |
-| `card.identity`, `card.link`, `card.window()`, `card.tunings()` | Says what was found and agreed. |
+| `card.identity`, `card.link`, `card.window()`, `card.tunings()` | Says what was found and agreed. The link's clock and the window are those of the latest tuning to succeed. |
 
 Each call fails with a `Problem`:
 - After `:no_card` or `:card_changed`, mount again. The new `Card` refuses the old one's requests with `:wrong_card`, even if it's the same card, so to write their data you have to make new ones.
@@ -39,13 +39,26 @@ Each call fails with a `Problem`:
 demo/main.stet is a camera that warms up and has its card swapped. To see it, run `stet build demo/main.stet -o tmp/demo && tmp/demo`.
 
 ## The cards and the slot
-| Generation | Ignores | An address counts | Largest card | Clock |
+| Generation | Ignores | An address counts | Largest card | Full clock |
 |-|-|-|-|-|
 | first | both probes | bytes | 4 GiB | 25 MHz |
 | second | the third generation's probe | blocks | 2 TiB | 100 MHz |
 | third | neither | blocks, within a page of 2^32 | 512 TiB | 200 MHz |
 
 protocol.stet describes the commands, and the port `Slot`, which you provide to drive other hardware. Its operations can't wait for a task's timer, so `pause` has to spin or call foreign code. Each mount draws 16 bytes from `Random` for its `Session`, which the slot remembers, so a `Card` fails with `:card_changed` in any other slot. In simulator.stet, `slot.schedule(after, event)` brings noise, warmth, a brown-out or a swap at any bus operation, for your own tests too.
+
+## Clocks
+A slot can state its fastest clock, of at least 4 MHz, as `fastest_kilohertz` in its `Abilities`. The top clock is the lower of that and the card's full clock. Every tuning starts there, and goes down by half after each 3 sweeps that find no window, as far as an eighth. It calls `set_link` for each clock that it tries, during a run too. Below the top clock, the driver tunes again once 8,192 blocks have moved and another is due, so a card that has recovered speeds up.
+
+To simulate such a card, give its `Model` some `slow_eyes`, or an `Eye` a `shut_above`. This one needs half its clock above 60 °C:
+
+```stet
+Model {
+  ..Model.typical(:second, serial: 7),
+  eye: Eye { shut_above: 60 },
+  slow_eyes: [SlowEye { kilohertz: 50_000, eye: Eye { center: 64 } }],
+}
+```
 
 ## Sharing a slot
 Any thread may call `mount` at any time, even during another's `run` or `mount`, and no caller has to hold the slot. Once a mount has restarted the card, even if it goes on to fail, the slot refuses whatever an earlier mount or its `Card` tries on the card, the link or the delay. A call that's cut off like that fails with `:card_changed`, or `:no_card` if the slot is empty, and its requests keep just what their own card had counted or sent. Of mounts that overlap, only the one that restarted the card last gives a `Card` that works. That can be the one that began first, if noise or a swap made it start over.
@@ -62,13 +75,14 @@ A provider that only wraps another passes on the session and the failure.
 The proofs are about the calls that the driver makes to a `Slot`, for any answers. They stop there: that a slot and a card do what protocol.stet says is assumed, and tested on the simulator. That includes your provider's duties above.
 
 - **Swaps.** `run` only speaks to the card if every request has that `Card`'s session and identity, and the slot said as the run began that it was still in that session. It never wakes or powers a card, and nothing but `mount` and `run` reaches the slot. A mount gives the slot a new session before it speaks to any card. That has the slot's last number plus one, and 16 new bytes from `Random`. So two mounts in different slots are told apart unless those bytes repeat, which isn't proved. Until a replacement is mounted, the rest depends on the card, which has to ignore everything until it's woken. That's proved of a sleeping simulated card's commands and writes.
-- **Other mounts.** Each operation of a run on the card or the delay carries its `Card`'s session. Each of a mount's on the card, the link or the delay carries the session that it has just started, and so does the `Card` that it returns. If the slot refuses an operation, the call fails with `:card_changed` or `:no_card`, and a mount doesn't restart the card again. The refusing is the provider's job. The simulated slot is proved to do duties 2 to 4, and needs a lock around it for the first.
+- **Other mounts.** Each operation of a run on the card, the link or the delay carries its `Card`'s session. Each of a mount's on the card, the link or the delay carries the session that it has just started, and so does the `Card` that it returns. If the slot refuses an operation, the call fails with `:card_changed` or `:no_card`, and a mount doesn't restart the card again. The refusing is the provider's job. The simulated slot is proved to do duties 2 to 4, and needs a lock around it for the first.
 - **Writes.** A block only counts as done if its bytes were sent at its place in a transfer, joined or not, and the card's count for that same transfer covered it. Within a transfer, no block follows one that wasn't acknowledged, and a count is only taken once the card has said that it's no longer busy. `write` and `run` only succeed if every block is done. That a counted block is really stored is the card's word.
 - **Reads.** Every block that `read` or `data()` hands over arrived at its place in a transfer, with a checksum that matched. That uses std's CRC-32C, and says nothing of damage that leaves the checksum matching.
 - **Resuming.** A write goes on from exactly the count for its own transfer, in the same run or a later one. No transfer begins while a count is owed, and a count that came late is kept. The exception is a count of more blocks than were sent, which is thrown away. A run never changes what a request asks for, or takes back its progress.
-- **Tuning.** A sweep tries each of the slot's delays, and one passes exactly if it reads the pattern and its checksum 8 times. A tuning leaves the delay at the middle of the widest run in its last sweep, counting runs that wrap around, and unless the slot refuses it, only fails after 3 sweeps in which none passed. A request's blocks only move at the delay that the latest tuning chose, and never after one that failed, in that run or an earlier one. After a checksum error on a block, on its acknowledgment or on the reply that begins a transfer, no block moves until there's been a new tuning.
+- **Tuning.** A sweep tries each of the slot's delays, and one passes exactly if it reads the pattern and its checksum 8 times. A tuning leaves the delay at the middle of the widest run in its last sweep, counting runs that wrap around, and unless the slot refuses it, only fails after 12 sweeps in which none passed. A request's blocks only move at the clock and the delay that the latest tuning chose, and never after one that failed, in that run or an earlier one. After a checksum error on a block, on its acknowledgment or on the reply that begins a transfer, no block moves until there's been a new tuning.
+- **Clocks.** A tuning makes 3 sweeps at each of the four clocks, from the top one down, stops at the first sweep with a passing delay, and leaves the clock as it was for that sweep. No clock that the driver sets is above the slot's fastest, or the full clock of the generation that the mount found. A replacement that hasn't been mounted is asleep, and may get the earlier card's clocks. Below the top clock, at most 8,192 blocks are sent or received before another tuning succeeds, across runs. The claims on writes, reads and resuming hold across a change of clock.
 - **Addressing.** Under every addressing, block n's address stands for byte 512 n, no two blocks share one, and the simulated card reads it back as block n. A transfer begins at the address of its first block that isn't done, under the addressing of the generation that was found. A request is accepted exactly if it's whole blocks that are on the card.
-- **The link.** `mount` only sets a voltage and a width that the slot has and that the card has offered and echoed, and it does so before any block moves. That's the `Card`'s link, and `run` never changes it. Of the slot's choices and an offer, the choosing functions return the lowest voltage and the widest bus.
+- **The link.** `mount` only sets a voltage and a width that the slot has and that the card has offered and echoed, and it does so before any block moves. They're those of the `Card`'s link, and `run` never changes them. Of the slot's choices and an offer, the choosing functions return the lowest voltage and the widest bus.
 - **Broken cards.** Whatever a card answers, no index, sum or conversion in the driver can fail, short of overflowing a count of tunings, transfers or blocks at 2^56. It has no call of `panic` either, though no proof would refuse one. `mount` and `run` end, provided that the slot's own operations do. That leaves out `mount`'s one call of `Random`, and doesn't say how soon they end. The simulator does panic, on purpose, if it's driven against the protocol.
 
 ## What's only tested
@@ -76,10 +90,11 @@ The proofs are about the calls that the driver makes to a `Slot`, for any answer
 - Telling the generations apart, and reading a card's serial number and size, all from the same card.
 - That requests are carried out in order, so that a read sees the writes before it, and that adjacent ones are joined.
 - Tuning again after a garbled reply to any other command, how soon a card that stays busy is given up on, and the other limits and pauses in NOTES.md.
+- That a tuning comes no sooner than it's due, so that at the top clock only a checksum error brings one, and that `tunings()` counts each success once.
 - That a call which is cut off gives the right one of `:card_changed` and `:no_card`, and that the later mount and its `Card` work as if they'd been alone.
-- That the driver and the simulated card, together, store each block exactly once and leave a replacement blank.
+- That the driver and the simulated card, together, store each block exactly once, at any clock, and leave a replacement blank.
 
-The tests put noise, warmth or a swap at each operation of a mount and of a run, fail a write at each operation and then again at each of the next run's, and compare generated requests with a plain array of blocks. Others mount generated cards in generated slots, mix swaps with failed mounts and stale `Card`s, bring a second mount at each point of generated runs and mounts, and race three threads with only a lock on each operation. The scripts in test/ run 200,000 requests at once, and see that a copy of a `Card` doesn't compile. Nothing has run on real hardware, or on a provider that calls foreign code.
+The tests put noise, warmth or a swap at each operation of a mount and of a run, fail a write at each operation and then again at each of the next run's, and compare generated requests with a plain array of blocks. Others mount generated cards in generated slots, mix swaps with failed mounts and stale `Card`s, bring a second mount at each point of generated runs and mounts, and race three threads with only a lock on each operation. One watches the bus under generated warmth and noise, and works out for itself the clock and the delay at which each block should move. The scripts in test/ run 200,000 requests at once, at the top clock and the slowest, and see that a copy of a `Card` doesn't compile. Nothing has run on real hardware, or on a provider that calls foreign code.
 
 ## Speed
 bench/main.stet writes 1 GiB in 4 KiB requests and reads it back. These are MB/s on the simulated bus:

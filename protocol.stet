@@ -114,7 +114,9 @@ pub port Slot {
   // The slot's session, which is that of the latest `power_cycle` to succeed.
   session() readonly -> Session
 
+  // Each tuning calls this for each clock that it tries, with the same voltage and width.
   set_link(session: Session, link: Link) fails Overtaken
+
   set_delay(session: Session, delay: Size) fails Overtaken
   pause(time: Duration)
 
