@@ -1,7 +1,7 @@
 # Notes
 
 ## Open questions about the spec
-- **Should there be a limit on the tunings in one wait for a busy card?** Each garbled reply brings a tuning, so the worst bus brings about 2,000. At the slowest clocks that takes minutes, as measured below. Even at the full clock, the bound of 10 seconds is for a typical eye on four lanes: a first-generation card takes 16 on one lane, and 33 if every delay passes as well. No limit was asked for, so there's none.
+- **Should the window run through a gap that fails its second try too?** The ticket on blips says that no gap splits the window, but rule 2 says that the delay is the middle of a passing run, and such a delay has never passed. Running through it could put the sampling delay on it, where no block can be read, and every new tuning would choose it again. So rule 2 is kept, and that gap splits the window. It takes a delay that's really bad, such as one between an eye and a wide echo, or noise on both of its tries.
 
 ## Rules that must always hold
 1. A write meant for one card never reaches its replacement, whenever that's mounted and by whichever thread.
@@ -15,17 +15,21 @@
 9. A block only moves at the fastest clock at which the latest tuning found a window, and at the middle of the window found at that very clock. After a tuning that fails, none moves until another succeeds.
 10. The clock never exceeds the card's or the slot's fastest.
 11. A change of clock never loses a block, or stores one twice or in the wrong place.
+12. One spoiled operation in a sweep, at any delay of the window but its first and last, changes neither the window that I'm told nor the delay.
+13. A sweep with no gap tries each delay once, and makes no other bus operation. One with gaps makes at most twice the operations of its first tries.
 
 ## Other rules
 - Of two passing runs that are equally wide, the one that starts at the lower delay wins. A run of even width has two middles, and the earlier one is used. If every delay passes, the run starts at 0.
 - A delay passes if it reads the tuning pattern 8 times in a row.
+- A gap is a delay that fails its first try in a sweep while the one on each side passes. The last delay and the first are neighbors, so with two delays, one is on both sides of the other. Once every delay has been tried, each gap gets one more try, in order, and is like any other passing delay if it passes that. That's part of the same sweep. Two or more failing delays in a row get no second try.
 - The top clock is the lower of the card's full clock and the slot's fastest. Every tuning starts there, and makes up to 3 sweeps at each of it, its half, its quarter and its eighth, rounded down to whole kilohertz. Only then does it ask whether the card has gone, or fail with `:no_window`. The voltage and the width stay as they were agreed.
 - A tuning that succeeds counts as one, however many clocks it tried. One that fails doesn't change the link, the window or the count that I'm told, though it leaves the slot at the slowest clock.
 - Below the top clock, at most 8,192 blocks move after a tuning, reads and writes together, across runs. When another is due, the driver ends the transfer, takes a write's count and tunes again. Every try at a block counts, even one that's rejected or met by silence. The tuning pattern doesn't.
 - Any checksum error brings a new tuning, even one that noise caused. At the top clock, nothing else does.
 - A card ignores a command if it's silent 16 times in a row. If it was mounted, it then counts as swapped, or as missing if the slot is empty. So does one behind a longer burst of noise, though its `Card` works again once that has passed.
 - After 16 transfers in a row that move nothing, a run fails with `:stuck_at`, and the requests after that block aren't started. After 16 garbled replies to one command, it fails with `:no_answer`.
-- A card has 1 second to start up and 2 seconds to store a write, and then it's `:too_slow`. The driver has no clock and only counts its pauses, so retries and tunings come on top: on the worst bus, a slot with 64 delays gives up on a typical card that stays busy at its full clock within 10 seconds.
+- A card has 1 second to start up and 2 seconds to store a write, and then it's `:too_slow`. The driver has no clock and only counts its pauses, so retries and tunings come on top.
+- There's no limit on the tunings in one wait for a busy card. Each garbled reply brings one, so the worst bus brings about 2,000. On that bus, a slot with 64 delays gives up on a typical card that stays busy at its full clock within 10 seconds on four lanes. A first-generation card takes about 16 on one lane, and 33 if every delay passes as well.
 - At slower clocks, that still takes under 2.1 seconds on a clean bus. On the worst one, a typical first-generation card, which is the slowest, was measured at under 17, 30 and 56 seconds at a half, a quarter and an eighth of its clock. In a slot whose fastest is 4 MHz, it's 34 seconds at the top clock and 320 at the slowest, or 25 minutes on one lane with every delay passing. That bus only spoils the replies to polls, and noise that spoils sweeps can add more.
 - A mount starts over, up to 3 tries in all, after noise or a swap. It returns whichever card is in the slot by then. Noise that spoils all 12 sweeps of its tuning looks like a card with no window, and fails it at once.
 - A mount that the slot refuses, because another has restarted the card, fails and doesn't start over. But one that was already about to start over, after noise or a swap, does, and is then the later of the two.
