@@ -29,7 +29,7 @@
 - A card ignores a command if it's silent 16 times in a row. If it was mounted, it then counts as swapped, or as missing if the slot is empty. So does one behind a longer burst of noise, though its `Card` works again once that has passed.
 - After 16 transfers in a row that move nothing, a run fails with `:stuck_at`, and the requests after that block aren't started. After 16 garbled replies to one command, it fails with `:no_answer`.
 - A card has 1 second to start up and 2 seconds to store a write, and then it's `:too_slow`. The driver has no clock and only counts its pauses, so retries and tunings come on top.
-- There's no limit on the tunings in one wait for a busy card. Each garbled reply brings one, so the worst bus brings about 2,000. On that bus, a slot with 64 delays gives up on a typical card that stays busy at its full clock within 10 seconds on four lanes. A first-generation card takes about 16 on one lane, and 33 if every delay passes as well.
+- There's no limit on the tunings in one wait for a busy card. Each garbled reply brings one, so the worst bus brings about 2,000. On that bus, a slot with 64 delays gives up on a typical card that stays busy at its full clock within 10 seconds on four lanes. A first-generation card takes under 16 on one lane, and 33 if every delay passes as well.
 - At slower clocks, that still takes under 2.1 seconds on a clean bus. On the worst one, a typical first-generation card, which is the slowest, was measured at under 17, 30 and 56 seconds at a half, a quarter and an eighth of its clock. In a slot whose fastest is 4 MHz, it's 34 seconds at the top clock and 320 at the slowest, or 25 minutes on one lane with every delay passing. That bus only spoils the replies to polls, and noise that spoils sweeps can add more.
 - A mount starts over, up to 3 tries in all, after noise or a swap. It returns whichever card is in the slot by then. Noise that spoils all 12 sweeps of its tuning looks like a card with no window, and fails it at once.
 - A mount that the slot refuses, because another has restarted the card, fails and doesn't start over. But one that was already about to start over, after noise or a swap, does, and is then the later of the two.

@@ -105,6 +105,12 @@ fn time_to_give_up(fastest_kilohertz: Int, model: Model, stretches: [Silences]) 
   slot.elapsed() - started
 }
 
+test "on one lane at the full clock, giving up takes as long as NOTES.md says" {
+  (eye, limit) = each((Eye {}, 16s), (Eye { width: 255, echo_width: 255 }, 33s))
+  model = Model { ..Model.typical(:first, 7), eye, widths: [:one] }
+  expect time_to_give_up(25_000, model, List.filled(16, 15)) < limit
+}
+
 test "at slower clocks, giving up takes as long as NOTES.md says" {
   set_time_limit(120s)
   (fastest_kilohertz, model, limit) = each(
