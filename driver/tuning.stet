@@ -96,14 +96,34 @@ pub fn tune(session: Session, top_link: Link, delay_count: DelayCount) -> Settin
   fail Problem.no_window
 }
 
-// Returns whether each delay passed.
+// Returns whether each delay passed. A gap may only be a blip of noise, so it gets a second try.
+// It isn't just taken to have passed, since it may be a bad delay, and in the window's middle.
 fn sweep(session: Session, delay_count: DelayCount) -> List<Bool> {
+  claim if is_refused() { fails Overtaken {} } else { succeeds }
+  claim never uses Slot.set_link
+
+  retry_gaps(session, try_each_delay(session, delay_count))
+}
+
+fn retry_gaps(session: Session, first_tries: [Bool]) -> List<Bool> {
+  claim if is_refused() { fails Overtaken {} } else { succeeds }
+
+  var passes = List<Bool>()
+  for delay, passed in first_tries {
+    passes.push(
+      if window.is_gap(first_tries, delay) { is_reliable(session, delay) } else { passed }
+    )
+  }
+
+  passes
+}
+
+fn try_each_delay(session: Session, delay_count: DelayCount) -> List<Bool> {
   claim if is_refused() { fails Overtaken {} } else { succeeds }
   claim if succeeds {
     result.size == delay_count and is_reliable.calls.size == delay_count
   }
 
-  claim never uses Slot.set_link
   claim before is_reliable(_, delay) { delay == is_reliable.calls.size }
   claim if succeeds {
     every is_reliable(_, delay) returned passed { result.get(delay) == passed }

@@ -68,6 +68,16 @@ pub fn widest(passes: [Bool]) -> Window? {
   Window { start: best_start, width: best_width, middle }
 }
 
+// Whether this delay failed, and the one on each side of it passed.
+pub fn is_gap(passes: [Bool], delay: Size) -> Bool {
+  require delay < passes.size
+
+  count = passes.size
+  not passes[delay]
+    and passes[around(delay + count - 1, count)]
+    and passes[around(delay + 1, count)]
+}
+
 fn around(at: Int, count: Size) -> Int {
   if at < count { at } else { at - count }
 }

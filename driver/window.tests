@@ -16,6 +16,25 @@ test middle_of {
   "##.###..#"  => 4
 }
 
+fn gaps_in(picture: Str) -> List<Int> {
+  passes = picture.bytes.map(mark => mark == '#')
+  List.filled_by(passes.size, delay => delay).filter(delay => is_gap(passes, delay))
+}
+
+test gaps_in {
+  "."        => []
+  "#"        => []
+  ".."       => []
+  "#."       => [1]
+  "..###..." => []
+  "##..##.." => []
+  ".##.###." => [3]
+  "#.#.##.." => [1, 3]
+  ".###..##" => [0]
+  "###..##." => [7]
+  ".######." => []
+}
+
 // Walks forward from every delay, and keeps the first of the longest walks.
 fn plain_widest(passes: [Bool]) -> Window? {
   var best: Window? = none

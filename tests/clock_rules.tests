@@ -14,6 +14,7 @@ type Referee {
   kilohertz: Int = 0,
   delay: Int = 0,
   patterns: List<Int> = [],  // How many arrived intact at each delay of the sweep so far.
+  gaps: List<Int>? = none,   // Those that are owed a second try, once each delay has had its first.
   empty_sweeps: Int = 0,
   is_tuned: Bool = false,
   chosen: (Int, Int) = (0, 0),  // A clock and a delay.
@@ -32,10 +33,25 @@ fn middle_of(passes: [Bool]) -> Int {
   panic("no delay passed")
 }
 
+fn gaps_in(passes: [Bool]) -> List<Int> {
+  List.filled_by(delay_count, delay => delay).filter(delay => {
+    [-1, 0, 1].map(step => passes[(delay + step).floor_mod(delay_count)]) == [true, false, true]
+  })
+}
+
 fn Referee.note_delay(edit self) {
   if @patterns.size == delay_count {
     passes = @patterns.map(count => count == 8)
+    gaps = @gaps else gaps_in(passes)
+    if gaps.first() is some(gap) {
+      expect @delay == gap and @kilohertz == @sweep_clock()
+      @patterns[gap] = 0
+      @gaps = copy gaps[1..]
+      return
+    }
+
     @patterns.clear()
+    @gaps = none
     if passes.has(true) {
       @chosen = (@sweep_clock(), middle_of(passes))
       (@is_tuned, @empty_sweeps, @blocks) = (true, 0, 0)

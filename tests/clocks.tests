@@ -3,13 +3,10 @@ import ../cardhost { Window }
 import ../protocol { Generation, Link, Slot }
 import ../simulator { Eye, Model, SimulatedCard, SimulatedSlot }
 import ./helpers {
-  blocks, card_in, heat_shy, limited_slot, marginal, mount_in, read_in, run_in, slot_with,
-  stored_on, write_in,
+  before_900th_block, blocks, card_in, heat_shy, limited_slot, marginal, mount_in, read_in, run_in,
+  slot_with, stored_on, write_in,
 }
 import ./recorder { Recorder, record_mount, record_run }
-
-// A write begins with stop, serial and write.
-const before_900th_block = 3 + 899
 
 fn three_sweeps_at(clocks: [Int]) -> List<Int> { clocks.flat_map(clock => List.filled(3, clock)) }
 

@@ -3,6 +3,9 @@ import ../cardhost { Card, Request }
 import ../protocol { Abilities, ClockLimit, Command, Generation, Session, Slot }
 import ../simulator { Event, Eye, Model, SimulatedCard, SimulatedSlot, SlowEye }
 
+// A write begins with stop, serial and write.
+pub const before_900th_block = 3 + 899
+
 pub fn slot_with(generation: Generation) -> SimulatedSlot {
   SimulatedSlot.holding(Model.typical(generation, 7))
 }

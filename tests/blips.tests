@@ -1,0 +1,152 @@
+// A blip of noise in a sweep doesn't split the window.
+import ../cardhost { Card, Window }
+import ../protocol { Abilities, Command, Link, Session, Slot }
+import ../simulator { Eye, Model, Noise, SimulatedSlot }
+import ./helpers { before_900th_block, blocks, card_in, heat_shy, mount_in, stored_on, write_in }
+
+// Spoils one operation, counting from 0 all those that are made at its delay and clock.
+type Blip { delay: Int, operation: Int = 0, noise: Noise = :lost_out, kilohertz: Int = 100_000 }
+
+// Passes everything on to its slot, and brings each blip in its turn.
+type Blipper { slot: SimulatedSlot, blips: List<Blip> }
+
+fn Blipper.before_operation(edit self) {
+  for edit blip in @blips {
+    if blip.delay != @slot.delay or blip.kilohertz != @slot.link.kilohertz { continue }
+    if blip.operation == 0 { @slot.apply(:noise(blip.noise)) }
+    blip.operation -= 1
+  }
+}
+
+fn Blipper.has_brought_all(self) -> Bool { @blips.all(blip => blip.operation < 0) }
+
+Blipper is Slot {
+  fn abilities(self) -> Abilities {
+    with Slot = copy @slot { Slot.abilities() }
+  }
+
+  fn session(self) -> Session {
+    with Slot = copy @slot { Slot.session() }
+  }
+
+  fn has_card(edit self) -> Bool {
+    with Slot = edit @slot { Slot.has_card() }
+  }
+
+  fn pause(edit self, time: Duration) {
+    with Slot = edit @slot { Slot.pause(time) }
+  }
+
+  fn power_cycle(edit self, session: Session) {
+    with Slot = edit @slot { Slot.power_cycle(session) }
+  }
+
+  fn set_link(edit self, session: Session, link: Link) {
+    with Slot = edit @slot { Slot.set_link(session, link) }
+  }
+
+  fn set_delay(edit self, session: Session, delay: Size) {
+    with Slot = edit @slot { Slot.set_delay(session, delay) }
+  }
+
+  fn command(edit self, session: Session, command: Command, argument: u32) -> Slot.command {
+    @before_operation()
+    with Slot = edit @slot { Slot.command(session, command, argument) }
+  }
+
+  fn receive(edit self, session: Session, edit block: [u8]) -> u32? {
+    @before_operation()
+    with Slot = edit @slot { Slot.receive(session, edit block) }
+  }
+
+  fn send(edit self, session: Session, block: [u8], checksum: u32) -> Slot.send {
+    @before_operation()
+    with Slot = edit @slot { Slot.send(session, block, checksum) }
+  }
+}
+
+const usual_window: Window = Window { start: 21, width: 23, middle: 32 }
+
+// At a delay that passes, a sweep makes 8 commands and reads 8 patterns.
+const operations_per_delay = 16
+
+fn slot_with_eye(eye: Eye) -> SimulatedSlot {
+  SimulatedSlot.holding(Model { ..Model.typical(:second, 7), eye })
+}
+
+// Mounts a card, which has to take just one tuning.
+fn window_with(eye: Eye, take blips: List<Blip>) -> Window {
+  var blipper = Blipper { slot: slot_with_eye(eye), blips }
+  card = with Slot = edit blipper { cardhost.mount() }
+  expect blipper.has_brought_all()
+  expect card.tunings() == 1 and blipper.slot.delay == card.window().middle
+  card.window()
+}
+
+fn any_blip_at(delay: Int) -> Blip {
+  Blip { delay, operation: each(0..operations_per_delay), noise: each(Noise.all) }
+}
+
+test "a blip inside the window changes nothing" {
+  expect window_with(Eye {}, [any_blip_at(each(22..=42))]) == usual_window
+}
+
+test "a blip in the middle of the window doesn't let the echo win" {
+  expect window_with(Eye { echo_width: 60 }, [any_blip_at(32)]) == usual_window
+}
+
+test "the last delay and the first are neighbors" {
+  expect window_with(Eye { center: 0 }, [any_blip_at(each(63, 0))])
+    == Window { start: 53, width: 23, middle: 0 }
+}
+
+test "a sweep can have several gaps" {
+  (first, second) = each((27, 36), (30, 32))
+  blip = any_blip_at(first)
+  expect window_with(Eye {}, [blip, Blip { ..blip, delay: second }]) == usual_window
+}
+
+test "a blip at the window's edge trims it, and two in a row split it" {
+  expect window_with(Eye {}, [Blip { delay: 21 }]) == Window { start: 22, width: 22, middle: 32 }
+  expect window_with(Eye {}, [Blip { delay: 43 }]) == Window { start: 21, width: 22, middle: 31 }
+  expect window_with(Eye {}, [Blip { delay: 30 }, Blip { delay: 31 }])
+    == Window { start: 32, width: 12, middle: 37 }
+}
+
+test "a window of every delay still starts at 0" {
+  expect window_with(Eye { width: 255, echo_width: 255 }, [any_blip_at(each(0, 10, 63))])
+    == Window { start: 0, width: 64, middle: 31 }
+}
+
+test "a blip changes nothing in a run's tuning at a slower clock" {
+  var slot = SimulatedSlot.holding(heat_shy())
+  var card = mount_in(edit slot)
+  slot.schedule(before_900th_block, :warm_to(70))
+  var blipper = Blipper { slot, blips: [Blip { ..any_blip_at(38), kilohertz: 50_000 }] }
+  with Slot = edit blipper { card.write(0, blocks(1000)) }
+  expect blipper.has_brought_all()
+  expect stored_on(card_in(blipper.slot), 0, 1000) == blocks(1000)
+  expect card_in(blipper.slot).stores == 1000
+  expect card.window() == Window { start: 27, width: 24, middle: 38 } and card.tunings() == 2
+}
+
+test "with no noise, a mount and a write take as many operations as before there were retries" {
+  (echo_width, operations) = each((u8(0), 453), (u8(60), 678))
+  var slot = slot_with_eye(Eye { echo_width })
+  var card = mount_in(edit slot)
+  expect slot.operations == operations
+  write_in(edit slot, edit card, 0, blocks(8))
+  expect slot.operations == operations + 18
+}
+
+test "a gap whose second try is spoiled too splits the window" {
+  expect window_with(Eye {}, [Blip { delay: 32 }, Blip { delay: 32, operation: 1 }])
+    == Window { start: 21, width: 11, middle: 26 }
+}
+
+// Delays 0 to 5 and 59 to 63 are the echo, and 6 and 58 are marginal. If they were taken to pass,
+// the window would be the whole circle.
+test "a bad delay between an eye and its echo still parts them" {
+  expect window_with(Eye { width: 204, echo_width: 44 }, [])
+    == Window { start: 7, width: 51, middle: 32 }
+}
