@@ -91,3 +91,57 @@ test "a closed eye is told apart from a card that has gone" {
   slot.apply(:remove)
   expect tune_in(edit slot) fails :no_card
 }
+
+// What a delay is like in a sweep. A blip spoils only its first try.
+type Mark = good | blip | bad
+
+// Passes everything on, but loses the last pattern of each try that's to fail, which is the most
+// that a failure can cost.
+type Painter { marks: List<Mark>, tried: List<Int> = [], trials: Int = 0 }
+
+Painter is Slot {
+  forward abilities, has_card, power_cycle, session, set_link, pause, command, send
+
+  fn set_delay(edit self, session: Session, delay: Size) {
+    @tried.push(delay)
+    @trials = 0
+    Slot.set_delay(session, delay)
+  }
+
+  fn receive(edit self, session: Session, edit block: [u8]) -> u32? {
+    checksum = Slot.receive(session, edit block)
+    @trials += 1
+    mark = @marks[@tried[@tried.size - 1]]
+    is_first_try = @tried.size <= @marks.size
+    if @trials == 8 and (mark == :bad or (mark == :blip and is_first_try)) { return none }
+    checksum
+  }
+}
+
+test "every sweep of up to 7 delays tries just its gaps again, at no more than twice the cost" {
+  count = each(1..=7)
+  var slot = configured(Eye { width: 255, echo_width: 255 })
+  with Slot = edit slot { Slot.set_link(Slot.session(), top_link) }
+  delays = List.filled_by(count, delay => delay)
+  for code in 0..3.pow(count) {
+    marks = delays.map(delay => Mark.all[code / 3.pow(delay) % 3])
+    gaps = delays.filter(delay => {
+      [-1, 0, 1].map(step => marks[(delay + step).floor_mod(count)] == :good) == [true, false, true]
+    })
+
+    var painter = Painter { marks }
+    before = slot.operations
+    passes = with Slot = edit slot, Slot = edit painter { sweep(Slot.session(), count) }
+    expect passes
+      == delays.map(delay => marks[delay] == :good or (marks[delay] == :blip and gaps.has(delay)))
+    expect painter.tried == delays + gaps
+    expect slot.operations - before == 16 * (count + gaps.size) <= 2 * 16 * count
+  }
+}
+
+test "a bad delay in the middle of the eye is never the one that's chosen" {
+  var slot = configured(Eye {})
+  var painter = Painter { marks: List.filled_by(64, at => if at == 32 { Mark.bad } else { :good }) }
+  found = with Slot = edit slot, Slot = edit painter { tune(Slot.session(), top_link, 64).window }
+  expect found == Window { start: 21, width: 11, middle: 26 } and slot.delay == 26
+}

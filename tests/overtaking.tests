@@ -89,7 +89,9 @@ test "a write doesn't take the count of the replacement's own write to the same 
 }
 
 test "a tuning that's cut off by a mount leaves the replacement's delay alone" {
-  var slot = slot_with(:second)
+  // The second eye has a gap on each side, so the mount can also come during a second try.
+  eye = each(Eye {}, Eye { width: 204, echo_width: 44 })
+  var slot = SimulatedSlot.holding(Model { ..Model.typical(:second, 7), eye })
   first_card = mount_in(edit slot)
   swap = SimulatedCard(Model { ..Model.typical(:third, 8), eye: Eye { center: 0 } })
 
