@@ -4,7 +4,7 @@ import crc
 import ../protocol { DelayCount, Link, Overtaken, Session, Slot, tuning_pattern }
 import ./problem { Problem }
 import ./silence { is_refused }
-import ./window { Window }
+import ./window { Window, is_lone_failure }
 
 // A marginal delay works some of the time, so it has to work this many times in a row to pass.
 const trials_per_delay = 8
@@ -42,6 +42,11 @@ spec fn clock_after(sweeps: Int, top: Int) -> Int {
 spec fn has_found_nothing() -> Bool {
   every sweep(_, _) returned passes { not passes.has(true) }
 }
+
+spec fn bus_operations() -> Int { Slot.command.calls.size + Slot.receive.calls.size }
+
+// The bus operations that it takes for these delays to pass.
+spec fn cost_of_passes(passes: [Bool]) -> Int { 16 * passes.count(passed => passed) }
 
 // The card has to be configured, and not in a transfer.
 pub fn tune(session: Session, top_link: Link, delay_count: DelayCount) -> Setting {
@@ -102,17 +107,75 @@ fn sweep(session: Session, delay_count: DelayCount) -> List<Bool> {
   claim if is_refused() { fails Overtaken {} } else { succeeds }
   claim never uses Slot.set_link
 
+  // Its answer is that of the second tries, which start from the first ones.
+  claim if succeeds {
+    last try_each_delay(_, count) returned first_tries
+      and count == delay_count
+      and last retry_gaps(_, given) returned passes
+      and given == first_tries
+      and result == passes
+  }
+
+  // However gaps are treated, no delay passes without having read the pattern.
+  claim if succeeds {
+    result.size == delay_count and every delay in 0..delay_count {
+      if result[delay] { is_reliable(_, delay) returned true }
+    }
+  }
+
+  // With no gap, the first tries are all that it does.
+  claim never uses Slot except [is_reliable]
+  claim if succeeds {
+    last try_each_delay returned first_tries
+      and if every delay in 0..delay_count { not is_lone_failure(first_tries, delay) } {
+        result == first_tries and is_reliable.calls.size == delay_count
+      }
+  }
+
+  // With the limit that `retry_gaps` claims, the second tries cost no more than the first ones.
+  claim before retry_gaps(_, first_tries) { bus_operations() >= cost_of_passes(first_tries) }
+
   retry_gaps(session, try_each_delay(session, delay_count))
 }
 
 fn retry_gaps(session: Session, first_tries: [Bool]) -> List<Bool> {
   claim if is_refused() { fails Overtaken {} } else { succeeds }
 
+  // Each gap is tried once, and its answer stands. The other delays are left as they were.
+  claim before is_reliable(_, delay) {
+    is_lone_failure(first_tries, delay) and is_reliable(_, delay) never called
+  }
+
+  claim if succeeds {
+    result.size == first_tries.size and every delay in 0..first_tries.size {
+      if is_lone_failure(first_tries, delay) {
+        is_reliable(_, delay) returned _
+      } else {
+        result[delay] == first_tries[delay]
+      }
+    }
+  }
+
+  claim if succeeds {
+    every is_reliable(_, delay) returned passed { result.get(delay) == passed }
+  }
+
+  claim if not any delay in 0..first_tries.size { is_lone_failure(first_tries, delay) } {
+    is_reliable.calls.size == 0
+  }
+
+  claim if succeeds { bus_operations() <= cost_of_passes(first_tries) }
+
   var passes = List<Bool>()
   for delay, passed in first_tries {
-    passes.push(
-      if window.is_gap(first_tries, delay) { is_reliable(session, delay) } else { passed }
-    )
+    // The passing delay before each gap pays for it. For a gap at 0, that's the last one.
+    spec owed = if delay > 0 and is_lone_failure(first_tries, 0) { 16 } else { 0 }
+    spec unspent = if first_tries.get(delay - 1) == true { 16 } else { 0 }
+
+    invariant bus_operations() + unspent <= cost_of_passes(first_tries[..delay]) + owed
+
+    is_gap = window.is_gap(first_tries, delay)
+    passes.push(if is_gap { is_reliable(session, delay) } else { passed })
   }
 
   passes
@@ -128,6 +191,14 @@ fn try_each_delay(session: Session, delay_count: DelayCount) -> List<Bool> {
   claim if succeeds {
     every is_reliable(_, delay) returned passed { result.get(delay) == passed }
   }
+
+  claim if succeeds {
+    every delay in 0..delay_count {
+      if result[delay] { is_reliable(_, delay) returned true }
+    }
+  }
+
+  claim if succeeds { bus_operations() >= cost_of_passes(result) }
 
   var passes = List<Bool>()
   for delay in 0..delay_count { passes.push(is_reliable(session, delay)) }
@@ -148,6 +219,10 @@ fn is_reliable(session: Session, delay: Size) -> Bool {
         and every Slot.receive(_, block) returned checksum {
           block == tuning_pattern and checksum == crc.crc32c(0, block)
         })
+  }
+
+  claim if succeeds {
+    if result { bus_operations() == 16 } else { bus_operations() <= 16 }
   }
 
   Slot.set_delay(session, delay)

@@ -69,13 +69,29 @@ pub fn widest(passes: [Bool]) -> Window? {
 }
 
 // Whether this delay failed, and the one on each side of it passed.
+pub spec fn is_lone_failure(passes: [Bool], delay: Int) -> Bool {
+  passes.get(delay) == false
+    and passes.get(if delay == 0 { passes.size - 1 } else { delay - 1 }) == true
+    and passes.get(if delay == passes.size - 1 { 0 } else { delay + 1 }) == true
+}
+
 pub fn is_gap(passes: [Bool], delay: Size) -> Bool {
-  require delay < passes.size
+  proved require delay < passes.size
+
+  claim result == is_lone_failure(passes, delay)
 
   count = passes.size
   not passes[delay]
     and passes[around(delay + count - 1, count)]
     and passes[around(delay + 1, count)]
+}
+
+// If just one delay of a window is spoiled, and it's neither the first nor the last, it's a gap.
+pub proof fn a_blip_inside_a_window_is_a_gap(clean: [Bool], found: Window, step: Int) {
+  require widest(clean) == found and 0 < step < found.width - 1
+
+  spec delay = (found.start + step) % clean.size
+  claim is_lone_failure(clean[..delay] + [false] + clean[delay + 1..], delay)
 }
 
 fn around(at: Int, count: Size) -> Int {
