@@ -47,6 +47,9 @@ demo/main.stet is a camera that warms up and has its card swapped. To see it, ru
 
 protocol.stet describes the commands, and the port `Slot`, which you provide to drive other hardware. Its operations can't wait for a task's timer, so `pause` has to spin or call foreign code. Each mount draws 16 bytes from `Random` for its `Session`, which the slot remembers, so a `Card` fails with `:card_changed` in any other slot. In simulator.stet, `slot.schedule(after, event)` brings noise, warmth, a brown-out or a swap at any bus operation, for your own tests too.
 
+## Noise in a sweep
+A tuning sweeps the slot's delays to find the window. A gap is one delay that fails while the one on each side of it passes, counting the last delay and the first as neighbors. At the end of the sweep, each gap gets a second try. If that passes, the window runs through it and its width includes it, so a blip of noise inside the window changes nothing. A gap that fails again splits the window, as two failing delays in a row do, so the driver never settles on a delay that hasn't passed. A sweep with no gap costs nothing extra on the bus, and one with gaps at most twice as much.
+
 ## Clocks
 A slot can state its fastest clock, of at least 4 MHz, as `fastest_kilohertz` in its `Abilities`. The top clock is the lower of that and the card's full clock. Every tuning starts there, and goes down by half after each 3 sweeps that find no window, as far as an eighth. It calls `set_link` for each clock that it tries, during a run too. Below the top clock, the driver tunes again once 8,192 blocks have moved and another is due, so a card that has recovered speeds up.
 
@@ -79,7 +82,8 @@ The proofs are about the calls that the driver makes to a `Slot`, for any answer
 - **Writes.** A block only counts as done if its bytes were sent at its place in a transfer, joined or not, and the card's count for that same transfer covered it. Within a transfer, no block follows one that wasn't acknowledged, and a count is only taken once the card has said that it's no longer busy. `write` and `run` only succeed if every block is done. That a counted block is really stored is the card's word.
 - **Reads.** Every block that `read` or `data()` hands over arrived at its place in a transfer, with a checksum that matched. That uses std's CRC-32C, and says nothing of damage that leaves the checksum matching.
 - **Resuming.** A write goes on from exactly the count for its own transfer, in the same run or a later one. No transfer begins while a count is owed, and a count that came late is kept. The exception is a count of more blocks than were sent, which is thrown away. A run never changes what a request asks for, or takes back its progress.
-- **Tuning.** A sweep tries each of the slot's delays, and one passes exactly if it reads the pattern and its checksum 8 times. A tuning leaves the delay at the middle of the widest run in its last sweep, counting runs that wrap around, and unless the slot refuses it, only fails after 12 sweeps in which none passed. A request's blocks only move at the clock and the delay that the latest tuning chose, and never after one that failed, in that run or an earlier one. After a checksum error on a block, on its acknowledgment or on the reply that begins a transfer, no block moves until there's been a new tuning.
+- **Tuning.** A sweep tries each of the slot's delays, and a try passes exactly if it reads the pattern and its checksum 8 times. A tuning leaves the delay at the middle of the widest run in its last sweep, counting runs that wrap around, and unless the slot refuses it, only fails after 12 sweeps in which none passed. A request's blocks only move at the clock and the delay that the latest tuning chose, and never after one that failed, in that run or an earlier one. After a checksum error on a block, on its acknowledgment or on the reply that begins a transfer, no block moves until there's been a new tuning.
+- **Gaps.** After its first tries, a sweep tries each gap exactly once more, and nothing else. A delay passes exactly if its last try did. So a sweep with no gap is just its first tries, and the second tries never make more bus operations than the first. If just one try is spoiled, at a delay of the window that's neither its first nor its last, that delay is a gap.
 - **Clocks.** A tuning makes 3 sweeps at each of the four clocks, from the top one down, stops at the first sweep with a passing delay, and leaves the clock as it was for that sweep. No clock that the driver sets is above the slot's fastest, or the full clock of the generation that the mount found. A replacement that hasn't been mounted is asleep, and may get the earlier card's clocks. Below the top clock, at most 8,192 blocks are sent or received before another tuning succeeds, across runs. The claims on writes, reads and resuming hold across a change of clock.
 - **Addressing.** Under every addressing, block n's address stands for byte 512 n, no two blocks share one, and the simulated card reads it back as block n. A transfer begins at the address of its first block that isn't done, under the addressing of the generation that was found. A request is accepted exactly if it's whole blocks that are on the card.
 - **The link.** `mount` only sets a voltage and a width that the slot has and that the card has offered and echoed, and it does so before any block moves. They're those of the `Card`'s link, and `run` never changes them. Of the slot's choices and an offer, the choosing functions return the lowest voltage and the widest bus.
@@ -90,11 +94,12 @@ The proofs are about the calls that the driver makes to a `Slot`, for any answer
 - Telling the generations apart, and reading a card's serial number and size, all from the same card.
 - That requests are carried out in order, so that a read sees the writes before it, and that adjacent ones are joined.
 - Tuning again after a garbled reply to any other command, how soon a card that stays busy is given up on, and the other limits and pauses in NOTES.md.
+- That a blip of any kind spoils only its own try, so that the window and the delay are those of a quiet sweep, and the exact counts of a mount's and a write's bus operations.
 - That a tuning comes no sooner than it's due, so that at the top clock only a checksum error brings one, and that `tunings()` counts each success once.
 - That a call which is cut off gives the right one of `:card_changed` and `:no_card`, and that the later mount and its `Card` work as if they'd been alone.
 - That the driver and the simulated card, together, store each block exactly once, at any clock, and leave a replacement blank.
 
-The tests put noise, warmth or a swap at each operation of a mount and of a run, fail a write at each operation and then again at each of the next run's, and compare generated requests with a plain array of blocks. Others mount generated cards in generated slots, mix swaps with failed mounts and stale `Card`s, bring a second mount at each point of generated runs and mounts, and race three threads with only a lock on each operation. One watches the bus under generated warmth and noise, and works out for itself the clock and the delay at which each block should move. The scripts in test/ run 200,000 requests at once, at the top clock and the slowest, and see that a copy of a `Card` doesn't compile. Nothing has run on real hardware, or on a provider that calls foreign code.
+The tests put noise, warmth or a swap at each operation of a mount and of a run, fail a write at each operation and then again at each of the next run's, and compare generated requests with a plain array of blocks. Others mount generated cards in generated slots, mix swaps with failed mounts and stale `Card`s, bring a second mount at each point of generated runs and mounts, and race three threads with only a lock on each operation. One watches the bus under generated warmth and noise, and works out for itself the clock and the delay at which each block should move. Others put a blip at each operation inside a window, and try every mix of good delays, bad ones and blips in sweeps of up to 7. The scripts in test/ run 200,000 requests at once, at the top clock and the slowest, mount through 500,000 gaps, and see that a copy of a `Card` doesn't compile. Nothing has run on real hardware, or on a provider that calls foreign code.
 
 ## Speed
 bench/main.stet writes 1 GiB in 4 KiB requests and reads it back. These are MB/s on the simulated bus:
