@@ -75,23 +75,25 @@ That rests on the provider, which has these duties:
 A provider that only wraps another passes on the session and the failure.
 
 ## What's proved
-The proofs are about the calls that the driver makes to a `Slot`, for any answers. They stop there: that a slot and a card do what protocol.stet says is assumed, and tested on the simulator. That includes your provider's duties above.
+The proofs are about the calls that the driver makes to a `Slot`, whatever it answers. They assume that the slot and the card do what protocol.stet says, which includes your provider's duties above. Of the simulator, only the parts named here are proved, and the rest is tested.
 
-- **Swaps.** `run` only speaks to the card if every request has that `Card`'s session and identity, and the slot said as the run began that it was still in that session. It never wakes or powers a card, and nothing but `mount` and `run` reaches the slot. A mount gives the slot a new session before it speaks to any card. That has the slot's last number plus one, and 16 new bytes from `Random`. So two mounts in different slots are told apart unless those bytes repeat, which isn't proved. Until a replacement is mounted, the rest depends on the card, which has to ignore everything until it's woken. That's proved of a sleeping simulated card's commands and writes.
-- **Other mounts.** Each operation of a run on the card, the link or the delay carries its `Card`'s session. Each of a mount's on the card, the link or the delay carries the session that it has just started, and so does the `Card` that it returns. If the slot refuses an operation, the call fails with `:card_changed` or `:no_card`, and a mount doesn't restart the card again. The refusing is the provider's job. The simulated slot is proved to do duties 2 to 4, and needs a lock around it for the first.
+- **Swaps.** `run` only speaks to the card if all of its requests were made for that `Card`, and the slot was still in that `Card`'s session as the run began. It never wakes or powers a card, and nothing but `mount` and `run` reaches the slot. So a replacement that hasn't been mounted is safe, provided that it arrives asleep and ignores everything until it's woken. A sleeping simulated card is proved to ignore other commands and writes. That it arrives asleep is only tested.
+- **Other mounts.** A mount starts a new session before it speaks to any card, with the slot's last number plus one, and 16 new bytes from `Random`. Only those bytes tell apart mounts in different slots, and it isn't proved that they never repeat. All that a mount or its `Card` does to the card, the link or the delay carries that session. If the slot refuses an operation, the call fails with `:card_changed` or `:no_card`, and a mount doesn't start over. The refusing is the provider's job. The simulated slot is proved to do duties 2 to 4, and needs a lock around it for the first.
 - **Writes.** A block only counts as done if its bytes were sent at its place in a transfer, joined or not, and the card's count for that same transfer covered it. Within a transfer, no block follows one that wasn't acknowledged, and a count is only taken once the card has said that it's no longer busy. `write` and `run` only succeed if every block is done. That a counted block is really stored is the card's word.
 - **Reads.** Every block that `read` or `data()` hands over arrived at its place in a transfer, with a checksum that matched. That uses std's CRC-32C, and says nothing of damage that leaves the checksum matching.
-- **Resuming.** A write goes on from exactly the count for its own transfer, in the same run or a later one. No transfer begins while a count is owed, and a count that came late is kept. The exception is a count of more blocks than were sent, which is thrown away. A run never changes what a request asks for, or takes back its progress.
-- **Tuning.** A sweep tries each of the slot's delays, and a try passes exactly if it reads the pattern and its checksum 8 times. A tuning leaves the delay at the middle of the widest run in its last sweep, counting runs that wrap around, and unless the slot refuses it, only fails after 12 sweeps in which none passed. A request's blocks only move at the clock and the delay that the latest tuning chose, and never after one that failed, in that run or an earlier one. After a checksum error on a block, on its acknowledgment or on the reply that begins a transfer, no block moves until there's been a new tuning.
-- **Gaps.** After its first tries, a sweep tries each gap exactly once more, and nothing else. A delay passes exactly if its last try did. So a sweep with no gap is just its first tries, and the second tries never make more bus operations than the first. If just one try is spoiled, at a delay of the window that's neither its first nor its last, that delay is a gap.
-- **Clocks.** A tuning makes 3 sweeps at each of the four clocks, from the top one down, stops at the first sweep with a passing delay, and leaves the clock as it was for that sweep. No clock that the driver sets is above the slot's fastest, or the full clock of the generation that the mount found. A replacement that hasn't been mounted is asleep, and may get the earlier card's clocks. Below the top clock, at most 8,192 blocks are sent or received before another tuning succeeds, across runs. The claims on writes, reads and resuming hold across a change of clock.
+- **Resuming.** An interrupted write goes on from exactly the card's count, unless that's more blocks than were sent. This is proved within a run. If a run fails before it has the count, it's proved that no transfer begins until the card has been asked for it, but only tested that the write then goes on from that answer. A run never changes what a request asks for, or takes back its progress.
+- **Tuning.** A sweep tries each of the slot's delays, and a try passes exactly if it reads the pattern and its checksum 8 times. A tuning leaves the delay at the middle of the widest run in its last sweep, counting runs that wrap around. It only fails after 12 sweeps in which no delay passed, or if the slot refuses it. Blocks only move at the clock and the delay that the latest tuning chose. After a tuning that fails, none moves until another succeeds, even in a later run. The same goes after a checksum error on a block, on its acknowledgment or on the reply that begins a transfer.
+- **Gaps.** A sweep with no gap is just its first tries. Otherwise a round of second tries follows, which tries each gap once and nothing else, in no more bus operations than the first tries took. That there's just one such round is only tested. A delay passes exactly if its last try did. If noise spoils just one try, at a delay of the window that's neither its first nor its last, that delay is a gap.
+- **Clocks.** A tuning makes up to 3 sweeps at each of the four clocks, from the top one down. It stops at the first sweep with a passing delay, and stays at that clock. No clock that the driver sets is above the slot's fastest, or the full clock of the generation that the mount found. A replacement that hasn't been mounted may still get the earlier card's clocks. Below the top clock, at most 8,192 blocks are sent or received before another tuning succeeds, across runs. What's proved of writes, reads and resuming holds across a change of clock.
 - **Addressing.** Under every addressing, block n's address stands for byte 512 n, no two blocks share one, and the simulated card reads it back as block n. A transfer begins at the address of its first block that isn't done, under the addressing of the generation that was found. A request is accepted exactly if it's whole blocks that are on the card.
-- **The link.** `mount` only sets a voltage and a width that the slot has and that the card has offered and echoed, and it does so before any block moves. They're those of the `Card`'s link, and `run` never changes them. Of the slot's choices and an offer, the choosing functions return the lowest voltage and the widest bus.
-- **Broken cards.** Whatever a card answers, no index, sum or conversion in the driver can fail, short of overflowing a count of tunings, transfers or blocks at 2^56. It has no call of `panic` either, though no proof would refuse one. `mount` and `run` end, provided that the slot's own operations do. That leaves out `mount`'s one call of `Random`, and doesn't say how soon they end. The simulator does panic, on purpose, if it's driven against the protocol.
+- **The link.** Before any block moves, `mount` sets a voltage and a width that the slot has, and that the card has offered and confirmed. They're the ones in `card.link`, and `run` never changes them. This doesn't cover waking and identifying a card, which is always done at 3.3 V on one lane.
+- **Broken cards.** Whatever a card answers, no index, sum or conversion in the driver can fail, short of overflowing a count of tunings, transfers or blocks at 2^56. A read that doesn't fit in memory still stops the program. The driver has no call of `panic`, though no proof would refuse one. `mount` and `run` end, provided that the slot's operations and `Random` do, but the proof doesn't say how soon. The simulator does panic, on purpose, if it's driven against the protocol.
 
 ## What's only tested
 - That a mount or a run on a working card succeeds. A driver that gave up every time would meet most of the claims above.
 - Telling the generations apart, and reading a card's serial number and size, all from the same card.
+- That a mount takes the lowest voltage and the widest bus that both sides offer. The functions that choose them are proved, but not that `mount` uses their answers.
+- That `card.window()` reports the window that the latest tuning chose.
 - That requests are carried out in order, so that a read sees the writes before it, and that adjacent ones are joined.
 - Tuning again after a garbled reply to any other command, how soon a card that stays busy is given up on, and the other limits and pauses in NOTES.md.
 - That a blip of any kind spoils only its own try, so that the window and the delay are those of a quiet sweep, and the exact counts of a mount's and a write's bus operations.
