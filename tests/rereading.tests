@@ -1,0 +1,103 @@
+// A read that's run again sees whatever has been written since it failed.
+import ../cardhost { Card, Request }
+import ../protocol { Slot }
+import ../simulator { Eye, Model, SimulatedSlot }
+import ./helpers { Tap, before_fifth_block, lose_17_operations, mount_in, run_in, write_in }
+
+// Returns a block that's full of each byte.
+fn blocks_of(bytes: [u8]) -> List<u8> { bytes.flat_map(byte => List.filled(512, byte)) }
+
+// Fails a run by shutting the eye after some operations, and then opens it again.
+fn overheat(edit slot: SimulatedSlot, edit card: Card, edit requests: [Request], after: Size) {
+  slot.schedule(after, :warm_to(70))
+  expect run_in(edit slot, edit card, edit requests) fails :no_window
+  slot.apply(:warm_to(25))
+}
+
+// Eight blocks hold 1s, and a read of them has failed after four.
+fn half_read(first_block: Int = 0) -> (SimulatedSlot, Card, Request) {
+  model = Model { ..Model.typical(:second, 7), eye: Eye { shut_above: 60 } }
+  var slot = SimulatedSlot.holding(model)
+  var card = mount_in(edit slot)
+  write_in(edit slot, edit card, first_block, blocks_of([1; 8]))
+  var requests = [card.read_request(first_block, 8)]
+  overheat(edit slot, edit card, edit requests, before_fifth_block)
+  expect requests[0].blocks_done == 4
+  (slot, card, requests[0])
+}
+
+test "a failed read starts again after a write over its blocks, in the same run or an earlier one" {
+  (first_block, written, expected) = each(
+    (0, blocks_of([2; 8]), blocks_of([2; 8])),
+    (2, blocks_of([2]), blocks_of([1, 1, 2, 1, 1, 1, 1, 1])),
+  )
+
+  var (slot, card, failed) = half_read()
+  var requests = [card.write_request(first_block, written), failed]
+  cut = each(0, 1)
+  if cut > 0 { run_in(edit slot, edit card, edit requests[..cut]) }
+  run_in(edit slot, edit card, edit requests[cut..])
+  expect requests[1].is_done() and requests[1].data() == expected[..]
+}
+
+test "it starts again even if another read ends just where it had got to, and so does its copy" {
+  var (slot, card, failed) = half_read()
+  var copies = [failed]
+  var requests = [card.write_request(0, blocks_of([2; 8])), card.read_request(0, 4), failed]
+  run_in(edit slot, edit card, edit requests)
+  expect requests[1].data() == blocks_of([2; 4])[..] and requests[2].data() == blocks_of([2; 8])[..]
+
+  run_in(edit slot, edit card, edit copies)
+  expect copies[0].data() == blocks_of([2; 8])[..]
+}
+
+test "a read that starts again shares a transfer with its neighbors" {
+  var (slot, card, failed) = half_read(first_block: 2)
+  var tap = Tap {}
+  write_in(edit slot, edit card, 2, blocks_of([2; 8]))
+  var requests = [card.read_request(0, 2), failed, card.read_request(10, 2)]
+  with Slot = edit slot, Slot = edit tap { card.run(edit requests) }
+  expect tap.starts == [(:read, 0)] and requests[1].data() == blocks_of([2; 8])[..]
+}
+
+test "a write that failed restarts a read too" {
+  var (slot, card, failed) = half_read()
+  var requests = [card.write_request(0, blocks_of([2; 8])), failed]
+  run_in(edit slot, edit card, edit requests[..0])  // This makes the tuning that's due.
+  lose_17_operations(edit slot, before_fifth_block)
+  expect run_in(edit slot, edit card, edit requests[..1]) fails :card_changed
+
+  run_in(edit slot, edit card, edit requests[1..])
+  expect requests[1].data() == blocks_of([2, 2, 2, 2, 1, 1, 1, 1])[..]
+}
+
+test "a read that starts again and fails sooner has only its new blocks, and goes on from those" {
+  var (slot, card, failed) = half_read()
+  var requests = [failed], tap = Tap {}
+  write_in(edit slot, edit card, 0, blocks_of([2; 8]))
+  overheat(edit slot, edit card, edit requests, before_fifth_block - 2)
+  expect requests[0].blocks_done == 2 and requests[0].data() == blocks_of([2, 2])[..]
+
+  with Slot = edit slot, Slot = edit tap { card.run(edit requests) }
+  expect tap.starts == [(:read, 2)] and requests[0].data() == blocks_of([2; 8])[..]
+}
+
+test "a read keeps its blocks if the run fails before it gets there" {
+  var (slot, card, failed) = half_read()
+  var requests = [card.write_request(0, blocks_of([2; 4])), failed]
+  run_in(edit slot, edit card, edit requests[..0])  // This makes the tuning that's due.
+
+  // All of the write has been sent, but it hasn't been counted.
+  overheat(edit slot, edit card, edit requests, before_fifth_block)
+  expect requests.map(request => request.blocks_done) == [0, 4]
+}
+
+test "with nothing written a read goes on from where it was, and once it's done it keeps its data" {
+  var (slot, card, failed) = half_read()
+  var requests = [card.write_request(0, blocks_of([2; 8])), failed], tap = Tap {}
+  with Slot = edit slot, Slot = edit tap { card.run(edit requests[1..]) }
+  expect tap.starts == [(:read, 4)] and requests[1].data() == blocks_of([1; 8])[..]
+
+  run_in(edit slot, edit card, edit requests)
+  expect requests[1].is_done() and requests[1].data() == blocks_of([1; 8])[..]
+}
