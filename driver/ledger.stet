@@ -17,7 +17,7 @@ pub type Count { pub readonly transfer: Size, pub readonly end: Int }
 // Stands for one block that was sent, or that arrived intact. Only a Ledger can make one.
 pub spec type Receipt {
   pub readonly direction: Direction,
-  pub readonly transfer: Int,
+  pub readonly transfer: Int,  // The latest write transfer to have begun by then.
   pub readonly block: Int,
   pub readonly data: List<u8>,
 }
@@ -145,6 +145,7 @@ pub fn Ledger.receive(edit self, edit channel: Channel, edit block: [u8]) -> Pro
     identical(self, old self) and identical(channel, old channel)
   } else if result is some(receipt) {
     receipt.direction == :read
+      and receipt.transfer == @transfer
       and receipt.block == @first_block + old @blocks_moved
       and receipt.data == block
       and @blocks_moved == old @blocks_moved + 1

@@ -47,6 +47,11 @@ pub type Request {
   }
   claim every at in @blocks_done..@receipts.size { @receipts[at].transfer == @transfer }
 
+  // No write began between any two of a read's blocks, so they're what the card held at one time.
+  claim if @direction == :read {
+    every receipt in @receipts { receipt.transfer == @receipts[0].transfer }
+  }
+
 pub fn new(
   meant_for: Mount,
   direction: Direction,

@@ -110,6 +110,26 @@ test "a storm can fail a run, but running it again and again gives a plain array
   expect card_in(slot).stores == plans.filter(plan => plan.is_write).sum(plan => Int(plan.count))
 }
 
+// Unlike scattered noise, a burst this long nearly always fails a run that it meets.
+fn run_into_burst(
+  edit slot: SimulatedSlot,
+  edit card: Card,
+  edit requests: [Request],
+  edit rng: random.Rng,
+) {
+  start = rng.below(60)
+  noise = Noise.all[rng.below(4)]
+  for at in start..start + 40 { slot.schedule(at, :noise(noise)) }
+  run_in(edit slot, edit card, edit requests) catch e {
+    expect e is :card_changed | :no_answer | :no_window | :stuck_at(_)
+  }
+
+  // This takes the bus past the end of the burst, without the driver.
+  with Slot = edit slot {
+    for _ in 0..100 { _ = Slot.command(Slot.session(), :probe_second, 0) }
+  }
+}
+
 test "in a storm, with runs taken in any order, what's done is on the card and was stored once" (
   seed: u32,
 ) {
@@ -127,26 +147,43 @@ test "in a storm, with runs taken in any order, what's done is on the card and w
   }
 
   while not requests.all(request => request.is_done()) {
-    // Unlike scattered noise, a burst this long nearly always fails a run that it meets.
-    start = rng.below(60)
-    noise = Noise.all[rng.below(4)]
-    for at in start..start + 40 { slot.schedule(at, :noise(noise)) }
-
     from = rng.below(12)
-    run_in(edit slot, edit card, edit requests[from..]) catch e {
-      expect e is :card_changed | :no_answer | :no_window | :stuck_at(_)
-    }
-
+    run_into_burst(edit slot, edit card, edit requests[from..], edit rng)
     for request in requests {
       done = request.data()[..request.blocks_done * 512]
       expect stored_on(card_in(slot), request.first_block, request.blocks_done)[..] == done
     }
-
-    // This takes the bus past the end of the burst, without the driver.
-    with Slot = edit slot {
-      for _ in 0..100 { _ = Slot.command(Slot.session(), :probe_second, 0) }
-    }
   }
 
   expect card_in(slot).stores == requests.sum(request => Int(request.block_count()))
+}
+
+test "however many runs a read takes, it holds what the card held when it finished" (seed: u32) {
+  var rng = random.new(seed)
+  var slot = SimulatedSlot(Abilities { voltages: [:v3_3], widths: [:four], delay_count: 8 })
+  slot.apply(insertion(Generation.all[rng.below(3)], 7))
+  var card = mount_in(edit slot), unfinished = List<Request>()
+  for round in 0..30 {
+    plans = List.filled_by(2, _ => Plan {
+      is_write: rng.chance(0.3),
+      start: rng.below(8),
+      count: rng.below(7),
+    })
+
+    unfinished.append(requests_for(card, plans, round))
+    rng.shuffle(edit unfinished)
+    var requests = unfinished.split_off(rng.below(unfinished.size))
+
+    // With its writes first, a run leaves the card as it was when each of its reads finished.
+    requests.sort_by(request => request.direction == :read)
+    run_into_burst(edit slot, edit card, edit requests, edit rng)
+    for request in requests {
+      if not request.is_done() {
+        unfinished.push(request)
+      } else if request.direction == :read {
+        held = stored_on(card_in(slot), request.first_block, request.block_count())
+        expect request.data() == held[..]
+      }
+    }
+  }
 }
