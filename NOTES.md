@@ -17,6 +17,7 @@
 11. A change of clock never loses a block, or stores one twice or in the wrong place.
 12. One spoiled operation in a sweep, at any delay of the window but its first and last, changes neither the window that I'm told nor the delay.
 13. A sweep with no gap tries each delay once, and makes no other bus operation. One with gaps makes at most twice the operations of its first tries.
+14. A read sees every write made before it finishes, however many runs it takes.
 
 ## Other rules
 - Of two passing runs that are equally wide, the one that starts at the lower delay wins. A run of even width has two middles, and the earlier one is used. If every delay passes, the run starts at 0.
@@ -42,3 +43,4 @@
 - If any request in a run is meant for another mount, none of them is started.
 - If a run fails before it has a write's count, the next run asks for the count before it moves any block, whichever requests it has. The `Card` keeps that count, a few dozen bytes, for as long as it lasts. Only after a count that can't be right are the uncounted blocks all sent again.
 - A failed write that's run again goes on from the card's count, whatever was written in between. So its counted blocks keep any newer data, and the rest get its own.
+- When a run reaches an unfinished read, the read starts again from its first block if its `Card` has sent any write since its blocks arrived, even one that failed or went to other blocks. Until then it keeps its blocks, and nothing else lowers a `blocks_done`. A read that's done keeps its data.

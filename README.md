@@ -35,6 +35,7 @@ fn main() {
 Each call fails with a `Problem`:
 - After `:no_card` or `:card_changed`, mount again. The new `Card` refuses the old one's requests with `:wrong_card`, even if it's the same card, so to write their data you have to make new ones.
 - After `:no_window`, `:no_answer`, `:too_slow` or `:stuck_at(block)`, you can run the same requests again, now or after others. A write's blocks beyond `blocks_done` may or may not have been stored, and the next run asks the card, and only sends those that it didn't count. That's so even if you've written over the counted ones since, so to have all of its data win, make a new request.
+- A read that's run again goes on from where it was, unless its `Card` has sent a write since, even one that failed or went to other blocks. Then it starts again from its first block when the run reaches it, so its `blocks_done` can go down. A read that's done keeps its data.
 
 demo/main.stet is a camera that warms up and has its card swapped. To see it, run `stet build demo/main.stet -o tmp/demo && tmp/demo`.
 
@@ -80,8 +81,8 @@ The proofs are about the calls that the driver makes to a `Slot`, whatever it an
 - **Swaps.** `run` only speaks to the card if all of its requests were made for that `Card`, and the slot was still in that `Card`'s session as the run began. It never wakes or powers a card, and nothing but `mount` and `run` reaches the slot. So a replacement that hasn't been mounted is safe, provided that it arrives asleep and ignores everything until it's woken. A sleeping simulated card is proved to ignore other commands and writes. That it arrives asleep is only tested.
 - **Other mounts.** A mount starts a new session before it speaks to any card, with the slot's last number plus one, and 16 new bytes from `Random`. Only those bytes tell apart mounts in different slots, and it isn't proved that they never repeat. All that a mount or its `Card` does to the card, the link or the delay carries that session. If the slot refuses an operation, the call fails with `:card_changed` or `:no_card`, and a mount doesn't start over. The refusing is the provider's job. The simulated slot is proved to do duties 2 to 4, and needs a lock around it for the first.
 - **Writes.** A block only counts as done if its bytes were sent at its place in a transfer, joined or not, and the card's count for that same transfer covered it. Within a transfer, no block follows one that wasn't acknowledged, and a count is only taken once the card has said that it's no longer busy. `write` and `run` only succeed if every block is done. That a counted block is really stored is the card's word.
-- **Reads.** Every block that `read` or `data()` hands over arrived at its place in a transfer, with a checksum that matched. That uses std's CRC-32C, and says nothing of damage that leaves the checksum matching.
-- **Resuming.** An interrupted write goes on from exactly the card's count, unless that's more blocks than were sent. This is proved within a run. If a run fails before it has the count, it's proved that no transfer begins until the card has been asked for it, but only tested that the write then goes on from that answer. A run never changes what a request asks for, or takes back its progress.
+- **Reads.** Every block that `read` or `data()` hands over arrived at its place in a transfer, with a checksum that matched. That uses std's CRC-32C, and says nothing of damage that leaves the checksum matching. A `Card` sends no block between any two that a read holds, however many runs the read takes.
+- **Resuming.** An interrupted write goes on from exactly the card's count, unless that's more blocks than were sent. This is proved within a run. If a run fails before it has the count, it's proved that no transfer begins until the card has been asked for it, but only tested that the write then goes on from that answer. A run never changes what a request asks for. It only takes back the progress of an unfinished read, and only if a write has begun since that read's blocks arrived.
 - **Tuning.** A sweep tries each of the slot's delays, and a try passes exactly if it reads the pattern and its checksum 8 times. A tuning leaves the delay at the middle of the widest run in its last sweep, counting runs that wrap around. It only fails after 12 sweeps in which no delay passed, or if the slot refuses it. Blocks only move at the clock and the delay that the latest tuning chose. After a tuning that fails, none moves until another succeeds, even in a later run. The same goes after a checksum error on a block, on its acknowledgment or on the reply that begins a transfer.
 - **Gaps.** A sweep with no gap is just its first tries. Otherwise a round of second tries follows, which tries each gap once and nothing else, in no more bus operations than the first tries took. That there's just one such round is only tested. A delay passes exactly if its last try did. If noise spoils just one try, at a delay of the window that's neither its first nor its last, that delay is a gap.
 - **Clocks.** A tuning makes up to 3 sweeps at each of the four clocks, from the top one down. It stops at the first sweep with a passing delay, and stays at that clock. No clock that the driver sets is above the slot's fastest, or the full clock of the generation that the mount found. A replacement that hasn't been mounted may still get the earlier card's clocks. Below the top clock, at most 8,192 blocks are sent or received before another tuning succeeds, across runs. What's proved of writes, reads and resuming holds across a change of clock.

@@ -263,6 +263,7 @@ spec fn is_in_session(session: Session) -> Bool {
 // Carries out the requests in order. Where one starts at the block after the last one's end, and
 // goes the same way, they share a transfer. After a failure, each request's `blocks_done` says how
 // far it's known to have got, and running the same requests again goes on from the card's count.
+// An unfinished read starts again from its first block if this Card has written anything since.
 pub fn Card.run(edit self, edit requests: [Request]) fails Problem uses Slot {
   // The card is only spoken to if every request is this Card's, and the slot is still in its
   // session.
@@ -306,7 +307,7 @@ pub fn Card.run(edit self, edit requests: [Request]) fails Problem uses Slot {
   claim before Slot.send(_, _, _) { is_delay_tuned(old @channel) }
   claim before Ledger.receive(_, _, _) { is_delay_tuned(old @channel) }
 
-  claim request.all_continue(requests, old requests)
+  claim request.all_continue(requests, old requests, @ledger, old @ledger)
   claim if succeeds { requests.all(request => request.is_done()) }
   claim terminates
 

@@ -18,8 +18,10 @@ pub type Request {
   // How many of its blocks, from the first on, are known to have been read or stored.
   pub readonly blocks_done: Size = 0,
 
-  // How many blocks after those were sent and await the card's count, and in which transfer.
+  // How many blocks after those were sent and await the card's count.
   blocks_uncounted: Size = 0,
+
+  // The write transfer that sent those, or for a read, the latest one before its blocks arrived.
   internal readonly transfer: Size = 0,
 
   // The evidence for the claims below, which a build leaves out.
@@ -49,7 +51,7 @@ pub type Request {
 
   // No write began between any two of a read's blocks, so they're what the card held at one time.
   claim if @direction == :read {
-    every receipt in @receipts { receipt.transfer == @receipts[0].transfer }
+    every receipt in @receipts { receipt.transfer == @transfer }
   }
 
 pub fn new(
@@ -72,19 +74,37 @@ pub fn Request.is_done(self) -> Bool {
   @blocks_done == @block_count()
 }
 
-// Whether it still asks for the same thing, and has lost none of its progress.
-internal spec fn Request.continues(self, earlier: Request) -> Bool {
+spec fn Request.asks_the_same_as(self, earlier: Request) -> Bool {
   @meant_for == earlier.meant_for
     and @direction == earlier.direction
     and @first_block == earlier.first_block
     and @bytes.size == earlier.bytes.size
     and (@direction == :read or @bytes == earlier.bytes)
-    and @blocks_done >= earlier.blocks_done
 }
 
-pub spec fn all_continue(requests: [Request], earlier: [Request]) -> Bool {
+// Whether it still asks for the same thing, and has lost none of its progress.
+internal spec fn Request.continues(self, earlier: Request) -> Bool {
+  @asks_the_same_as(earlier)
+    and @blocks_done >= earlier.blocks_done
+    and (@direction == :write or earlier.blocks_done == 0 or @transfer == earlier.transfer)
+}
+
+// Whether each request continues, except that a read which was or became stale may have restarted.
+pub spec fn all_continue(
+  requests: [Request],
+  earlier: [Request],
+  ledger: Ledger,
+  earlier_ledger: Ledger,
+) -> Bool {
   requests.size == earlier.size
-    and every at in 0..requests.size { requests[at].continues(earlier[at]) }
+    and ledger.transfer >= earlier_ledger.transfer
+    and every at in 0..requests.size {
+      if earlier[at].is_stale(earlier_ledger) or earlier[at].is_stale(ledger) {
+        requests[at].asks_the_same_as(earlier[at])
+      } else {
+        requests[at].continues(earlier[at])
+      }
+    }
 }
 
 // All of a write's data, or as much of a read's as has arrived intact.
@@ -115,16 +135,37 @@ internal fn Request.next_block(self) -> Int { @first_block + @blocks_done }
 
 internal fn Request.awaits_count(self) -> Bool { @blocks_uncounted > 0 }
 
+// Whether it's an unfinished read whose blocks may have been written over. Any write counts, so
+// that the ledger needn't remember where each one went.
+internal fn Request.is_stale(self, ledger: Ledger) -> Bool {
+  @direction == :read and @blocks_done > 0 and not @is_done() and @transfer != ledger.transfer
+}
+
+internal fn Request.restart_if_stale(edit self, ledger: Ledger) {
+  claim if (old self).is_stale(ledger) {
+    @blocks_done == 0 and @asks_the_same_as(old self)
+  } else {
+    identical(self, old self)
+  }
+
+  if @is_stale(ledger) {
+    @blocks_done = 0
+    @receipts = proof_only([])
+  }
+}
+
 // Receives the blocks that are left, until the transfer is interrupted. This isn't a method, since
 // the rule on who may move blocks takes a Request's methods to be open to the package's users.
 internal fn receive_rest(edit ledger: Ledger, edit channel: Channel, edit request: Request) {
   require request.direction == :read
   proved require ledger.is_at(:read, request.next_block()) and channel.may_move_block()
+  proved require not request.is_done() and not request.is_stale(ledger)
 
   claim if is_refused() { fails Overtaken {} } else { succeeds }
   claim request.continues(old request)
   claim channel.setting == old channel.setting and (ledger.flow is none or channel.may_move_block())
 
+  request.transfer = ledger.transfer
   while not request.is_done() and ledger.flow is not none {
     invariant ledger.flow is none
       or (ledger.is_at(:read, request.next_block()) and channel.may_move_block())

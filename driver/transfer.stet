@@ -50,19 +50,22 @@ pub fn run(edit ledger: Ledger, edit channel: Channel, edit requests: [Request])
     every request in requests { request.is_done() }
   }
 
-  claim all_continue(requests, old requests)
+  claim all_continue(requests, old requests, ledger, old ledger)
 
   ledger.catch_up(edit channel)
   catch_up(ledger, edit requests)
   for at in 0..requests.size {
-    invariant is_ready(ledger, channel, requests) and all_continue(requests, old requests)
+    invariant is_ready(ledger, channel, requests)
+    invariant all_continue(requests, old requests, ledger, old ledger)
     invariant every earlier in 0..at { requests[earlier].is_done() }
     invariant channel.keeps_track_of_delay(old channel) and not is_refused()
 
+    requests[at].restart_if_stale(ledger)
     var blocks_left = requests[at].blocks_left(), setbacks = 0
     while not requests[at].is_done() {
       decreases (blocks_left, max_setbacks - setbacks)
-      invariant is_ready(ledger, channel, requests) and all_continue(requests, old requests)
+      invariant is_ready(ledger, channel, requests)
+      invariant all_continue(requests, old requests, ledger, old ledger)
       invariant every earlier in 0..at { requests[earlier].is_done() }
       invariant channel.keeps_track_of_delay(old channel) and not is_refused()
 
@@ -82,13 +85,13 @@ pub fn run(edit ledger: Ledger, edit channel: Channel, edit requests: [Request])
 fn catch_up(ledger: Ledger, edit requests: [Request]) {
   proved require not ledger.is_count_owed
 
-  claim all_continue(requests, old requests) and are_counted(requests)
+  claim all_continue(requests, old requests, ledger, ledger) and are_counted(requests)
   claim every at, earlier in old requests {
     requests[at].next_block() == earlier.resumes_at(ledger.late_count(earlier.transfer))
   }
 
   for at in 0..requests.size {
-    invariant all_continue(requests, old requests)
+    invariant all_continue(requests, old requests, ledger, ledger)
     invariant every other in at..requests.size { identical(requests[other], (old requests)[other]) }
     invariant every other in 0..at {
       not requests[other].awaits_count()
@@ -135,7 +138,7 @@ fn transfer_once(edit ledger: Ledger, edit channel: Channel, edit requests: [Req
   }
 
   claim if fails { await_latest_count(requests, ledger) or fails :bad_answer }
-  claim all_continue(requests, old requests)
+  claim all_continue(requests, old requests, ledger, old ledger)
 
   channel.tune_if_spent()
   prove not is_refused()
@@ -153,7 +156,7 @@ fn transfer_once(edit ledger: Ledger, edit channel: Channel, edit requests: [Req
     }
 
     invariant every other in at..requests.size { identical(requests[other], moved[other]) }
-    invariant all_continue(requests, old requests)
+    invariant all_continue(requests, old requests, ledger, old ledger)
     invariant every other in 0..requests.size {
       at <= other < joined or not requests[other].awaits_count()
     }
@@ -175,16 +178,20 @@ fn move_blocks(edit ledger: Ledger, edit channel: Channel, edit requests: [Reque
     and (channel.needs_tuning or not old channel.needs_tuning)
   claim await_latest_count(requests, ledger)
   claim if succeeds { result <= requests.size and are_counted(requests[result..]) }
-  claim all_continue(requests, old requests)
+  claim all_continue(requests, old requests, ledger, old ledger)
 
   for at in 0..requests.size {
-    invariant are_counted(requests[at..]) and all_continue(requests, old requests)
+    invariant are_counted(requests[at..])
+    invariant all_continue(requests, old requests, ledger, old ledger)
     invariant await_latest_count(requests, ledger)
     invariant ledger.flow is none or channel.may_move_block()
 
     if ledger.flow is none { return at }
     edit request = requests[at]
     if request.is_done() { continue }
+
+    // The run hasn't reached a read until the writes before it have been counted.
+    if ledger.flow == :read { request.restart_if_stale(ledger) }
     if not ledger.is_at(request.direction, request.next_block()) { return at }
     match request.direction {
       :read => receive_rest(edit ledger, edit channel, edit request)
