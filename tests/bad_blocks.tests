@@ -1,0 +1,95 @@
+// A card that rejects a block loses its buffer too, but only that block is to blame.
+import ../cardhost { Card, Request }
+import ../protocol { Command, Generation, Session, Slot }
+import ../simulation/card { block_at }
+import ../simulator { Model, SimulatedSlot }
+import ./helpers { blocks, card_in, mount_in, stored_on }
+
+// Passes everything on, but spoils the checksums of some blocks as they're sent.
+data Spoiler {
+  generation: Generation,
+  bad_blocks: List<Int>,
+  spoilings_left: Int = Int.max_value(),
+  page: u32 = 0,
+  writes: List<(Int, Int)> = [],  // The first block of each, and how many were sent.
+}
+
+Spoiler is Slot {
+  forward abilities, has_card, power_cycle, session, set_link, set_delay, pause, receive
+
+  fn command(edit self, session: Session, command: Command, argument: u32) -> Slot.command {
+    if command == :set_page { @page = argument }
+    if command == :write { @writes.push((block_at(@generation, @page, argument), 0)) }
+    Slot.command(session, command, argument)
+  }
+
+  fn send(edit self, session: Session, block: [u8], checksum: u32) -> Slot.send {
+    edit write = @writes[@writes.size - 1]
+    is_spoiled = @spoilings_left > 0 and @bad_blocks.has(write.0 + write.1)
+    write.1 += 1
+    if is_spoiled { @spoilings_left -= 1 }
+    Slot.send(session, block, if is_spoiled { ~checksum } else { checksum })
+  }
+}
+
+// A mounted card, behind a Spoiler.
+type Rig { slot: SimulatedSlot, card: Card, spoiler: Spoiler }
+
+fn Rig.new(take bad_blocks: List<Int>, model: Model = Model.typical(:second, 7)) -> Rig {
+  var slot = SimulatedSlot.holding(model)
+  mounted = mount_in(edit slot)
+  Rig { slot, card: mounted, spoiler: Spoiler { generation: model.generation, bad_blocks } }
+}
+
+fn Rig.run(edit self, edit requests: [Request]) {
+  with Slot = edit @slot, Slot = edit @spoiler { @card.run(edit requests) }
+}
+
+// Whether the card holds this data from block 0 on, and has made no other store.
+fn Rig.has_stored_once(self, data: [u8]) -> Bool {
+  count = data.size / 512
+  stored_on(card_in(@slot), 0, count)[..] == data and card_in(@slot).stores == count
+}
+
+test "a write isn't blamed for a bad block in the one that it's joined to" {
+  var rig = Rig([7])
+  var requests = [
+    rig.card.write_request(0, blocks(7)),
+    rig.card.write_request(7, blocks(1, 1)),
+    rig.card.write_request(8, blocks(1, 2)),
+  ]
+
+  for _ in 0..2 {
+    expect rig.run(edit requests) fails :stuck_at(7)
+    expect requests.map(request => request.blocks_done) == [7, 0, 0]
+    expect rig.has_stored_once(blocks(7))
+  }
+}
+
+test "a write's first bad block is named, after 16 transfers that begin there" {
+  bad = each(0..12)
+  var rig = Rig(if each(false, true) { [bad, bad + 1] } else { [bad] })
+  var requests = [rig.card.write_request(0, blocks(12))]
+  expect rig.run(edit requests) fails :stuck_at(bad)
+  expect requests[0].blocks_done == bad and rig.has_stored_once(blocks(12)[..bad * 512])
+  expect rig.spoiler.writes.count(write => write.0 == bad) == 16
+}
+
+test "once a block has stopped being spoiled, transfers are long again" {
+  var rig = Rig([7])
+  rig.spoiler.spoilings_left = 3
+  var requests = [rig.card.write_request(0, blocks(10_000))]
+  rig.run(edit requests)
+  expect rig.spoiler.writes.size <= 20 and rig.has_stored_once(blocks(10_000))
+}
+
+test "no transfer is cut short while each gets a block done, even after a run that was stuck" {
+  var rig = Rig([7])
+  var stuck = [rig.card.write_request(0, blocks(8))]
+  expect rig.run(edit stuck) fails :stuck_at(_)
+
+  rig.spoiler = Spoiler { generation: :second, bad_blocks: [7], spoilings_left: 1 }
+  var requests = [rig.card.write_request(0, blocks(100))]
+  rig.run(edit requests)
+  expect rig.spoiler.writes == [(0, 8), (4, 96)]
+}
