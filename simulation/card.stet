@@ -6,9 +6,6 @@ import ../protocol {
 }
 import ./eye { Eye, SlowEye }
 
-// The card acknowledges a block at once, but only stores blocks this many at a time.
-const buffer_blocks = 4
-
 // What a card is like when it leaves the factory.
 pub data Model {
   generation: Generation,
@@ -20,6 +17,9 @@ pub data Model {
   slow_eyes: List<SlowEye> = [],
   start_up_time: Duration = 20ms,
   storing_time: Duration = 500us,  // How long it's busy after a write transfer.
+
+  // It acknowledges a block at once, but stores none until it has this many or the transfer ends.
+  buffer_blocks: Size = 4,
 }
 
 // An ordinary card of its generation: 1 GiB, 32 GiB or 4 TiB.
@@ -263,6 +263,6 @@ pub fn SimulatedCard.take_block(edit self, block: [u8], checksum: u32) -> Bool? 
   var buffered: Block = [0; block_size]
   buffered.copy_from(block)
   @buffer.push(buffered)
-  if @buffer.size == buffer_blocks { @store_buffer(first) }
+  if @buffer.size >= @model.buffer_blocks { @store_buffer(first) }
   true
 }

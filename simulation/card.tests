@@ -56,3 +56,12 @@ test "a bad checksum loses the buffer, and the count shows it" {
   expect card.hear(:count, 0, late * 2) == 4
   expect card.block(3)[0] == 9 and card.block(4)[0] == 0
 }
+
+test "a card stores nothing until its buffer is full" {
+  size = each(1, 4, 100)
+  var card = configured(:second)
+  card.model.buffer_blocks = size
+  _ = card.hear(:write, 0, late)
+  for _ in 1..size { expect card.take_filled(9) == true and card.stores == 0 }
+  expect card.take_filled(9) == true and card.stores == size
+}

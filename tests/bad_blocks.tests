@@ -1,4 +1,5 @@
 // A card that rejects a block loses its buffer too, but only that block is to blame.
+import random
 import ../cardhost { Card, Request }
 import ../protocol { Command, Generation, Session, Slot }
 import ../simulation/card { block_at }
@@ -10,6 +11,7 @@ data Spoiler {
   generation: Generation,
   bad_blocks: List<Int>,
   spoilings_left: Int = Int.max_value(),
+  hides_rejections: Bool = false,  // Then only the count shows that blocks were lost.
   page: u32 = 0,
   writes: List<(Int, Int)> = [],  // The first block of each, and how many were sent.
 }
@@ -28,7 +30,8 @@ Spoiler is Slot {
     is_spoiled = @spoilings_left > 0 and @bad_blocks.has(write.0 + write.1)
     write.1 += 1
     if is_spoiled { @spoilings_left -= 1 }
-    Slot.send(session, block, if is_spoiled { ~checksum } else { checksum })
+    reply = Slot.send(session, block, if is_spoiled { ~checksum } else { checksum })
+    if @hides_rejections { :acknowledged } else { reply }
   }
 }
 
@@ -92,4 +95,46 @@ test "no transfer is cut short while each gets a block done, even after a run th
   var requests = [rig.card.write_request(0, blocks(100))]
   rig.run(edit requests)
   expect rig.spoiler.writes == [(0, 8), (4, 96)]
+}
+
+test "on any card, a run stops at the list's first bad block, with all before it stored once" (
+  generation: Generation,
+  hides_rejections: Bool,
+  seed: u32,
+) {
+  var rng = random.new(seed)
+  bad_blocks = List.filled_by(rng.between(1, 3), _ => rng.below(100))
+  buffer_blocks = 1 + rng.below(1 << rng.below(9))
+  var rig = Rig(bad_blocks, Model { ..Model.typical(generation, 7), buffer_blocks })
+  rig.spoiler.hides_rejections = hides_rejections
+
+  // Most of these are adjacent, and the rest may overlap.
+  var requests = List<Request>(), next_block = 0
+  for at in 0..8 {
+    if rng.chance(0.2) { next_block = rng.below(50) }
+    count = rng.below(25)
+    requests.push(rig.card.write_request(next_block, blocks(count, at)))
+    next_block += count
+  }
+
+  // This is what writing one block at a time would do.
+  var array = List.filled(250 * 512, u8(0)), done = List.filled(8, 0), stuck: Int? = none
+  for at, request in requests {
+    for data in request.data().chunks(512) {
+      block = request.first_block + done[at]
+      if stuck is none and bad_blocks.has(block) { stuck = block }
+      if stuck is not none { break }
+      array[block * 512..block * 512 + 512].copy_from(data)
+      done[at] += 1
+    }
+  }
+
+  if stuck is some(block) {
+    expect rig.run(edit requests) fails :stuck_at(block)
+  } else {
+    rig.run(edit requests)
+  }
+
+  expect requests.map(request => Int(request.blocks_done)) == done
+  expect stored_on(card_in(rig.slot), 0, 250) == array and card_in(rig.slot).stores == done.sum()
 }
