@@ -18,6 +18,7 @@
 12. One spoiled operation in a sweep, at any delay of the window but its first and last, changes neither the window that I'm told nor the delay.
 13. A sweep with no gap tries each delay once, and makes no other bus operation. One with gaps makes at most twice the operations of its first tries.
 14. A read sees every write made before it finishes, however many runs it takes.
+15. On a quiet bus, a write's `:stuck_at` never names a block that I could write by itself, nor a read's one that I could read. Every block before it in the list is done, and stored once.
 
 ## Other rules
 - Of two passing runs that are equally wide, the one that starts at the lower delay wins. A run of even width has two middles, and the earlier one is used. If every delay passes, the run starts at 0.
@@ -29,6 +30,7 @@
 - Any checksum error brings a new tuning, even one that noise caused. At the top clock, nothing else does.
 - A card ignores a command if it's silent 16 times in a row. If it was mounted, it then counts as swapped, or as missing if the slot is empty. So does one behind a longer burst of noise, though its `Card` works again once that has passed.
 - After 16 transfers in a row that move nothing, a run fails with `:stuck_at`, and the requests after that block aren't started. After 16 garbled replies to one command, it fails with `:no_answer`.
+- After a transfer that moves nothing, a write sends one block at a time until one is stored. If the card had taken and lost more than that one, each transfer then sends half of those that are left, rounded up. After those, and in any later run, transfers have no such limit. Reads never do.
 - A card has 1 second to start up and 2 seconds to store a write, and then it's `:too_slow`. The driver has no clock and only counts its pauses, so retries and tunings come on top.
 - There's no limit on the tunings in one wait for a busy card. Each garbled reply brings one, so the worst bus brings about 2,000. On that bus, a slot with 64 delays gives up on a typical card that stays busy at its full clock within 10 seconds on four lanes. A first-generation card takes under 16 on one lane, and 33 if every delay passes as well.
 - At slower clocks, that still takes under 2.1 seconds on a clean bus. On the worst one, a typical first-generation card, which is the slowest, was measured at under 17, 30 and 56 seconds at a half, a quarter and an eighth of its clock. In a slot whose fastest is 4 MHz, it's 34 seconds at the top clock and 320 at the slowest, or 25 minutes on one lane with every delay passing. That bus only spoils the replies to polls, and noise that spoils sweeps can add more.

@@ -48,6 +48,9 @@ demo/main.stet is a camera that warms up and has its card swapped. To see it, ru
 
 protocol.stet describes the commands, and the port `Slot`, which you provide to drive other hardware. Its operations can't wait for a task's timer, so `pause` has to spin or call foreign code. Each mount draws 16 bytes from `Random` for its `Session`, which the slot remembers, so a `Card` fails with `:card_changed` in any other slot. In simulator.stet, `slot.schedule(after, event)` brings noise, warmth, a brown-out or a swap at any bus operation, for your own tests too.
 
+## Bad blocks
+A run fails with `:stuck_at(block)` after 16 transfers in a row that move nothing. A card may lose its buffer when it rejects a block, so after the first of those, a write sends one block alone. If that's stored, the other blocks that were lost follow, half at a time, and then transfers are long again. So on a quiet bus, the block that's named fails even by itself, and every block before it in the list is done, however many the card buffers. Steady noise can still get a good block named. A simulated card's `Model` has the size of its buffer, as `buffer_blocks`.
+
 ## Noise in a sweep
 A tuning sweeps the slot's delays to find the window. A gap is one delay that fails while the one on each side of it passes, counting the last delay and the first as neighbors. At the end of the sweep, each gap gets a second try. If that passes, the window runs through it and its width includes it, so a blip of noise inside the window changes nothing. A gap that fails again splits the window, as two failing delays in a row do, so the driver never settles on a delay that hasn't passed. A sweep with no gap costs nothing extra on the bus, and one with gaps at most twice as much.
 

@@ -11,8 +11,11 @@ pub table Direction | command: Command {
   write             | :write
 }
 
-// The card's word that it stored the blocks of a write transfer, up to but not including `end`.
-pub type Count { pub readonly transfer: Size, pub readonly end: Int }
+// The most blocks that a write transfer may send.
+pub type WriteLimit = Size where it >= 1
+
+// The card's word that it stored so many blocks of a write transfer, up to but not including `end`.
+pub type Count { pub readonly transfer: Size, pub readonly stored: Size, pub readonly end: Int }
 
 // Stands for one block that was sent, or that arrived intact. Only a Ledger can make one.
 pub spec type Receipt {
@@ -35,6 +38,7 @@ pub unique type Ledger {
   pub readonly flow: Direction? = none,
   pub readonly first_block: Size = 0,
   pub readonly blocks_moved: Size = 0,  // For a write, the most that the card can have taken.
+  pub readonly write_limit: WriteLimit? = none,
 
   // Until this is false again, another write would make the card forget the count.
   pub readonly is_count_owed: Bool = false,
@@ -80,6 +84,7 @@ pub fn Ledger.begin(
   direction: Direction,
   addressing: Addressing,
   block: Size,
+  write_limit: WriteLimit?,
 ) {
   require block < addressing.reach
   proved require not @is_count_owed and channel.may_move_block()
@@ -120,6 +125,7 @@ pub fn Ledger.begin(
       if direction == :write {
         @transfer += 1
         @is_count_owed = true
+        @write_limit = write_limit
       }
     }
     :garbled => channel.note_checksum_error()
@@ -177,7 +183,8 @@ pub fn Ledger.receive(edit self, edit channel: Channel, edit block: [u8]) -> Pro
 }
 
 // Unless the card acknowledges the block, the transfer is interrupted. Otherwise the blocks after
-// one that was lost would each be stored a place too early. It also ends if the channel is spent.
+// one that was lost would each be stored a place too early. It also ends at its limit, or if the
+// channel is spent.
 pub fn Ledger.send(edit self, edit channel: Channel, block: [u8]) -> ProofOnly<Receipt> {
   require block.size == block_size
   proved require @flow == :write and channel.may_move_block()
@@ -187,7 +194,8 @@ pub fn Ledger.send(edit self, edit channel: Channel, block: [u8]) -> ProofOnly<R
   claim every Slot.send(_, sent, checksum) returned reply {
     sent == block
       and checksum == crc.crc32c(0, block)
-      and (@flow == :write) == (reply == :acknowledged and not channel.is_spent())
+      and (@flow == :write)
+        == (reply == :acknowledged and not channel.is_spent() and @blocks_moved != @write_limit)
       and channel.needs_tuning == (reply is :rejected | :garbled)
       and @blocks_moved == old @blocks_moved + if reply == :rejected { 0 } else { 1 }
   }
@@ -206,7 +214,10 @@ pub fn Ledger.send(edit self, edit channel: Channel, block: [u8]) -> ProofOnly<R
   channel.note_block()
   if reply is not :rejected { @blocks_moved += 1 }
   if reply is :rejected | :garbled { channel.note_checksum_error() }
-  if reply is not :acknowledged or channel.is_spent() { @flow = none }
+  if reply is not :acknowledged or channel.is_spent() or @blocks_moved == @write_limit {
+    @flow = none
+  }
+
   proof_only(Receipt { direction: :write, transfer: @transfer, block: number, data: block })
 }
 
@@ -244,7 +255,7 @@ pub fn Ledger.finish(edit self, edit channel: Channel) -> Count? {
   stored = channel.ask(:count)
   @is_count_owed = false
   if stored > @blocks_moved { fail Problem.bad_answer }
-  Count { transfer: @transfer, end: @first_block + stored }
+  Count { transfer: @transfer, stored, end: @first_block + stored }
 }
 
 // Gets the count that a failed run left owed, if any, and keeps it for that run's requests.

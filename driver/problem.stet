@@ -12,7 +12,7 @@ pub type Problem =
   | out_of_range
   | partial_block
   | wrong_card     // A request was made by the Card of another mount.
-  | stuck_at(Int)  // Transfer after transfer failed to move this block.
+  | stuck_at(Int)  // Transfer after transfer failed to move this block, even by itself.
 
 Problem is Shown {
   fn text(self) -> Text {

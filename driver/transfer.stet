@@ -1,7 +1,7 @@
 // Carries out requests in order, joining adjacent ones into long transfers.
 import ../protocol { Overtaken, Slot }
 import ./channel { Channel, is_delay_tuned }
-import ./ledger { Ledger }
+import ./ledger { Count, Ledger, WriteLimit }
 import ./problem { Problem }
 import ./request { Request, all_continue, receive_rest, send_rest }
 import ./silence { is_refused }
@@ -54,6 +54,9 @@ pub fn run(edit ledger: Ledger, edit channel: Channel, edit requests: [Request])
 
   ledger.catch_up(edit channel)
   catch_up(ledger, edit requests)
+
+  // How many of the next blocks the card has already taken and lost, in a write that stored none.
+  var blocks_lost: Size = 0
   for at in 0..requests.size {
     invariant is_ready(ledger, channel, requests)
     invariant all_continue(requests, old requests, ledger, old ledger)
@@ -69,7 +72,12 @@ pub fn run(edit ledger: Ledger, edit channel: Channel, edit requests: [Request])
       invariant every earlier in 0..at { requests[earlier].is_done() }
       invariant channel.keeps_track_of_delay(old channel) and not is_refused()
 
-      transfer_once(edit ledger, edit channel, edit requests[at..])
+      limit = write_limit_after(setbacks, blocks_lost)
+      if transfer_once(edit ledger, edit channel, edit requests[at..], limit) is some(count) {
+        if count.stored == 0 { blocks_lost = ledger.blocks_moved }
+        blocks_lost -= min(count.stored, blocks_lost)
+      }
+
       if requests[at].blocks_left() < blocks_left {
         (blocks_left, setbacks) = (requests[at].blocks_left(), 0)
       } else {
@@ -79,6 +87,15 @@ pub fn run(edit ledger: Ledger, edit channel: Channel, edit requests: [Request])
       if setbacks >= max_setbacks { fail Problem.stuck_at(requests[at].next_block()) }
     }
   }
+}
+
+// A bad block can cost the card the good ones in its buffer. So after a setback, a block is sent
+// alone, and only it can be to blame. Then the rest of those that were lost go half at a time,
+// since even one that was acknowledged may be the bad one, and one at a time is slow for a large
+// buffer.
+fn write_limit_after(setbacks: Int, blocks_lost: Size) -> WriteLimit? {
+  if setbacks > 0 { return 1 }
+  if blocks_lost > 0 { blocks_lost.ceil_div(2) } else { none }
 }
 
 // Gives each request the count that it was still waiting for when an earlier run failed.
@@ -103,8 +120,14 @@ fn catch_up(ledger: Ledger, edit requests: [Request]) {
   }
 }
 
-// Makes one transfer, for the first request and as many after it as are adjacent.
-fn transfer_once(edit ledger: Ledger, edit channel: Channel, edit requests: [Request]) {
+// Makes one transfer, for the first request and as many after it as are adjacent. Returns the
+// card's count, if it began a write.
+fn transfer_once(
+  edit ledger: Ledger,
+  edit channel: Channel,
+  edit requests: [Request],
+  write_limit: WriteLimit?,
+) -> Count? {
   require requests.size > 0 and not requests[0].is_done()
   proved require is_ready(ledger, channel, requests)
 
@@ -119,7 +142,7 @@ fn transfer_once(edit ledger: Ledger, edit channel: Channel, edit requests: [Req
 
   // It begins at the first block that isn't done, addressed as that request's card expects.
   spec first = (old requests)[0]
-  claim before Ledger.begin(_, _, direction, addressing, block) {
+  claim before Ledger.begin(_, _, direction, addressing, block, _) {
     direction == first.direction
       and addressing == first.meant_for.identity.generation.addressing
       and block == first.first_block + first.blocks_done
@@ -143,7 +166,13 @@ fn transfer_once(edit ledger: Ledger, edit channel: Channel, edit requests: [Req
   channel.tune_if_spent()
   prove not is_refused()
   addressing = requests[0].meant_for.identity.generation.addressing
-  ledger.begin(edit channel, requests[0].direction, addressing, requests[0].next_block())
+  ledger.begin(
+    edit channel,
+    requests[0].direction,
+    addressing,
+    requests[0].next_block(),
+    write_limit,
+  )
   prove not is_refused()
   joined = move_blocks(edit ledger, edit channel, edit requests)
   prove not is_refused()
@@ -167,6 +196,8 @@ fn transfer_once(edit ledger: Ledger, edit channel: Channel, edit requests: [Req
 
     requests[at].credit(count)
   }
+
+  count
 }
 
 // Returns how many of the requests the transfer reached.

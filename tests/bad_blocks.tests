@@ -4,7 +4,7 @@ import ../cardhost { Card, Request }
 import ../protocol { Command, Generation, Session, Slot }
 import ../simulation/card { block_at }
 import ../simulator { Model, SimulatedSlot }
-import ./helpers { blocks, card_in, mount_in, stored_on }
+import ./helpers { Tap, blocks, card_in, mount_in, slot_with, stored_on }
 
 // Passes everything on, but spoils the checksums of some blocks as they're sent.
 data Spoiler {
@@ -84,6 +84,27 @@ test "once a block has stopped being spoiled, transfers are long again" {
   var requests = [rig.card.write_request(0, blocks(10_000))]
   rig.run(edit requests)
   expect rig.spoiler.writes.size <= 20 and rig.has_stored_once(blocks(10_000))
+}
+
+test "after a setback, one block goes alone, and the rest that were lost go half at a time" {
+  var rig = Rig([16], Model { ..Model.typical(:second, 7), buffer_blocks: 64 })
+  rig.spoiler.spoilings_left = 1
+
+  // The last of these goes back over the same blocks, and needn't be cut.
+  size = each(1, 10, 100)
+  var requests = List.filled_by(100 / size, at => rig.card.write_request(at * size, blocks(size)))
+  requests.push(rig.card.write_request(0, blocks(100)))
+  rig.run(edit requests)
+  expect rig.spoiler.writes
+    == [(0, 17), (0, 1), (1, 8), (9, 4), (13, 2), (15, 1), (16, 84), (0, 100)]
+}
+
+test "a read has no buffer to lose, so a setback doesn't cut it short" {
+  var slot = slot_with(:second), tap = Tap {}
+  var mounted = mount_in(edit slot)
+  slot.schedule(3, :noise(:lost_back))
+  with Slot = edit slot, Slot = edit tap { _ = mounted.read(0, 100) }
+  expect tap.starts == [(:read, 0), (:read, 0)]
 }
 
 test "no transfer is cut short while each gets a block done, even after a run that was stuck" {
