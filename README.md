@@ -86,6 +86,7 @@ The proofs are about the calls that the driver makes to a `Slot`, whatever it an
 - **Writes.** A block only counts as done if its bytes were sent at its place in a transfer, joined or not, and the card's count for that same transfer covered it. Within a transfer, no block follows one that wasn't acknowledged, and a count is only taken once the card has said that it's no longer busy. `write` and `run` only succeed if every block is done. That a counted block is really stored is the card's word.
 - **Reads.** Every block that `read` or `data()` hands over arrived at its place in a transfer, with a checksum that matched. That uses std's CRC-32C, and says nothing of damage that leaves the checksum matching. A `Card` sends no block between any two that a read holds, however many runs the read takes.
 - **Resuming.** An interrupted write goes on from exactly the card's count, unless that's more blocks than were sent. This is proved within a run. If a run fails before it has the count, it's proved that no transfer begins until the card has been asked for it, but only tested that the write then goes on from that answer. A run never changes what a request asks for. It only takes back the progress of an unfinished read, and only if a write has begun since that read's blocks arrived.
+- **Bad blocks.** When a run gives up on transfers that move nothing, the block that it names is the first in the list that isn't done. The last of them was for that block, and sent no other.
 - **Tuning.** A sweep tries each of the slot's delays, and a try passes exactly if it reads the pattern and its checksum 8 times. A tuning leaves the delay at the middle of the widest run in its last sweep, counting runs that wrap around. It only fails after 12 sweeps in which no delay passed, or if the slot refuses it. Blocks only move at the clock and the delay that the latest tuning chose. After a tuning that fails, none moves until another succeeds, even in a later run. The same goes after a checksum error on a block, on its acknowledgment or on the reply that begins a transfer.
 - **Gaps.** A sweep with no gap is just its first tries. Otherwise a round of second tries follows, which tries each gap once and nothing else, in no more bus operations than the first tries took. That there's just one such round is only tested. A delay passes exactly if its last try did. If noise spoils just one try, at a delay of the window that's neither its first nor its last, that delay is a gap.
 - **Clocks.** A tuning makes up to 3 sweeps at each of the four clocks, from the top one down. It stops at the first sweep with a passing delay, and stays at that clock. No clock that the driver sets is above the slot's fastest, or the full clock of the generation that the mount found. A replacement that hasn't been mounted may still get the earlier card's clocks. Below the top clock, at most 8,192 blocks are sent or received before another tuning succeeds, across runs. What's proved of writes, reads and resuming holds across a change of clock.
@@ -99,13 +100,15 @@ The proofs are about the calls that the driver makes to a `Slot`, whatever it an
 - That a mount takes the lowest voltage and the widest bus that both sides offer. The functions that choose them are proved, but not that `mount` uses their answers.
 - That `card.window()` reports the window that the latest tuning chose.
 - That requests are carried out in order, so that a read sees the writes before it, and that adjacent ones are joined.
+- That a run waits for all 16 transfers before it names a block, that on a quiet bus this is a bad one, and how soon transfers are long again.
+- That a read isn't started again until the run reaches it, and that one that's done keeps its data.
 - Tuning again after a garbled reply to any other command, how soon a card that stays busy is given up on, and the other limits and pauses in NOTES.md.
 - That a blip of any kind spoils only its own try, so that the window and the delay are those of a quiet sweep, and the exact counts of a mount's and a write's bus operations.
 - That a tuning comes no sooner than it's due, so that at the top clock only a checksum error brings one, and that `tunings()` counts each success once.
 - That a call which is cut off gives the right one of `:card_changed` and `:no_card`, and that the later mount and its `Card` work as if they'd been alone.
 - That the driver and the simulated card, together, store each block exactly once, at any clock, and leave a replacement blank.
 
-The tests put noise, warmth or a swap at each operation of a mount and of a run, fail a write at each operation and then again at each of the next run's, and compare generated requests with a plain array of blocks. Others mount generated cards in generated slots, mix swaps with failed mounts and stale `Card`s, bring a second mount at each point of generated runs and mounts, and race three threads with only a lock on each operation. One watches the bus under generated warmth and noise, and works out for itself the clock and the delay at which each block should move. Others put a blip at each operation inside a window, and try every mix of good delays, bad ones and blips in sweeps of up to 7. The scripts in test/ run 200,000 requests at once, at the top clock and the slowest, mount through 500,000 gaps, and see that a copy of a `Card` doesn't compile. Nothing has run on real hardware, or on a provider that calls foreign code.
+The tests put noise, warmth or a swap at each operation of a mount and of a run, fail a write at each operation and then again at each of the next run's, and compare generated requests with a plain array of blocks. Others mount generated cards in generated slots, mix swaps with failed mounts and stale `Card`s, bring a second mount at each point of generated runs and mounts, and race three threads with only a lock on each operation. One watches the bus under generated warmth and noise, and works out for itself the clock and the delay at which each block should move. One runs unfinished reads and writes again in any order, and one draws bad blocks for cards that buffer 1 to 256. Others put a blip at each operation inside a window, and try every mix of good delays, bad ones and blips in sweeps of up to 7. The scripts in test/ run 200,000 requests at once, at the top clock and the slowest, mount through 500,000 gaps, and see that a copy of a `Card` doesn't compile. Nothing has run on real hardware, or on a provider that calls foreign code.
 
 ## Speed
 bench/main.stet writes 1 GiB in 4 KiB requests and reads it back. These are MB/s on the simulated bus:

@@ -89,6 +89,8 @@ pub fn Channel.ask(edit self, command: Command, argument: u32 = 0) -> u32 {
 
   claim if is_refused() { fails Overtaken {} }
   claim if succeeds and not old @needs_tuning { not @needs_tuning }
+  claim never fails :wrong_card
+  claim never fails :stuck_at(_)
 
   var silences = 0, garbled = 0
   while silences < silence.tries_per_command {

@@ -47,6 +47,7 @@ pub unique type Ledger {
   late_counts: Map<Int, Count> = Map(),
 }
   claim if @flow == :write { @is_count_owed }
+  claim if @flow == :write and @write_limit is some(limit) { @blocks_moved < limit }
   claim every transfer, count in @late_counts {
     count.transfer == transfer
       and transfer <= @transfer
@@ -57,6 +58,7 @@ pub unique type Ledger {
   claim every method except [begin] {
     @transfer == old @transfer
       and @first_block == old @first_block
+      and @write_limit == old @write_limit
       and (@flow is none or @flow == old @flow)
   }
   claim every method except [begin, receive, send] { @blocks_moved == old @blocks_moved }
@@ -74,6 +76,11 @@ pub fn Ledger.new() -> Ledger { Ledger {} }
 // Whether the open transfer goes this way, and this block is its next.
 pub fn Ledger.is_at(self, direction: Direction, block: Int) -> Bool {
   @flow == direction and block >= @first_block and block - @first_block == @blocks_moved
+}
+
+// Whether a limit of one block has been kept, in the calls so far.
+pub spec fn Ledger.keeps_block_alone(self) -> Bool {
+  @write_limit != 1 or Slot.send.calls.size <= if @flow == :write { 0 } else { 1 }
 }
 
 // Opens a transfer if the card has certainly begun it. If not, it still may have, but it has been
@@ -110,13 +117,14 @@ pub fn Ledger.begin(
   claim @is_count_owed == (@flow == :write)
   claim @transfer == old @transfer + if @flow == :write { 1 } else { 0 }
   claim if fails { @flow is none }
+  claim @write_limit == write_limit
 
   claim channel.keeps_track_of_delay(old channel)
   claim if succeeds {
     channel.needs_tuning == (last Slot.command returned :garbled) and not channel.is_spent()
   }
 
-  @flow = none
+  (@flow, @write_limit) = (none, write_limit)
   start = address_of(addressing, block)
   if start.page is some(page) { _ = channel.ask(:set_page, page) }
   match Slot.command(channel.session, direction.command, start.offset) {
@@ -125,7 +133,6 @@ pub fn Ledger.begin(
       if direction == :write {
         @transfer += 1
         @is_count_owed = true
-        @write_limit = write_limit
       }
     }
     :garbled => channel.note_checksum_error()
@@ -231,6 +238,7 @@ pub fn Ledger.finish(edit self, edit channel: Channel) -> Count? {
 
   claim if fails and old @is_count_owed { @is_count_owed or fails :bad_answer }
   claim never fails :wrong_card
+  claim never fails :stuck_at(_)
 
   // The count is what the card has just answered, after it said that it had finished storing.
   claim if succeeds and result is some(count) {

@@ -191,12 +191,14 @@ internal fn send_rest(edit ledger: Ledger, edit channel: Channel, edit request: 
   // Every block that it sends awaits this transfer's count. One that the slot refused wasn't sent.
   claim request.transfer == ledger.transfer
     and request.blocks_uncounted == Slot.send.calls.size - if fails { 1 } else { 0 }
+  claim if succeeds { ledger.keeps_block_alone() }
 
   request.transfer = ledger.transfer
   while request.blocks_uncounted < request.blocks_left() and ledger.flow is not none {
     invariant ledger.flow is none
       or (ledger.is_at(:write, request.next_block() + request.blocks_uncounted)
         and channel.may_move_block())
+    invariant ledger.keeps_block_alone()
 
     at = (request.blocks_done + request.blocks_uncounted) * block_size
     receipt = ledger.send(edit channel, request.bytes[at..at + block_size])

@@ -50,6 +50,18 @@ pub fn run(edit ledger: Ledger, edit channel: Channel, edit requests: [Request])
     every request in requests { request.is_done() }
   }
 
+  // The block that's blamed is the first in the list that isn't done. The last transfer was for
+  // that block, and if it was a write, sent no other.
+  claim if fails :stuck_at(block) {
+    last transfer_once(_, _, rest, write_limit) returned _
+      and write_limit == 1
+      and 0 < rest.size <= requests.size
+      and identical(rest[0], requests[requests.size - rest.size])
+      and not rest[0].is_done()
+      and rest[0].next_block() == block
+      and every earlier in 0..requests.size - rest.size { requests[earlier].is_done() }
+  }
+
   claim all_continue(requests, old requests, ledger, old ledger)
 
   ledger.catch_up(edit channel)
@@ -67,6 +79,7 @@ pub fn run(edit ledger: Ledger, edit channel: Channel, edit requests: [Request])
     var blocks_left = requests[at].blocks_left(), setbacks = 0
     while not requests[at].is_done() {
       decreases (blocks_left, max_setbacks - setbacks)
+      invariant blocks_left > 0 or requests[at].is_done()
       invariant is_ready(ledger, channel, requests)
       invariant all_continue(requests, old requests, ledger, old ledger)
       invariant every earlier in 0..at { requests[earlier].is_done() }
@@ -139,6 +152,8 @@ fn transfer_once(
   claim before Slot.send(_, _, _) { is_delay_tuned(old channel) }
   claim before Ledger.receive(_, _, _) { is_delay_tuned(old channel) }
   claim never fails :wrong_card
+  claim never fails :stuck_at(_)
+  claim if succeeds and write_limit == 1 { Slot.send.calls.size <= 1 }
 
   // It begins at the first block that isn't done, addressed as that request's card expects.
   spec first = (old requests)[0]
@@ -208,6 +223,7 @@ fn move_blocks(edit ledger: Ledger, edit channel: Channel, edit requests: [Reque
   claim channel.setting == old channel.setting
     and (channel.needs_tuning or not old channel.needs_tuning)
   claim await_latest_count(requests, ledger)
+  claim if succeeds { ledger.keeps_block_alone() }
   claim if succeeds { result <= requests.size and are_counted(requests[result..]) }
   claim all_continue(requests, old requests, ledger, old ledger)
 
@@ -216,6 +232,7 @@ fn move_blocks(edit ledger: Ledger, edit channel: Channel, edit requests: [Reque
     invariant all_continue(requests, old requests, ledger, old ledger)
     invariant await_latest_count(requests, ledger)
     invariant ledger.flow is none or channel.may_move_block()
+    invariant ledger.keeps_block_alone()
 
     if ledger.flow is none { return at }
     edit request = requests[at]
