@@ -108,7 +108,7 @@ The proofs are about the calls that the driver makes to a `Slot`, whatever it an
 - That a call which is cut off gives the right one of `:card_changed` and `:no_card`, and that the later mount and its `Card` work as if they'd been alone.
 - That the driver and the simulated card, together, store each block exactly once, at any clock, and leave a replacement blank.
 
-The tests put noise, warmth or a swap at each operation of a mount and of a run, fail a write at each operation and then again at each of the next run's, and compare generated requests with a plain array of blocks. Others mount generated cards in generated slots, mix swaps with failed mounts and stale `Card`s, bring a second mount at each point of generated runs and mounts, and race three threads with only a lock on each operation. One watches the bus under generated warmth and noise, and works out for itself the clock and the delay at which each block should move. One runs unfinished reads and writes again in any order, and one draws bad blocks for cards that buffer 1 to 256. Others put a blip at each operation inside a window, and try every mix of good delays, bad ones and blips in sweeps of up to 7. The scripts in test/ run 200,000 requests at once, at the top clock and the slowest, mount through 500,000 gaps, and see that a copy of a `Card` doesn't compile. Nothing has run on real hardware, or on a provider that calls foreign code.
+The tests put noise, warmth or a swap at each operation of a mount and of a run, fail a write at each operation and then again at each of the next run's, and compare generated requests with a plain array of blocks. Others mount generated cards in generated slots, mix swaps with failed mounts and stale `Card`s, bring a second mount at each point of generated runs and mounts, and race three threads with only a lock on each operation. One watches the bus under generated warmth and noise, and works out for itself the clock and the delay at which each block should move. One runs unfinished reads and writes again in any order, and one draws bad blocks for cards that buffer 1 to 256. Others put a blip at each operation inside a window, and try every mix of good delays, bad ones and blips in sweeps of up to 7. The scripts in test/ run 200,000 requests at once, at the top clock and the slowest, redo a lost write and a stale read of 200,000 blocks each, mount through 500,000 gaps, and see that a copy of a `Card` doesn't compile. Nothing has run on real hardware, or on a provider that calls foreign code.
 
 ## Speed
 bench/main.stet writes 1 GiB in 4 KiB requests and reads it back. These are MB/s on the simulated bus:

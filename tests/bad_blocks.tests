@@ -99,6 +99,16 @@ test "after a setback, one block goes alone, and the rest that were lost go half
     == [(0, 17), (0, 1), (1, 8), (9, 4), (13, 2), (15, 1), (16, 84), (0, 100)]
 }
 
+test "a bad block is soon found in a card that buffers a whole long write" {
+  var rig = Rig([7777], Model { ..Model.typical(:second, 7), buffer_blocks: 1 << 20 })
+  rig.spoiler.hides_rejections = each(false, true)
+  data = blocks(10_000)
+  var requests = [rig.card.write_request(0, data)]
+  expect rig.run(edit requests) fails :stuck_at(7777)
+  expect rig.has_stored_once(data[..7777 * 512])
+  expect rig.spoiler.writes.size <= 50 and rig.spoiler.writes.sum(write => write.1) <= 30_000
+}
+
 test "a read has no buffer to lose, so a setback doesn't cut it short" {
   var slot = slot_with(:second), tap = Tap {}
   var mounted = mount_in(edit slot)
