@@ -1,7 +1,7 @@
 # Notes
 
 ## Open questions about the spec
-- **Should the window run through a gap that fails its second try too?** The ticket on blips says that no gap splits the window, but rule 2 says that the delay is the middle of a passing run, and such a delay has never passed. Running through it could put the sampling delay on it, where no block can be read, and every new tuning would choose it again. So rule 2 is kept, and that gap splits the window. It takes a delay that's really bad, such as one between an eye and a wide echo, or noise on both of its tries.
+None.
 
 ## Rules that must always hold
 1. A write meant for one card never reaches its replacement, whenever that's mounted and by whichever thread.
@@ -23,7 +23,7 @@
 ## Other rules
 - Of two passing runs that are equally wide, the one that starts at the lower delay wins. A run of even width has two middles, and the earlier one is used. If every delay passes, the run starts at 0.
 - A delay passes if it reads the tuning pattern 8 times in a row.
-- A gap is a delay that fails its first try in a sweep while the one on each side passes. The last delay and the first are neighbors, so with two delays, one is on both sides of the other. Once every delay has been tried, each gap gets one more try, in order, and is like any other passing delay if it passes that. That's part of the same sweep. Two or more failing delays in a row get no second try.
+- A gap is a delay that fails its first try in a sweep while the one on each side passes. The last delay and the first are neighbors, so with two delays, one is on both sides of the other. Once every delay has been tried, each gap gets one more try, in order, and is like any other passing delay if it passes that. That's part of the same sweep. A gap that fails its second try too splits the window. Two or more failing delays in a row get no second try.
 - The top clock is the lower of the card's full clock and the slot's fastest. Every tuning starts there, and makes up to 3 sweeps at each of it, its half, its quarter and its eighth, rounded down to whole kilohertz. Only then does it ask whether the card has gone, or fail with `:no_window`. The voltage and the width stay as they were agreed.
 - A tuning that succeeds counts as one, however many clocks it tried. One that fails doesn't change the link, the window or the count that I'm told, though it leaves the slot at the slowest clock.
 - Below the top clock, at most 8,192 blocks move after a tuning, reads and writes together, across runs. When another is due, the driver ends the transfer, takes a write's count and tunes again. Every try at a block counts, even one that's rejected or met by silence. The tuning pattern doesn't.
@@ -37,7 +37,7 @@
 - A mount starts over, up to 3 tries in all, after noise or a swap. It returns whichever card is in the slot by then. Noise that spoils all 12 sweeps of its tuning looks like a card with no window, and fails it at once.
 - A mount that the slot refuses, because another has restarted the card, fails and doesn't start over. But one that was already about to start over, after noise or a swap, does, and is then the later of the two.
 - A card that's put back or loses power needs a new mount, whose `Card` refuses the old requests.
-- `mount` uses `Random`. If its bytes repeat, mounts in one slot are still told apart, even if they overlap. Twins in two slots that have had as many mounts aren't, and run each other's requests.
+- `mount` uses `Random`. If its bytes repeat, mounts in one slot are still told apart, even if they overlap. But a `Card` is only sure to fail in another slot if they don't repeat. Otherwise, in slots that have had as many mounts, an equal serial number can be enough for it to write to the other card, even of another generation and so at another block. Twins there also run each other's requests.
 - A card that says it has no blocks, or more than its addressing reaches, isn't mounted. One that counts more blocks than it was sent fails the run. Both are `:bad_answer`.
 - A request for no blocks is allowed, and is done from the start. One that reaches outside the card, or isn't whole blocks, is refused when it's made.
 - A read has no limit on its size but memory, so one that doesn't fit stops the program.

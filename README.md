@@ -33,9 +33,12 @@ fn main() {
 | `card.identity`, `card.link`, `card.window()`, `card.tunings()` | Says what was found and agreed. The link's clock and the window are those of the latest tuning to succeed. |
 
 Each call fails with a `Problem`:
-- After `:no_card` or `:card_changed`, mount again. The new `Card` refuses the old one's requests with `:wrong_card`, even if it's the same card, so to write their data you have to make new ones.
+- `:card_changed` doesn't prove that the card left, since a burst of noise can look like a swap. It's always safe to run the same requests again first. If it was noise, and that has passed, they go on from where they were. If it was a swap, they fail again and the replacement is left alone.
+- After `:no_card`, or a `:card_changed` that persists, mount again, which gives up any write's progress. The new `Card` refuses the old one's requests with `:wrong_card`, even if it's the same card, so to write their data you have to make new ones.
 - After `:no_window`, `:no_answer`, `:too_slow` or `:stuck_at(block)`, you can run the same requests again, now or after others. A write's blocks beyond `blocks_done` may or may not have been stored, and the next run asks the card, and only sends those that it didn't count. That's so even if you've written over the counted ones since, so to have all of its data win, make a new request.
 - A read that's run again goes on from where it was, unless its `Card` has sent a write since, even one that failed or went to other blocks. Then it starts again from its first block when the run reaches it, so its `blocks_done` can go down. A read that's done keeps its data.
+
+Joined writes are only counted when their transfer ends. If the card loses power or is removed before then, the count is lost, and any of them may have overwritten its blocks, even with a `blocks_done` of 0. A brown-out just before the last block of 100 adjacent writes of 10 blocks leaves 996 stored, and every `blocks_done` at 0. Shorter lists leave less in doubt.
 
 demo/main.stet is a camera that warms up and has its card swapped. To see it, run `stet build demo/main.stet -o tmp/demo && tmp/demo`.
 
@@ -46,7 +49,9 @@ demo/main.stet is a camera that warms up and has its card swapped. To see it, ru
 | second | the third generation's probe | blocks | 2 TiB | 100 MHz |
 | third | neither | blocks, within a page of 2^32 | 512 TiB | 200 MHz |
 
-protocol.stet describes the commands, and the port `Slot`, which you provide to drive other hardware. Its operations can't wait for a task's timer, so `pause` has to spin or call foreign code. Each mount draws 16 bytes from `Random` for its `Session`, which the slot remembers, so a `Card` fails with `:card_changed` in any other slot. In simulator.stet, `slot.schedule(after, event)` brings noise, warmth, a brown-out or a swap at any bus operation, for your own tests too.
+protocol.stet describes the commands, and the port `Slot`, which you provide to drive other hardware. Its operations can't wait for a task's timer, so `pause` has to spin or call foreign code. In simulator.stet, `slot.schedule(after, event)` brings noise, warmth, a brown-out or a swap at any bus operation, for your own tests too.
+
+Each mount draws 16 bytes from `Random` for its `Session`, which the slot remembers, so a `Card` fails with `:card_changed` in any other slot. That promise needs random bytes that don't repeat. If they do, and both slots have had as many mounts, an equal serial number can be enough for a `Card` that's used in the wrong slot to write to the card there. If that's of another generation, the write can land on another block too.
 
 ## Bad blocks
 A run fails with `:stuck_at(block)` after 16 transfers in a row that move nothing. A card may lose its buffer when it rejects a block, so after the first of those, a write sends one block alone. If that's stored, the other blocks that were lost follow, half at a time, and then transfers are long again. So on a quiet bus, the block that's named fails even by itself, and every block before it in the list is done, however many the card buffers. Steady noise can still get a good block named. A simulated card's `Model` has the size of its buffer, as `buffer_blocks`.

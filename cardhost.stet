@@ -1,5 +1,5 @@
 // A driver for removable memory cards. Provide the port `protocol.Slot`, call `mount`, and use the
-// Card that it returns until that fails with `:no_card` or `:card_changed`.
+// Card that it returns until that fails with `:no_card`, or keeps failing with `:card_changed`.
 
 pub module
 

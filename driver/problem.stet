@@ -2,7 +2,7 @@
 
 pub type Problem =
   | no_card
-  | card_changed  // The card in the slot is asleep, so it was swapped, put back or lost power.
+  | card_changed  // The card was swapped, put back or lost power, or a burst of noise hid it.
   | no_answer
   | bad_answer
   | too_slow

@@ -4,7 +4,8 @@ import ../cardhost { Card, Request }
 import ../protocol { Abilities, Generation, Slot }
 import ../simulator { Noise, SimulatedSlot }
 import ./helpers {
-  Tamper, blocks, card_in, insertion, mount_in, read_in, run_in, slot_with, stored_on, write_in,
+  StuckRandom, Tamper, Tap, before_fifth_block, blocks, card_in, insertion, lose_17_operations,
+  mount_in, read_in, run_in, slot_with, stored_on, write_in,
 }
 
 // This slot never leaves the voltage and the width that cards wake at, so a replacement hears all
@@ -63,6 +64,39 @@ test "an empty slot is told apart from a card that lost power" {
   expect read_in(edit slot, edit card, 0, 8) fails :no_card
 }
 
+test "a burst of noise looks like a swap, but the same write then goes on from where it was" {
+  var slot = slot_with(:second), tap = Tap {}
+  var card = mount_in(edit slot)
+  var requests = [card.write_request(0, blocks(8))]
+  lose_17_operations(edit slot, before_fifth_block)
+  expect run_in(edit slot, edit card, edit requests) fails :card_changed
+
+  with Slot = edit slot, Slot = edit tap { card.run(edit requests) }
+  expect tap.starts == [(:write, 4)]
+  expect stored_on(card_in(slot), 0, 8) == blocks(8) and card_in(slot).stores == 8
+}
+
+test "if it really was a swap, running the same write again does no harm" {
+  var slot = slot_with(:second)
+  var card = mount_in(edit slot)
+  var requests = [card.write_request(0, blocks(8))]
+  slot.schedule(before_fifth_block, insertion(:second, 7))
+  for _ in 0..2 {
+    expect run_in(edit slot, edit card, edit requests) fails :card_changed
+  }
+
+  expect card_in(slot).stores == 0
+}
+
+test "after a brown-out, no joined write counts as done, though the card has stored nearly all" {
+  var slot = slot_with(:second)
+  var card = mount_in(edit slot)
+  var requests = List.filled_by(100, at => card.write_request(10 * at, blocks(10, at)))
+  slot.schedule(3 + 999, :brown_out)
+  expect run_in(edit slot, edit card, edit requests) fails :card_changed
+  expect card_in(slot).stores == 996 and requests.all(request => request.blocks_done == 0)
+}
+
 test "once a twin is mounted, neither the old Card nor its requests reach it" {
   var slot = plain_slot_with(:first)
   var old_card = mount_in(edit slot)
@@ -117,6 +151,21 @@ test "mounts in one slot are told apart even if the random numbers repeat" {
   expect run_in(edit slot, edit twin, edit requests) fails :wrong_card
   expect run_in(edit slot, edit old_card, edit requests) fails :card_changed
   expect card_in(slot).stores == 0
+}
+
+test "if the random numbers repeat, only its serial number protects the card in another slot" {
+  serial = each(u32(7), u32(8))
+  var left = slot_with(:second), right = SimulatedSlot()
+  right.apply(insertion(:first, serial))
+  var left_card = with Random = (StuckRandom {}) { mount_in(edit left) }
+  _ = with Random = (StuckRandom {}) { mount_in(edit right) }
+  if serial == 7 {
+    write_in(edit right, edit left_card, 512, blocks(1))
+    expect stored_on(card_in(right), 1, 1) == blocks(1)
+  } else {
+    expect write_in(edit right, edit left_card, 512, blocks(1)) fails :card_changed
+    expect card_in(right).stores == 0
+  }
 }
 
 test "a card that gives another serial number isn't written to" {
