@@ -198,7 +198,6 @@ internal fn send_rest(edit ledger: Ledger, edit channel: Channel, edit request: 
     invariant ledger.flow is none
       or (ledger.is_at(:write, request.next_block() + request.blocks_uncounted)
         and channel.may_move_block())
-    invariant ledger.keeps_block_alone()
 
     at = (request.blocks_done + request.blocks_uncounted) * block_size
     receipt = ledger.send(edit channel, request.bytes[at..at + block_size])

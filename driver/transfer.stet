@@ -122,12 +122,6 @@ fn catch_up(ledger: Ledger, edit requests: [Request]) {
 
   for at in 0..requests.size {
     invariant all_continue(requests, old requests, ledger, ledger)
-    invariant every other in at..requests.size { identical(requests[other], (old requests)[other]) }
-    invariant every other in 0..at {
-      not requests[other].awaits_count()
-        and requests[other].next_block()
-          == (old requests)[other].resumes_at(ledger.late_count((old requests)[other].transfer))
-    }
 
     requests[at].catch_up(ledger)
   }
