@@ -138,6 +138,13 @@ internal fn Request.awaits_count(self) -> Bool { @blocks_uncounted > 0 }
 // Whether it's an unfinished read whose blocks may have been written over. Any write counts, so
 // that the ledger needn't remember where each one went.
 internal fn Request.is_stale(self, ledger: Ledger) -> Bool {
+  // `all_continue` lets a stale request lose its progress, so nothing else may count as one.
+  claim if result {
+    @direction == :read
+      and 0 < @receipts.size * 512 < @bytes.size
+      and @receipts[0].transfer != ledger.transfer
+  }
+
   @direction == :read and @blocks_done > 0 and not @is_done() and @transfer != ledger.transfer
 }
 
