@@ -83,6 +83,13 @@ That rests on the provider, which has these duties:
 
 A provider that only wraps another passes on the session and the failure.
 
+## Limits
+- Noise on two operations in a row can make an echo win a sweep.
+- 48 lost replies in a row can fail the mount of a good card.
+- Noise in sweeps can take the wait for a busy card past 10 seconds, even at the full clock.
+- A mount that finds no common voltage leaves the card at 3.3 V.
+- A counterfeit's size is believed, so a write to one can overwrite another block.
+
 ## What's proved
 The proofs are about the calls that the driver makes to a `Slot`, whatever it answers. They assume that the slot and the card do what protocol.stet says, which includes your provider's duties above. Of the simulator, only the parts named here are proved, and the rest is tested.
 
