@@ -3,8 +3,8 @@ import random
 import ../cardhost { Card, Request }
 import ../protocol { Command, Generation, Session, Slot }
 import ../simulation/card { block_at }
-import ../simulator { Model, SimulatedSlot }
-import ./helpers { Tap, blocks, card_in, mount_in, slot_with, stored_on }
+import ../simulator { Model, SimulatedCard, SimulatedSlot }
+import ./helpers { Tap, blocks, card_in, mount_in, run_in, slot_with, stored_on }
 
 // Passes everything on, but spoils the checksums of some blocks as they're sent.
 data Spoiler {
@@ -168,4 +168,17 @@ test "on any card, a run stops at the list's first bad block, with all before it
 
   expect requests.map(request => Int(request.blocks_done)) == done
   expect stored_on(card_in(rig.slot), 0, 250) == array and card_in(rig.slot).stores == done.sum()
+}
+
+test "a worn block just past the start of a page is named by its whole number" {
+  var worn = SimulatedCard(Model.typical(:third, 7)), slot = SimulatedSlot()
+  worn.wear_out(4_294_967_297)
+  slot.apply(:insert(worn))
+  var card = mount_in(edit slot)
+  var requests = [card.write_request(4_294_967_294, blocks(6)), card.read_request(4_294_967_294, 6)]
+  expect run_in(edit slot, edit card, edit requests[..1]) fails :stuck_at(4_294_967_297)
+  expect requests[0].blocks_done == 3 and card_in(slot).stores == 3
+
+  expect run_in(edit slot, edit card, edit requests[1..]) fails :stuck_at(4_294_967_297)
+  expect requests[1].blocks_done == 3 and requests[1].data() == blocks(6)[..3 * 512]
 }

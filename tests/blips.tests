@@ -1,5 +1,5 @@
 // A blip of noise in a sweep doesn't split the window.
-import ../cardhost { Card, Window }
+import ../cardhost { Window }
 import ../protocol { Abilities, Command, Link, Session, Slot }
 import ../simulator { Eye, Model, Noise, SimulatedSlot }
 import ./helpers { before_900th_block, blocks, card_in, heat_shy, mount_in, stored_on, write_in }
@@ -149,4 +149,11 @@ test "a gap whose second try is spoiled too splits the window" {
 test "a bad delay between an eye and its echo still parts them" {
   expect window_with(Eye { width: 204, echo_width: 44 }, [])
     == Window { start: 7, width: 51, middle: 32 }
+}
+
+test "noise on two operations in a row can let the echo win, until the next mount" {
+  var slot = slot_with_eye(Eye { echo_width: 60 })
+  for at in [360, 361] { slot.schedule(at, :noise(:lost_back)) }
+  expect mount_in(edit slot).window() == Window { start: 57, width: 15, middle: 0 }
+  expect mount_in(edit slot).window() == usual_window
 }

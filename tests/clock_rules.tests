@@ -1,10 +1,10 @@
 // Watches the bus for any breach of the rules on clocks, while warmth and noise come and go.
 import crc
 import random
+import ../cardhost
 import ../protocol { Abilities, Generation, Link, Session, Slot, block_size }
 import ../simulator { Eye, Model, Noise, SimulatedCard, SimulatedSlot, SlowEye }
 import ./helpers { blocks, card_in, stored_on }
-import ../cardhost
 
 const delay_count = 8
 

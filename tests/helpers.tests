@@ -73,6 +73,9 @@ pub fn blocks(count: Size, seed: Int = 0) -> List<u8> {
   rng.bytes(count * 512)
 }
 
+// Returns a block that's full of each byte.
+pub fn blocks_of(bytes: [u8]) -> List<u8> { bytes.flat_map(byte => List.filled(512, byte)) }
+
 pub fn card_in(slot: SimulatedSlot) -> read SimulatedCard {
   slot.card else panic("the slot is empty")
 }

@@ -1,5 +1,5 @@
 import ../cardhost { Identity, Problem, Window }
-import ../protocol { Abilities, Command, Generation, Slot }
+import ../protocol { Abilities, Command, Generation, Link, Slot }
 import ../simulation/eye
 import ../simulator { Model, Noise, SimulatedCard, SimulatedSlot }
 import ./helpers { Tamper, blocks, card_in, insertion, mount_in, slot_with, write_in }
@@ -72,6 +72,13 @@ test "a card that answers nonsense isn't mounted" {
   with Slot = edit slot, Slot = (Tamper { command_to_change, reply: :answered(0xffff_ffff) }) {
     expect cardhost.mount() fails :bad_answer
   }
+}
+
+test "a mount that finds no common voltage leaves the slot as it was for waking the card" {
+  var slot = SimulatedSlot(Abilities { voltages: [:v1_8], widths: [:four], delay_count: 64 })
+  slot.apply(insertion(:first, 7))
+  expect mount_in(edit slot) fails :no_common_voltage
+  expect slot.link == Link { voltage: :v3_3, width: :one, kilohertz: 400 }
 }
 
 type SmallSlot = Abilities where it.delay_count <= 100

@@ -2,10 +2,9 @@
 import ../cardhost { Card, Request }
 import ../protocol { Slot }
 import ../simulator { Eye, Model, SimulatedSlot }
-import ./helpers { Tap, before_fifth_block, lose_17_operations, mount_in, run_in, write_in }
-
-// Returns a block that's full of each byte.
-fn blocks_of(bytes: [u8]) -> List<u8> { bytes.flat_map(byte => List.filled(512, byte)) }
+import ./helpers {
+  Tap, before_fifth_block, blocks, blocks_of, lose_17_operations, mount_in, run_in, write_in,
+}
 
 // Fails a run by shutting the eye after some operations, and then opens it again.
 fn overheat(edit slot: SimulatedSlot, edit card: Card, edit requests: [Request], after: Size) {
@@ -100,4 +99,13 @@ test "with nothing written a read goes on from where it was, and once it's done 
 
   run_in(edit slot, edit card, edit requests)
   expect requests[1].is_done() and requests[1].data() == blocks_of([1; 8])[..]
+}
+
+test "a write to other blocks restarts a read, and a write of no blocks doesn't" {
+  (count, first_block) = each((1, u32(0)), (0, u32(4)))
+  var (slot, card, failed) = half_read()
+  var requests = [failed], tap = Tap {}
+  write_in(edit slot, edit card, 100, blocks(count))
+  with Slot = edit slot, Slot = edit tap { card.run(edit requests) }
+  expect tap.starts == [(:read, first_block)] and requests[0].data() == blocks_of([1; 8])[..]
 }

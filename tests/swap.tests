@@ -4,8 +4,8 @@ import ../cardhost { Card, Request }
 import ../protocol { Abilities, Generation, Slot }
 import ../simulator { Noise, SimulatedSlot }
 import ./helpers {
-  StuckRandom, Tamper, Tap, before_fifth_block, blocks, card_in, insertion, lose_17_operations,
-  mount_in, read_in, run_in, slot_with, stored_on, write_in,
+  StuckRandom, Tamper, Tap, before_fifth_block, blocks, blocks_of, card_in, insertion,
+  lose_17_operations, mount_in, read_in, run_in, slot_with, stored_on, write_in,
 }
 
 // This slot never leaves the voltage and the width that cards wake at, so a replacement hears all
@@ -115,6 +115,22 @@ test "once a twin is mounted, neither the old Card nor its requests reach it" {
 
   write_in(edit slot, edit twin, 0, blocks(1))
   expect card_in(slot).stores == 1
+}
+
+test "a card that's put back needs a new mount, whose Card refuses the old request" {
+  var slot = slot_with(:second)
+  var card = mount_in(edit slot)
+  write_in(edit slot, edit card, 0, blocks_of([1; 8]))
+  var requests = [card.read_request(0, 8)]
+  slot.apply(:remove)
+  slot.apply(:insert(slot.removed[0]))
+  expect run_in(edit slot, edit card, edit requests) fails :card_changed
+
+  card = mount_in(edit slot)
+  mounted_at = slot.operations
+  expect run_in(edit slot, edit card, edit requests) fails :wrong_card
+  expect slot.operations == mounted_at
+  expect read_in(edit slot, edit card, 0, 8) == blocks_of([1; 8])
 }
 
 test "a Card doesn't write to the card in a camera's other slot" {
