@@ -7,7 +7,7 @@ pub module
 must only panic explicitly
 
 import ./driver/agreement
-import ./driver/channel { Channel, is_delay_tuned }
+import ./driver/channel { Channel, is_slot_tuned }
 import ./driver/handshake { is_offered }
 import ./driver/ledger { Ledger }
 import ./driver/problem
@@ -55,7 +55,7 @@ pub unique type Card {
     @link.voltage == old @link.voltage and @link.width == old @link.width
   }
   claim every method { @channel.top_link == old @channel.top_link }
-  claim every method { @channel.keeps_track_of_delay(old @channel) }
+  claim every method { @channel.keeps_track_of_setting(old @channel) }
 
 // Whether this link was the last to be set, and no power cycle has undone that.
 spec fn is_linked_at(link: Link) -> Bool {
@@ -304,8 +304,8 @@ pub fn Card.run(edit self, edit requests: [Request]) fails Problem uses Slot {
 
   // Blocks only move at the clock and the delay that the latest tuning chose. A tuning that failed
   // in this run or an earlier one has to be followed by one that succeeds.
-  claim before Slot.send(_, _, _) { is_delay_tuned(old @channel) }
-  claim before Ledger.receive(_, _, _) { is_delay_tuned(old @channel) }
+  claim before Slot.send(_, _, _) { is_slot_tuned(old @channel) }
+  claim before Ledger.receive(_, _, _) { is_slot_tuned(old @channel) }
 
   claim request.all_continue(requests, old requests, @ledger, old @ledger)
   claim if succeeds { requests.all(request => request.is_done()) }

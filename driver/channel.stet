@@ -26,7 +26,7 @@ pub unique type Channel {
   // Only a tuning that succeeds changes the setting, or starts the count of blocks again.
   claim every method except [note_block] { @changes_only_by_tuning(old self) }
   claim every method {
-    @delay_count == old @delay_count and @keeps_track_of_delay(old self)
+    @delay_count == old @delay_count and @keeps_track_of_setting(old self)
   }
   claim every method { @session == old @session and @top_link == old @top_link }
   claim every method {
@@ -54,7 +54,7 @@ pub spec fn is_tuned_to(setting: Setting) -> Bool {
 
 // Unless it says that it needs tuning, it has just been tuned, or it didn't need to be and the
 // link and the delay have been left alone.
-pub spec fn Channel.keeps_track_of_delay(self, earlier: Channel) -> Bool {
+pub spec fn Channel.keeps_track_of_setting(self, earlier: Channel) -> Bool {
   @needs_tuning
     or is_tuned_to(@setting)
     or (Slot.set_delay never called
@@ -65,7 +65,7 @@ pub spec fn Channel.keeps_track_of_delay(self, earlier: Channel) -> Bool {
 }
 
 // Whether blocks may move now, given the channel as it was before the calls so far.
-pub spec fn is_delay_tuned(earlier: Channel) -> Bool {
+pub spec fn is_slot_tuned(earlier: Channel) -> Bool {
   if tuning.tune called or Slot.set_link called or Slot.set_delay called {
     last tuning.tune returned found and is_tuned_to(found)
   } else {
@@ -94,7 +94,7 @@ pub fn Channel.ask(edit self, command: Command, argument: u32 = 0) -> u32 {
 
   var silences = 0, garbled = 0
   while silences < silence.tries_per_command {
-    invariant @delay_count == old @delay_count and @keeps_track_of_delay(old self)
+    invariant @delay_count == old @delay_count and @keeps_track_of_setting(old self)
     invariant @changes_only_by_tuning(old self)
     invariant old @needs_tuning or not @needs_tuning
 
@@ -155,7 +155,7 @@ pub fn Channel.settle(edit self) {
   claim if succeeds { not @needs_tuning }
 
   for pause in storing_pauses {
-    invariant @delay_count == old @delay_count and @keeps_track_of_delay(old self)
+    invariant @delay_count == old @delay_count and @keeps_track_of_setting(old self)
     invariant @changes_only_by_tuning(old self)
 
     if @ask(:stop) == 0 {

@@ -64,7 +64,7 @@ pub unique type Ledger {
   claim every method except [begin, receive, send] { @blocks_moved == old @blocks_moved }
 
   // A count stays owed until the card has been asked for it, and a late one is never forgotten.
-  claim every method except [finish, catch_up] {
+  claim every method except [finish, ask_for_late_count] {
     if old @is_count_owed { @is_count_owed }
   }
   claim every method {
@@ -119,7 +119,7 @@ pub fn Ledger.begin(
   claim if fails { @flow is none }
   claim @write_limit == write_limit
 
-  claim channel.keeps_track_of_delay(old channel)
+  claim channel.keeps_track_of_setting(old channel)
   claim if succeeds {
     channel.needs_tuning == (last Slot.command returned :garbled) and not channel.is_spent()
   }
@@ -231,7 +231,7 @@ pub fn Ledger.send(edit self, edit channel: Channel, block: [u8]) -> ProofOnly<R
 // Ends the transfer, and returns the card's count if one was owed.
 pub fn Ledger.finish(edit self, edit channel: Channel) -> Count? {
   claim @flow is none
-  claim channel.keeps_track_of_delay(old channel) and (fails or not channel.needs_tuning)
+  claim channel.keeps_track_of_setting(old channel) and (fails or not channel.needs_tuning)
   claim if succeeds {
     (result is not none) == old @is_count_owed and not @is_count_owed
   }
@@ -267,8 +267,8 @@ pub fn Ledger.finish(edit self, edit channel: Channel) -> Count? {
 }
 
 // Gets the count that a failed run left owed, if any, and keeps it for that run's requests.
-pub fn Ledger.catch_up(edit self, edit channel: Channel) {
-  claim channel.keeps_track_of_delay(old channel)
+pub fn Ledger.ask_for_late_count(edit self, edit channel: Channel) {
+  claim channel.keeps_track_of_setting(old channel)
   claim if succeeds {
     not @is_count_owed and (old channel.needs_tuning or not channel.needs_tuning)
   }

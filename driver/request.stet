@@ -241,7 +241,7 @@ internal fn Request.credit(edit self, count: Count?) {
 }
 
 // The same, for a count that came after the run that sent them had failed.
-internal fn Request.catch_up(edit self, ledger: Ledger) {
+internal fn Request.credit_late_count(edit self, ledger: Ledger) {
   proved require not ledger.is_count_owed
 
   claim @next_block() == (old self).resumes_at(ledger.late_count(old @transfer))

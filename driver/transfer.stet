@@ -1,6 +1,6 @@
 // Carries out requests in order, joining adjacent ones into long transfers.
 import ../protocol { Overtaken, Slot }
-import ./channel { Channel, is_delay_tuned }
+import ./channel { Channel, is_slot_tuned }
 import ./ledger { Count, Ledger, WriteLimit }
 import ./problem { Problem }
 import ./request { Request, all_continue, receive_rest, send_rest }
@@ -32,19 +32,19 @@ pub fn run(edit ledger: Ledger, edit channel: Channel, edit requests: [Request])
   claim if is_refused() { fails Overtaken {} }
   claim never uses Slot except [
     Channel.tune_if_spent,
-    Ledger.catch_up,
+    Ledger.ask_for_late_count,
     Ledger.begin,
     Ledger.receive,
     Ledger.send,
     Ledger.finish,
   ]
 
-  // Card.run's rules on the session and the delay are repeated here and below, which keeps their
+  // Card.run's rules on the session and the setting are repeated here and below, which keeps their
   // proofs short.
-  claim channel.keeps_track_of_delay(old channel)
+  claim channel.keeps_track_of_setting(old channel)
   claim before Slot.send(session, _, _) { session == old channel.session }
-  claim before Slot.send(_, _, _) { is_delay_tuned(old channel) }
-  claim before Ledger.receive(_, _, _) { is_delay_tuned(old channel) }
+  claim before Slot.send(_, _, _) { is_slot_tuned(old channel) }
+  claim before Ledger.receive(_, _, _) { is_slot_tuned(old channel) }
   claim never fails :wrong_card
   claim if succeeds {
     every request in requests { request.is_done() }
@@ -64,8 +64,8 @@ pub fn run(edit ledger: Ledger, edit channel: Channel, edit requests: [Request])
 
   claim all_continue(requests, old requests, ledger, old ledger)
 
-  ledger.catch_up(edit channel)
-  catch_up(ledger, edit requests)
+  ledger.ask_for_late_count(edit channel)
+  credit_late_counts(ledger, edit requests)
 
   // How many of the next blocks the card has already taken and lost, in a write that stored none.
   var blocks_lost: Size = 0
@@ -73,7 +73,7 @@ pub fn run(edit ledger: Ledger, edit channel: Channel, edit requests: [Request])
     invariant is_ready(ledger, channel, requests)
     invariant all_continue(requests, old requests, ledger, old ledger)
     invariant every earlier in 0..at { requests[earlier].is_done() }
-    invariant channel.keeps_track_of_delay(old channel) and not is_refused()
+    invariant channel.keeps_track_of_setting(old channel) and not is_refused()
 
     requests[at].restart_if_stale(ledger)
     var blocks_left = requests[at].blocks_left(), setbacks = 0
@@ -83,7 +83,7 @@ pub fn run(edit ledger: Ledger, edit channel: Channel, edit requests: [Request])
       invariant is_ready(ledger, channel, requests)
       invariant all_continue(requests, old requests, ledger, old ledger)
       invariant every earlier in 0..at { requests[earlier].is_done() }
-      invariant channel.keeps_track_of_delay(old channel) and not is_refused()
+      invariant channel.keeps_track_of_setting(old channel) and not is_refused()
 
       limit = write_limit_after(setbacks, blocks_lost)
       if transfer_once(edit ledger, edit channel, edit requests[at..], limit) is some(count) {
@@ -112,7 +112,7 @@ fn write_limit_after(setbacks: Int, blocks_lost: Size) -> WriteLimit? {
 }
 
 // Gives each request the count that it was still waiting for when an earlier run failed.
-fn catch_up(ledger: Ledger, edit requests: [Request]) {
+fn credit_late_counts(ledger: Ledger, edit requests: [Request]) {
   proved require not ledger.is_count_owed
 
   claim all_continue(requests, old requests, ledger, ledger) and are_counted(requests)
@@ -123,7 +123,7 @@ fn catch_up(ledger: Ledger, edit requests: [Request]) {
   for at in 0..requests.size {
     invariant all_continue(requests, old requests, ledger, ledger)
 
-    requests[at].catch_up(ledger)
+    requests[at].credit_late_count(ledger)
   }
 }
 
@@ -141,10 +141,10 @@ fn transfer_once(
   claim if is_refused() { fails Overtaken {} }
   claim if succeeds { is_ready(ledger, channel, requests) }
 
-  claim channel.keeps_track_of_delay(old channel)
+  claim channel.keeps_track_of_setting(old channel)
   claim before Slot.send(session, _, _) { session == old channel.session }
-  claim before Slot.send(_, _, _) { is_delay_tuned(old channel) }
-  claim before Ledger.receive(_, _, _) { is_delay_tuned(old channel) }
+  claim before Slot.send(_, _, _) { is_slot_tuned(old channel) }
+  claim before Ledger.receive(_, _, _) { is_slot_tuned(old channel) }
   claim never fails :wrong_card
   claim never fails :stuck_at(_)
   claim if succeeds and write_limit == 1 { Slot.send.calls.size <= 1 }

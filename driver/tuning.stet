@@ -4,7 +4,7 @@ import crc
 import ../protocol { DelayCount, Link, Overtaken, Session, Slot, tuning_pattern }
 import ./problem { Problem }
 import ./silence { is_refused }
-import ./window { Window, is_lone_failure }
+import ./window { Window, is_gap }
 
 // A marginal delay works some of the time, so it has to work this many times in a row to pass.
 const trials_per_delay = 8
@@ -45,8 +45,11 @@ spec fn has_found_nothing() -> Bool {
 
 spec fn bus_operations() -> Int { Slot.command.calls.size + Slot.receive.calls.size }
 
+// A try that passes reads the pattern 8 times, and each reading is a command and a block.
+spec fn cost_of_pass() -> Int { 8 * 2 }
+
 // The bus operations that it takes for these delays to pass.
-spec fn cost_of_passes(passes: [Bool]) -> Int { 16 * passes.count(passed => passed) }
+spec fn cost_of_passes(passes: [Bool]) -> Int { cost_of_pass() * passes.count(passed => passed) }
 
 // The card has to be configured, and not in a transfer.
 pub fn tune(session: Session, top_link: Link, delay_count: DelayCount) -> Setting {
@@ -127,7 +130,7 @@ fn sweep(session: Session, delay_count: DelayCount) -> List<Bool> {
   claim never uses Slot except [is_reliable]
   claim if succeeds {
     last try_each_delay returned first_tries
-      and if every delay in 0..delay_count { not is_lone_failure(first_tries, delay) } {
+      and if every delay in 0..delay_count { not is_gap(first_tries, delay) } {
         result == first_tries and is_reliable.calls.size == delay_count
       }
   }
@@ -143,12 +146,12 @@ fn retry_gaps(session: Session, first_tries: [Bool]) -> List<Bool> {
 
   // Each gap is tried once, and its answer stands. The other delays are left as they were.
   claim before is_reliable(_, delay) {
-    is_lone_failure(first_tries, delay) and is_reliable(_, delay) never called
+    is_gap(first_tries, delay) and is_reliable(_, delay) never called
   }
 
   claim if succeeds {
     result.size == first_tries.size and every delay in 0..first_tries.size {
-      if is_lone_failure(first_tries, delay) {
+      if is_gap(first_tries, delay) {
         is_reliable(_, delay) returned _
       } else {
         result[delay] == first_tries[delay]
@@ -160,7 +163,7 @@ fn retry_gaps(session: Session, first_tries: [Bool]) -> List<Bool> {
     every is_reliable(_, delay) returned passed { result.get(delay) == passed }
   }
 
-  claim if not any delay in 0..first_tries.size { is_lone_failure(first_tries, delay) } {
+  claim if not any delay in 0..first_tries.size { is_gap(first_tries, delay) } {
     is_reliable.calls.size == 0
   }
 
@@ -169,13 +172,13 @@ fn retry_gaps(session: Session, first_tries: [Bool]) -> List<Bool> {
   var passes = List<Bool>()
   for delay, passed in first_tries {
     // The passing delay before each gap pays for it. For a gap at 0, that's the last one.
-    spec owed = if delay > 0 and is_lone_failure(first_tries, 0) { 16 } else { 0 }
-    spec unspent = if first_tries.get(delay - 1) == true { 16 } else { 0 }
+    spec owed = if delay > 0 and is_gap(first_tries, 0) { cost_of_pass() } else { 0 }
+    spec unspent = if first_tries.get(delay - 1) == true { cost_of_pass() } else { 0 }
 
     invariant bus_operations() + unspent <= cost_of_passes(first_tries[..delay]) + owed
 
-    is_gap = window.is_gap(first_tries, delay)
-    passes.push(if is_gap { is_reliable(session, delay) } else { passed })
+    is_retried = window.needs_second_try(first_tries, delay)
+    passes.push(if is_retried { is_reliable(session, delay) } else { passed })
   }
 
   passes
@@ -222,7 +225,7 @@ fn is_reliable(session: Session, delay: Size) -> Bool {
   }
 
   claim if succeeds {
-    if result { bus_operations() == 16 } else { bus_operations() <= 16 }
+    if result { bus_operations() == cost_of_pass() } else { bus_operations() <= cost_of_pass() }
   }
 
   Slot.set_delay(session, delay)

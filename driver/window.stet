@@ -69,16 +69,16 @@ pub fn widest(passes: [Bool]) -> Window? {
 }
 
 // Whether this delay failed, and the one on each side of it passed.
-pub spec fn is_lone_failure(passes: [Bool], delay: Int) -> Bool {
+pub spec fn is_gap(passes: [Bool], delay: Int) -> Bool {
   passes.get(delay) == false
     and passes.get(if delay == 0 { passes.size - 1 } else { delay - 1 }) == true
     and passes.get(if delay == passes.size - 1 { 0 } else { delay + 1 }) == true
 }
 
-pub fn is_gap(passes: [Bool], delay: Size) -> Bool {
+pub fn needs_second_try(passes: [Bool], delay: Size) -> Bool {
   proved require delay < passes.size
 
-  claim result == is_lone_failure(passes, delay)
+  claim result == is_gap(passes, delay)
 
   count = passes.size
   not passes[delay]
@@ -91,7 +91,7 @@ pub proof fn a_blip_inside_a_window_is_a_gap(clean: [Bool], found: Window, step:
   require widest(clean) == found and 0 < step < found.width - 1
 
   spec delay = (found.start + step) % clean.size
-  claim is_lone_failure(clean[..delay] + [false] + clean[delay + 1..], delay)
+  claim is_gap(clean[..delay] + [false] + clean[delay + 1..], delay)
 }
 
 fn around(at: Int, count: Size) -> Int {

@@ -18,7 +18,7 @@ test middle_of {
 
 fn gaps_in(picture: Str) -> List<Int> {
   passes = picture.bytes.map(mark => mark == '#')
-  List.filled_by(passes.size, delay => delay).filter(delay => is_gap(passes, delay))
+  List.filled_by(passes.size, delay => delay).filter(delay => needs_second_try(passes, delay))
 }
 
 test gaps_in {
