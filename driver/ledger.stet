@@ -15,24 +15,25 @@ pub table Direction | command: Command {
 pub type WriteLimit = Size where it >= 1
 
 // The card's word that it stored so many blocks of a write transfer, up to but not including `end`.
-pub type Count { pub readonly transfer: Size, pub readonly stored: Size, pub readonly end: Int }
+pub type Count { pub readonly write_number: Size, pub readonly stored: Size, pub readonly end: Int }
 
 // Stands for one block that was sent, or that arrived intact. Only a Ledger can make one.
 pub spec type Receipt {
   pub readonly direction: Direction,
-  pub readonly transfer: Int,  // The latest write transfer to have begun by then.
+  pub readonly latest_write: Int,  // The ledger's, as the block moved.
   pub readonly block: Int,
   pub readonly data: List<u8>,
 }
 
 // Whether the card has said that it stored that block.
 pub spec fn Count.covers(self, receipt: Receipt) -> Bool {
-  receipt.transfer == @transfer and receipt.block < @end
+  receipt.latest_write == @write_number and receipt.block < @end
 }
 
 pub unique type Ledger {
-  // The number of the latest write transfer that the card is known to have begun.
-  pub readonly transfer: Size = 0,
+  // The number of the latest write transfer that the card is known to have begun. They count from
+  // 1, and reads have no numbers.
+  pub readonly latest_write: Size = 0,
 
   // Which way blocks are going, or none once a transfer has been interrupted or ended.
   pub readonly flow: Direction? = none,
@@ -48,15 +49,15 @@ pub unique type Ledger {
 }
   claim if @flow == :write { @is_count_owed }
   claim if @flow == :write and @write_limit is some(limit) { @blocks_moved < limit }
-  claim every transfer, count in @late_counts {
-    count.transfer == transfer
-      and transfer <= @transfer
-      and not (transfer == @transfer and @is_count_owed)
+  claim every number, count in @late_counts {
+    count.write_number == number
+      and number <= @latest_write
+      and not (number == @latest_write and @is_count_owed)
   }
 
   // Only `begin` opens a transfer, and only a block on the bus moves it on.
   claim every method except [begin] {
-    @transfer == old @transfer
+    @latest_write == old @latest_write
       and @first_block == old @first_block
       and @write_limit == old @write_limit
       and (@flow is none or @flow == old @flow)
@@ -68,7 +69,7 @@ pub unique type Ledger {
     if old @is_count_owed { @is_count_owed }
   }
   claim every method {
-    every transfer, count in old @late_counts { @late_counts.get(transfer) == count }
+    every number, count in old @late_counts { @late_counts.get(number) == count }
   }
 
 pub fn Ledger.new() -> Ledger { Ledger {} }
@@ -115,7 +116,7 @@ pub fn Ledger.begin(
 
   // Each write has a number of its own, so that no other's count is taken for it.
   claim @is_count_owed == (@flow == :write)
-  claim @transfer == old @transfer + if @flow == :write { 1 } else { 0 }
+  claim @latest_write == old @latest_write + if @flow == :write { 1 } else { 0 }
   claim if fails { @flow is none }
   claim @write_limit == write_limit
 
@@ -131,7 +132,7 @@ pub fn Ledger.begin(
     :answered(_) => {
       (@flow, @first_block, @blocks_moved) = (direction, block, 0)
       if direction == :write {
-        @transfer += 1
+        @latest_write += 1
         @is_count_owed = true
       }
     }
@@ -158,7 +159,7 @@ pub fn Ledger.receive(edit self, edit channel: Channel, edit block: [u8]) -> Pro
     identical(self, old self) and identical(channel, old channel)
   } else if result is some(receipt) {
     receipt.direction == :read
-      and receipt.transfer == @transfer
+      and receipt.latest_write == @latest_write
       and receipt.block == @first_block + old @blocks_moved
       and receipt.data == block
       and @blocks_moved == old @blocks_moved + 1
@@ -181,7 +182,7 @@ pub fn Ledger.receive(edit self, edit channel: Channel, edit block: [u8]) -> Pro
     proof_only(
       Receipt {
         direction: :read,
-        transfer: @transfer,
+        latest_write: @latest_write,
         block: @first_block + @blocks_moved - 1,
         data: block,
       }
@@ -211,7 +212,7 @@ pub fn Ledger.send(edit self, edit channel: Channel, block: [u8]) -> ProofOnly<R
     identical(self, old self) and identical(channel, old channel)
   } else {
     result.direction == :write
-      and result.transfer == @transfer
+      and result.latest_write == @latest_write
       and result.block == @first_block + old @blocks_moved
       and result.data == block
   }
@@ -225,7 +226,7 @@ pub fn Ledger.send(edit self, edit channel: Channel, block: [u8]) -> ProofOnly<R
     @flow = none
   }
 
-  proof_only(Receipt { direction: :write, transfer: @transfer, block: number, data: block })
+  proof_only(Receipt { direction: :write, latest_write: @latest_write, block: number, data: block })
 }
 
 // Ends the transfer, and returns the card's count if one was owed.
@@ -245,7 +246,7 @@ pub fn Ledger.finish(edit self, edit channel: Channel) -> Count? {
     last Slot.command(_, command, _) returned :answered(stored)
       and command == :count
       and stored <= @blocks_moved
-      and count.transfer == @transfer
+      and count.write_number == @latest_write
       and count.end == @first_block + stored
   }
 
@@ -263,7 +264,7 @@ pub fn Ledger.finish(edit self, edit channel: Channel) -> Count? {
   stored = channel.ask(:count)
   @is_count_owed = false
   if stored > @blocks_moved { fail Problem.bad_answer }
-  Count { transfer: @transfer, stored, end: @first_block + stored }
+  Count { write_number: @latest_write, stored, end: @first_block + stored }
 }
 
 // Gets the count that a failed run left owed, if any, and keeps it for that run's requests.
@@ -274,14 +275,14 @@ pub fn Ledger.ask_for_late_count(edit self, edit channel: Channel) {
   }
 
   claim if succeeds and old @is_count_owed {
-    last Ledger.finish returned some(count) and @late_count(@transfer) == count
+    last Ledger.finish returned some(count) and @late_count(@latest_write) == count
   }
 
   claim if fails { @is_count_owed or fails :bad_answer }
 
   if @is_count_owed and @finish(edit channel) is some(count) {
-    @late_counts[count.transfer] = count
+    @late_counts[count.write_number] = count
   }
 }
 
-pub fn Ledger.late_count(self, transfer: Size) -> Count? { @late_counts.get(transfer) }
+pub fn Ledger.late_count(self, write_number: Size) -> Count? { @late_counts.get(write_number) }

@@ -18,11 +18,13 @@ pub type Request {
   // How many of its blocks, from the first on, are known to have been read or stored.
   pub readonly blocks_done: Size = 0,
 
-  // How many blocks after those were sent and await the card's count.
+  // For a write, how many blocks after those await the card's count, and the number of the write
+  // transfer that sent them.
   blocks_uncounted: Size = 0,
+  internal readonly sent_in_write: Size = 0,
 
-  // The write transfer that sent those, or for a read, the latest one before its blocks arrived.
-  internal readonly transfer: Size = 0,
+  // For a read, the number of the latest write transfer before its blocks arrived.
+  read_after_write: Size = 0,
 
   // The evidence for the claims below, which a build leaves out.
   receipts: ProofOnly<List<Receipt>> = proof_only([]),
@@ -47,11 +49,11 @@ pub type Request {
       any count in @counts { count.covers(@receipts[at]) }
     }
   }
-  claim every at in @blocks_done..@receipts.size { @receipts[at].transfer == @transfer }
+  claim every at in @blocks_done..@receipts.size { @receipts[at].latest_write == @sent_in_write }
 
   // No write began between any two of a read's blocks, so they're what the card held at one time.
   claim if @direction == :read {
-    every receipt in @receipts { receipt.transfer == @transfer }
+    every receipt in @receipts { receipt.latest_write == @read_after_write }
   }
 
 pub fn new(
@@ -86,7 +88,9 @@ spec fn Request.asks_the_same_as(self, earlier: Request) -> Bool {
 internal spec fn Request.continues(self, earlier: Request) -> Bool {
   @asks_the_same_as(earlier)
     and @blocks_done >= earlier.blocks_done
-    and (@direction == :write or earlier.blocks_done == 0 or @transfer == earlier.transfer)
+    and (@direction == :write
+      or earlier.blocks_done == 0
+      or @read_after_write == earlier.read_after_write)
 }
 
 // Whether each request continues, except that a read which was or became stale may have restarted.
@@ -97,7 +101,7 @@ pub spec fn all_continue(
   earlier_ledger: Ledger,
 ) -> Bool {
   requests.size == earlier.size
-    and ledger.transfer >= earlier_ledger.transfer
+    and ledger.latest_write >= earlier_ledger.latest_write
     and every at in 0..requests.size {
       if earlier[at].is_stale(earlier_ledger) or earlier[at].is_stale(ledger) {
         requests[at].asks_the_same_as(earlier[at])
@@ -142,10 +146,13 @@ internal fn Request.is_stale(self, ledger: Ledger) -> Bool {
   claim if result {
     @direction == :read
       and 0 < @receipts.size * 512 < @bytes.size
-      and @receipts[0].transfer != ledger.transfer
+      and @receipts[0].latest_write != ledger.latest_write
   }
 
-  @direction == :read and @blocks_done > 0 and not @is_done() and @transfer != ledger.transfer
+  @direction == :read
+    and @blocks_done > 0
+    and not @is_done()
+    and @read_after_write != ledger.latest_write
 }
 
 internal fn Request.restart_if_stale(edit self, ledger: Ledger) {
@@ -172,7 +179,7 @@ internal fn receive_rest(edit ledger: Ledger, edit channel: Channel, edit reques
   claim request.continues(old request)
   claim channel.setting == old channel.setting and (ledger.flow is none or channel.may_move_block())
 
-  request.transfer = ledger.transfer
+  request.read_after_write = ledger.latest_write
   while not request.is_done() and ledger.flow is not none {
     invariant ledger.flow is none
       or (ledger.is_at(:read, request.next_block()) and channel.may_move_block())
@@ -196,11 +203,11 @@ internal fn send_rest(edit ledger: Ledger, edit channel: Channel, edit request: 
   claim channel.setting == old channel.setting and (ledger.flow is none or channel.may_move_block())
 
   // Every block that it sends awaits this transfer's count. One that the slot refused wasn't sent.
-  claim request.transfer == ledger.transfer
+  claim request.sent_in_write == ledger.latest_write
     and request.blocks_uncounted == Slot.send.calls.size - if fails { 1 } else { 0 }
   claim if succeeds { ledger.keeps_block_alone() }
 
-  request.transfer = ledger.transfer
+  request.sent_in_write = ledger.latest_write
   while request.blocks_uncounted < request.blocks_left() and ledger.flow is not none {
     invariant ledger.flow is none
       or (ledger.is_at(:write, request.next_block() + request.blocks_uncounted)
@@ -216,7 +223,7 @@ internal fn send_rest(edit ledger: Ledger, edit channel: Channel, edit request: 
 // Where a write goes on from: its own transfer's count, as far as that's among the blocks it sent.
 internal spec fn Request.resumes_at(self, count: Count?) -> Int {
   next = @first_block + @blocks_done
-  if count is some(known) and known.transfer == @transfer {
+  if count is some(known) and known.write_number == @sent_in_write {
     max(next, min(known.end, next + @blocks_uncounted))
   } else {
     next
@@ -229,7 +236,7 @@ internal fn Request.credit(edit self, count: Count?) {
   claim @next_block() == (old self).resumes_at(count)
   claim not @awaits_count() and @continues(old self)
 
-  if count is some(known) and known.transfer == @transfer and known.end > @next_block() {
+  if count is some(known) and known.write_number == @sent_in_write and known.end > @next_block() {
     stored = min(known.end - @next_block(), @blocks_uncounted)
     @blocks_uncounted -= stored
     @blocks_done += stored
@@ -244,8 +251,8 @@ internal fn Request.credit(edit self, count: Count?) {
 internal fn Request.credit_late_count(edit self, ledger: Ledger) {
   proved require not ledger.is_count_owed
 
-  claim @next_block() == (old self).resumes_at(ledger.late_count(old @transfer))
+  claim @next_block() == (old self).resumes_at(ledger.late_count(old @sent_in_write))
   claim not @awaits_count() and @continues(old self)
 
-  if @awaits_count() { @credit(ledger.late_count(@transfer)) }
+  if @awaits_count() { @credit(ledger.late_count(@sent_in_write)) }
 }

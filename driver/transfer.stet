@@ -21,7 +21,9 @@ spec fn is_ready(ledger: Ledger, channel: Channel, requests: [Request]) -> Bool 
 // Whether all the blocks that await a count were sent in the write that the card is still counting.
 spec fn await_latest_count(requests: [Request], ledger: Ledger) -> Bool {
   every request in requests {
-    if request.awaits_count() { request.transfer == ledger.transfer and ledger.is_count_owed }
+    if request.awaits_count() {
+      request.sent_in_write == ledger.latest_write and ledger.is_count_owed
+    }
   }
 }
 
@@ -117,7 +119,7 @@ fn credit_late_counts(ledger: Ledger, edit requests: [Request]) {
 
   claim all_continue(requests, old requests, ledger, ledger) and are_counted(requests)
   claim every at, earlier in old requests {
-    requests[at].next_block() == earlier.resumes_at(ledger.late_count(earlier.transfer))
+    requests[at].next_block() == earlier.resumes_at(ledger.late_count(earlier.sent_in_write))
   }
 
   for at in 0..requests.size {
@@ -166,7 +168,8 @@ fn transfer_once(
   }
 
   claim before Request.credit(request, count) {
-    not request.awaits_count() or (count is some(known) and known.transfer == request.transfer)
+    not request.awaits_count()
+      or (count is some(known) and known.write_number == request.sent_in_write)
   }
 
   claim if fails { await_latest_count(requests, ledger) or fails :bad_answer }
@@ -200,7 +203,8 @@ fn transfer_once(
     }
 
     invariant every request in requests {
-      not request.awaits_count() or (count is some(known) and known.transfer == request.transfer)
+      not request.awaits_count()
+        or (count is some(known) and known.write_number == request.sent_in_write)
     }
 
     requests[at].credit(count)
