@@ -1,10 +1,11 @@
 // Moves blocks over the bus, and keeps track of which block the card is at and of what it has
 // counted. It lasts from one run to the next, since a run can fail before it has the card's count.
 import crc
-import ../protocol { Command, Slot }
+import ../protocol { Command, Overtaken, Slot }
 import ./addressing { Addressing, address_of, block_size }
 import ./channel { Channel }
 import ./problem { Problem }
+import ./silence { is_refused }
 
 pub table Direction | command: Command {
   read              | :read
@@ -96,6 +97,8 @@ pub fn Ledger.begin(
 ) {
   require block < addressing.reach
   proved require not @is_count_owed and channel.may_move_block()
+
+  claim if is_refused() { fails Overtaken {} }
 
   // The card has accepted the page, if there is one, and the last command has the offset.
   spec address = address_of(addressing, block)
@@ -231,6 +234,7 @@ pub fn Ledger.send(edit self, edit channel: Channel, block: [u8]) -> ProofOnly<R
 
 // Ends the transfer, and returns the card's count if one was owed.
 pub fn Ledger.finish(edit self, edit channel: Channel) -> Count? {
+  claim if is_refused() { fails Overtaken {} }
   claim @flow is none
   claim channel.keeps_track_of_setting(old channel) and (fails or not channel.needs_tuning)
   claim if succeeds {

@@ -4,10 +4,8 @@ import ./channel { Channel, is_slot_tuned }
 import ./ledger { Count, Ledger, WriteLimit }
 import ./problem { Problem }
 import ./request { Request, all_continue, receive_rest, send_rest }
+import ./retries { Retries }
 import ./silence { is_refused }
-
-// The driver gives up after this many transfers in a row that move nothing.
-const max_setbacks = 16
 
 spec fn are_counted(requests: [Request]) -> Bool {
   every request in requests { not request.awaits_count() }
@@ -27,7 +25,7 @@ spec fn await_latest_count(requests: [Request], ledger: Ledger) -> Bool {
   }
 }
 
-// An interrupted transfer is followed by another, from the first block that isn't done.
+// Settles any write that an earlier run left uncounted, and then finishes each request in turn.
 pub fn run(edit ledger: Ledger, edit channel: Channel, edit requests: [Request]) {
   proved require not channel.needs_tuning
 
@@ -69,48 +67,15 @@ pub fn run(edit ledger: Ledger, edit channel: Channel, edit requests: [Request])
   ledger.ask_for_late_count(edit channel)
   credit_late_counts(ledger, edit requests)
 
-  // How many of the next blocks the card has already taken and lost, in a write that stored none.
-  var blocks_lost: Size = 0
+  var retries = Retries()
   for at in 0..requests.size {
-    invariant is_ready(ledger, channel, requests)
+    invariant is_ready(ledger, channel, requests) and retries.setbacks == 0
     invariant all_continue(requests, old requests, ledger, old ledger)
     invariant every earlier in 0..at { requests[earlier].is_done() }
     invariant channel.keeps_track_of_setting(old channel) and not is_refused()
 
-    requests[at].restart_if_stale(ledger)
-    var blocks_left = requests[at].blocks_left(), setbacks = 0
-    while not requests[at].is_done() {
-      decreases (blocks_left, max_setbacks - setbacks)
-      invariant blocks_left > 0 or requests[at].is_done()
-      invariant is_ready(ledger, channel, requests)
-      invariant all_continue(requests, old requests, ledger, old ledger)
-      invariant every earlier in 0..at { requests[earlier].is_done() }
-      invariant channel.keeps_track_of_setting(old channel) and not is_refused()
-
-      limit = write_limit_after(setbacks, blocks_lost)
-      if transfer_once(edit ledger, edit channel, edit requests[at..], limit) is some(count) {
-        if count.stored == 0 { blocks_lost = ledger.blocks_moved }
-        blocks_lost -= min(count.stored, blocks_lost)
-      }
-
-      if requests[at].blocks_left() < blocks_left {
-        (blocks_left, setbacks) = (requests[at].blocks_left(), 0)
-      } else {
-        setbacks += 1
-      }
-
-      if setbacks >= max_setbacks { fail Problem.stuck_at(requests[at].next_block()) }
-    }
+    finish_first(edit ledger, edit channel, edit requests[at..], edit retries)
   }
-}
-
-// A bad block can cost the card the good ones in its buffer. So after a setback, a block is sent
-// alone, and only it can be to blame. Then the rest of those that were lost go half at a time,
-// since even one that was acknowledged may be the bad one, and one at a time is slow for a large
-// buffer.
-fn write_limit_after(setbacks: Int, blocks_lost: Size) -> WriteLimit? {
-  if setbacks > 0 { return 1 }
-  if blocks_lost > 0 { blocks_lost.ceil_div(2) } else { none }
 }
 
 // Gives each request the count that it was still waiting for when an earlier run failed.
@@ -129,6 +94,57 @@ fn credit_late_counts(ledger: Ledger, edit requests: [Request]) {
   }
 }
 
+// Makes transfers until the first request is done, each from its first block that isn't. They may
+// also carry the requests after it.
+fn finish_first(
+  edit ledger: Ledger,
+  edit channel: Channel,
+  edit requests: [Request],
+  edit retries: Retries,
+) {
+  proved require requests.size > 0 and is_ready(ledger, channel, requests) and retries.setbacks == 0
+
+  claim if is_refused() { fails Overtaken {} }
+  claim if succeeds {
+    requests[0].is_done() and is_ready(ledger, channel, requests) and retries.setbacks == 0
+  }
+
+  claim channel.keeps_track_of_setting(old channel)
+  claim before Slot.send(session, _, _) { session == old channel.session }
+  claim before Slot.send(_, _, _) { is_slot_tuned(old channel) }
+  claim before Ledger.receive(_, _, _) { is_slot_tuned(old channel) }
+  claim never fails :wrong_card
+  claim if fails :stuck_at(block) {
+    last transfer_once(_, _, rest, write_limit) returned _
+      and write_limit == 1
+      and rest.size == requests.size
+      and identical(rest[0], requests[0])
+      and not rest[0].is_done()
+      and rest[0].next_block() == block
+  }
+
+  claim all_continue(requests, old requests, ledger, old ledger)
+
+  // This can't be left to `move_blocks`, since it decides where the transfer begins.
+  requests[0].restart_if_stale(ledger)
+  while not requests[0].is_done() {
+    decreases (requests[0].blocks_left(), retries.tries_left())
+    invariant is_ready(ledger, channel, requests) and not requests[0].is_stale(ledger)
+    invariant retries.tries_left() > 0 and (retries.setbacks == 0 or not requests[0].is_done())
+    invariant all_continue(requests, old requests, ledger, old ledger)
+    invariant channel.keeps_track_of_setting(old channel) and not is_refused()
+
+    start = requests[0].next_block()
+    count = transfer_once(edit ledger, edit channel, edit requests, retries.write_limit())
+    if count is some(known) {
+      retries.note_count(taken: ledger.blocks_moved, stored: known.stored)
+    }
+
+    retries.note_transfer(made_progress: requests[0].next_block() > start)
+    if retries.tries_left() == 0 { fail Problem.stuck_at(start) }
+  }
+}
+
 // Makes one transfer, for the first request and as many after it as are adjacent. Returns the
 // card's count, if it began a write.
 fn transfer_once(
@@ -138,7 +154,7 @@ fn transfer_once(
   write_limit: WriteLimit?,
 ) -> Count? {
   require requests.size > 0 and not requests[0].is_done()
-  proved require is_ready(ledger, channel, requests)
+  proved require is_ready(ledger, channel, requests) and not requests[0].is_stale(ledger)
 
   claim if is_refused() { fails Overtaken {} }
   claim if succeeds { is_ready(ledger, channel, requests) }
@@ -173,10 +189,15 @@ fn transfer_once(
   }
 
   claim if fails { await_latest_count(requests, ledger) or fails :bad_answer }
+
+  // The first request doesn't start again, so `finish_first` can't go around in circles.
+  claim if succeeds {
+    requests[0].continues(first) and not requests[0].is_stale(ledger)
+  }
+
   claim all_continue(requests, old requests, ledger, old ledger)
 
   channel.tune_if_spent()
-  prove not is_refused()
   addressing = requests[0].meant_for.identity.generation.addressing
   ledger.begin(
     edit channel,
@@ -185,11 +206,8 @@ fn transfer_once(
     requests[0].next_block(),
     write_limit,
   )
-  prove not is_refused()
   joined = move_blocks(edit ledger, edit channel, edit requests)
-  prove not is_refused()
   count = ledger.finish(edit channel)
-  prove not is_refused()
   spec moved = requests
   for at in 0..joined {
     invariant every other in 0..at {
@@ -216,6 +234,7 @@ fn transfer_once(
 // Returns how many of the requests the transfer reached.
 fn move_blocks(edit ledger: Ledger, edit channel: Channel, edit requests: [Request]) -> Size {
   proved require are_counted(requests) and (ledger.flow is none or channel.may_move_block())
+  proved require requests.size > 0 and not requests[0].is_stale(ledger)
 
   claim if is_refused() { fails Overtaken {} } else { succeeds }
   claim channel.setting == old channel.setting
@@ -223,6 +242,7 @@ fn move_blocks(edit ledger: Ledger, edit channel: Channel, edit requests: [Reque
   claim await_latest_count(requests, ledger)
   claim if succeeds { ledger.keeps_block_alone() }
   claim if succeeds { result <= requests.size and are_counted(requests[result..]) }
+  claim if succeeds { not requests[0].is_stale(ledger) }
   claim all_continue(requests, old requests, ledger, old ledger)
 
   for at in 0..requests.size {
@@ -231,12 +251,14 @@ fn move_blocks(edit ledger: Ledger, edit channel: Channel, edit requests: [Reque
     invariant await_latest_count(requests, ledger)
     invariant ledger.flow is none or channel.may_move_block()
     invariant ledger.keeps_block_alone()
+    invariant not requests[0].is_stale(ledger)
 
     if ledger.flow is none { return at }
     edit request = requests[at]
     if request.is_done() { continue }
 
-    // The run hasn't reached a read until the writes before it have been counted.
+    // A read that joins this transfer gets here before `finish_first` has seen it. During a write
+    // it's left alone, since the run hasn't reached it until that write has been counted.
     if ledger.flow == :read { request.restart_if_stale(ledger) }
     if not ledger.is_at(request.direction, request.next_block()) { return at }
     match request.direction {
