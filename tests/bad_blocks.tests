@@ -4,48 +4,54 @@ import ../cardhost { Card, Request }
 import ../protocol { Command, Generation, Session, Slot }
 import ../simulation/card { block_at }
 import ../simulator { Model, SimulatedCard, SimulatedSlot }
-import ./helpers { Tap, blocks, card_in, mount_in, run_in, slot_with, stored_on }
+import ./helpers { blocks, card_in, mount_in, run_in, slot_with, stored_on }
+import ./recorder { Recorder, record_run }
 
 // Passes everything on, but spoils the checksums of some blocks as they're sent.
-data Spoiler {
+data BlockSpoiler {
   generation: Generation,
   bad_blocks: List<Int>,
   spoilings_left: Int = Int.max_value(),
   hides_rejections: Bool = false,  // Then only the count shows that blocks were lost.
   page: u32 = 0,
-  writes: List<(Int, Int)> = [],  // The first block of each, and how many were sent.
+  next_block: Int = 0,
 }
 
-Spoiler is Slot {
+BlockSpoiler is Slot {
   forward abilities, has_card, power_cycle, session, set_link, set_delay, pause, receive
 
   fn command(edit self, session: Session, command: Command, argument: u32) -> Slot.command {
     if command == :set_page { @page = argument }
-    if command == :write { @writes.push((block_at(@generation, @page, argument), 0)) }
+    if command == :write { @next_block = block_at(@generation, @page, argument) }
     Slot.command(session, command, argument)
   }
 
   fn send(edit self, session: Session, block: [u8], checksum: u32) -> Slot.send {
-    edit write = @writes[@writes.size - 1]
-    is_spoiled = @spoilings_left > 0 and @bad_blocks.has(write.0 + write.1)
-    write.1 += 1
+    is_spoiled = @spoilings_left > 0 and @bad_blocks.has(@next_block)
+    @next_block += 1
     if is_spoiled { @spoilings_left -= 1 }
     reply = Slot.send(session, block, if is_spoiled { ~checksum } else { checksum })
     if @hides_rejections { :acknowledged } else { reply }
   }
 }
 
-// A mounted card, behind a Spoiler.
-type Rig { slot: SimulatedSlot, card: Card, spoiler: Spoiler }
+// A mounted card, behind a BlockSpoiler and a Recorder.
+type Rig { slot: SimulatedSlot, card: Card, spoiler: BlockSpoiler, recorder: Recorder }
 
 fn Rig.new(take bad_blocks: List<Int>, model: Model = Model.typical(:second, 7)) -> Rig {
   var slot = SimulatedSlot.holding(model)
   mounted = mount_in(edit slot)
-  Rig { slot, card: mounted, spoiler: Spoiler { generation: model.generation, bad_blocks } }
+  spoiler = BlockSpoiler { generation: model.generation, bad_blocks }
+  Rig { slot, card: mounted, spoiler, recorder: Recorder(slot) }
 }
 
 fn Rig.run(edit self, edit requests: [Request]) {
-  with Slot = edit @slot, Slot = edit @spoiler { @card.run(edit requests) }
+  with Slot = edit @slot, Slot = edit @spoiler, Slot = edit @recorder { @card.run(edit requests) }
+}
+
+// The address of each write transfer, and how many blocks it sent.
+fn Rig.writes(self) -> List<(Int, Int)> {
+  @recorder.transfers.map(transfer => (transfer.address, transfer.blocks))
 }
 
 // Whether the card holds this data from block 0 on, and has made no other store.
@@ -75,7 +81,7 @@ test "a write's first bad block is named, after 16 transfers that begin there" {
   var requests = [rig.card.write_request(0, blocks(12))]
   expect rig.run(edit requests) fails :stuck_at(bad)
   expect requests[0].blocks_done == bad and rig.has_stored_once(blocks(12)[..bad * 512])
-  expect rig.spoiler.writes.count(write => write.0 == bad) == 16
+  expect rig.writes().count(write => write.0 == bad) == 16
 }
 
 test "once a block has stopped being spoiled, transfers are long again" {
@@ -83,7 +89,7 @@ test "once a block has stopped being spoiled, transfers are long again" {
   rig.spoiler.spoilings_left = 3
   var requests = [rig.card.write_request(0, blocks(10_000))]
   rig.run(edit requests)
-  expect rig.spoiler.writes.size <= 20 and rig.has_stored_once(blocks(10_000))
+  expect rig.writes().size <= 20 and rig.has_stored_once(blocks(10_000))
 }
 
 test "after a setback, one block goes alone, and the rest that were lost go half at a time" {
@@ -95,8 +101,7 @@ test "after a setback, one block goes alone, and the rest that were lost go half
   var requests = List.filled_by(100 / size, at => rig.card.write_request(at * size, blocks(size)))
   requests.push(rig.card.write_request(0, blocks(100)))
   rig.run(edit requests)
-  expect rig.spoiler.writes
-    == [(0, 17), (0, 1), (1, 8), (9, 4), (13, 2), (15, 1), (16, 84), (0, 100)]
+  expect rig.writes() == [(0, 17), (0, 1), (1, 8), (9, 4), (13, 2), (15, 1), (16, 84), (0, 100)]
 }
 
 test "a bad block is soon found in a card that buffers a whole long write" {
@@ -106,15 +111,15 @@ test "a bad block is soon found in a card that buffers a whole long write" {
   var requests = [rig.card.write_request(0, data)]
   expect rig.run(edit requests) fails :stuck_at(7777)
   expect rig.has_stored_once(data[..7777 * 512])
-  expect rig.spoiler.writes.size <= 50 and rig.spoiler.writes.sum(write => write.1) <= 30_000
+  expect rig.writes().size <= 50 and rig.writes().sum(write => write.1) <= 30_000
 }
 
 test "a read has no buffer to lose, so a setback doesn't cut it short" {
-  var slot = slot_with(:second), tap = Tap {}
+  var slot = slot_with(:second)
   var mounted = mount_in(edit slot)
   slot.schedule(3, :noise(:lost_back))
-  with Slot = edit slot, Slot = edit tap { _ = mounted.read(0, 100) }
-  expect tap.starts == [(:read, 0), (:read, 0)]
+  var requests = [mounted.read_request(0, 100)]
+  expect record_run(edit slot, edit mounted, edit requests).starts() == [(:read, 0), (:read, 0)]
 }
 
 test "no transfer is cut short while each gets a block done, even after a run that was stuck" {
@@ -122,10 +127,11 @@ test "no transfer is cut short while each gets a block done, even after a run th
   var stuck = [rig.card.write_request(0, blocks(8))]
   expect rig.run(edit stuck) fails :stuck_at(_)
 
-  rig.spoiler = Spoiler { generation: :second, bad_blocks: [7], spoilings_left: 1 }
+  rig.spoiler.spoilings_left = 1
+  rig.recorder = Recorder(rig.slot)
   var requests = [rig.card.write_request(0, blocks(100))]
   rig.run(edit requests)
-  expect rig.spoiler.writes == [(0, 8), (4, 96)]
+  expect rig.writes() == [(0, 8), (4, 96)]
 }
 
 test "on any card, a run stops at the list's first bad block, with all before it stored once" (

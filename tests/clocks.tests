@@ -35,7 +35,7 @@ test "the slowest clock is an eighth of the top one, rounded down" {
 
 test "a mount fails with no window after three sweeps at each of the four clocks" {
   var slot = limited_slot(48_000, marginal(:second, 5000))
-  var recorder = Recorder { kilohertz: slot.link.kilohertz }
+  var recorder = Recorder(slot)
   with Slot = edit slot, Slot = edit recorder { expect cardhost.mount() fails :no_window }
   expect recorder.sweeps == three_sweeps_at([48_000, 24_000, 12_000, 6000])
 }
@@ -47,7 +47,7 @@ test "a write goes on at half the clock when warmth shuts the card's eye" {
 
   var requests = [card.write_request(0, blocks(1000))]
   slot.schedule(before_900th_block, :warm_to(70))
-  expect record_run(edit slot, edit card, edit requests).transfers
+  expect record_run(edit slot, edit card, edit requests).clocks_and_blocks()
     == [(100_000, 900), (50_000, 100)]
   expect stored_on(card_in(slot), 0, 1000) == blocks(1000) and card_in(slot).stores == 1000
   expect card.link == Link { voltage: :v1_8, width: :four, kilohertz: 50_000 }
@@ -62,12 +62,12 @@ test "after a tuning that fails I'm told the last good one, and no block moves u
   expect run_in(edit slot, edit card, edit requests) fails :no_window
   expect (card.link.kilohertz, card.window().middle, card.tunings()) == (100_000, 32, 1)
 
-  var recorder = Recorder { kilohertz: slot.link.kilohertz }
+  var recorder = Recorder(slot)
   with Slot = edit slot, Slot = edit recorder { expect card.run(edit requests) fails :no_window }
   expect recorder.transfers.is_empty()
 
   slot.apply(:warm_to(25))
-  expect record_run(edit slot, edit card, edit requests).transfers == [(100_000, 100)]
+  expect record_run(edit slot, edit card, edit requests).clocks_and_blocks() == [(100_000, 100)]
   expect card.link.kilohertz == 100_000 and slot.delay == 32
   expect stored_on(card_in(slot), 0, 1000) == blocks(1000) and card_in(slot).stores == 1000
 }

@@ -97,18 +97,6 @@ pub Tamper is Slot {
   }
 }
 
-// Passes everything on, and notes how each transfer began.
-pub data Tap { starts: List<(Command, u32)> = [] }
-
-pub Tap is Slot {
-  forward abilities, has_card, power_cycle, session, set_link, set_delay, pause, receive, send
-
-  fn command(edit self, session: Session, command: Command, argument: u32) -> Slot.command {
-    if command is :read | :write { @starts.push((command, argument)) }
-    Slot.command(session, command, argument)
-  }
-}
-
 // A device whose random bytes are the same at every draw.
 pub data StuckRandom {}
 

@@ -1,24 +1,44 @@
-// Notes the clocks at which the driver sweeps and moves blocks.
+// Notes the driver's sweeps, transfers and pauses.
 import ../cardhost { Card, Request }
 import ../protocol { Command, Link, Session, Slot, block_size }
 import ../simulator { SimulatedSlot }
 
-// Passes everything on. It has to be told the clock that the slot has to begin with.
+pub data Transfer { command: Command, address: Int, kilohertz: Int, blocks: Int = 0 }
+
+// Passes everything on.
 pub data Recorder {
   kilohertz: Int,
-  sweeps: List<Int> = [],            // The clock of each.
-  transfers: List<(Int, Int)> = [],  // The clock of each, and how many blocks it moved.
   delay: Size = 0,
+  sweeps: List<Int> = [],  // The clock of each.
+  transfers: List<Transfer> = [],
+  paused: Duration = 0s,
+}
+
+pub fn Recorder.new(slot: SimulatedSlot) -> Recorder { Recorder { kilohertz: slot.link.kilohertz } }
+
+// The command and the address that began each transfer.
+pub fn Recorder.starts(self) -> List<(Command, Int)> {
+  @transfers.map(transfer => (transfer.command, transfer.address))
+}
+
+// The clock of each transfer, and how many blocks it tried to move.
+pub fn Recorder.clocks_and_blocks(self) -> List<(Int, Int)> {
+  @transfers.map(transfer => (transfer.kilohertz, transfer.blocks))
 }
 
 fn Recorder.note_block(edit self) {
   edit transfer = @transfers[@transfers.size - 1]
-  expect transfer.0 == @kilohertz
-  transfer.1 += 1
+  expect transfer.kilohertz == @kilohertz
+  transfer.blocks += 1
 }
 
 pub Recorder is Slot {
-  forward abilities, has_card, power_cycle, session, pause
+  forward abilities, has_card, power_cycle, session
+
+  fn pause(edit self, time: Duration) {
+    @paused += time
+    Slot.pause(time)
+  }
 
   fn set_link(edit self, session: Session, link: Link) {
     @kilohertz = link.kilohertz
@@ -32,7 +52,10 @@ pub Recorder is Slot {
   }
 
   fn command(edit self, session: Session, command: Command, argument: u32) -> Slot.command {
-    if command is :read | :write { @transfers.push((@kilohertz, 0)) }
+    if command is :read | :write {
+      @transfers.push(Transfer { command, address: argument, kilohertz: @kilohertz })
+    }
+
     Slot.command(session, command, argument)
   }
 
@@ -49,13 +72,13 @@ pub Recorder is Slot {
 
 // Mounts, and returns the Card with the clock of each sweep.
 pub fn record_mount(edit slot: SimulatedSlot) -> (Card, List<Int>) {
-  var recorder = Recorder { kilohertz: slot.link.kilohertz }
+  var recorder = Recorder(slot)
   card = with Slot = edit slot, Slot = edit recorder { cardhost.mount() }
   (card, recorder.sweeps)
 }
 
 pub fn record_run(edit slot: SimulatedSlot, edit card: Card, edit requests: [Request]) -> Recorder {
-  var recorder = Recorder { kilohertz: slot.link.kilohertz }
+  var recorder = Recorder(slot)
   with Slot = edit slot, Slot = edit recorder { card.run(edit requests) }
   recorder
 }

@@ -2,8 +2,9 @@ import ../cardhost { Card, Request }
 import ../protocol { Command, Generation, Slot }
 import ../simulator { Eye, Model, Noise, SimulatedCard, SimulatedSlot }
 import ./helpers {
-  Tamper, Tap, blocks, card_in, mount_in, read_in, run_in, slot_with, stored_on, write_in,
+  Tamper, blocks, card_in, mount_in, read_in, run_in, slot_with, stored_on, write_in,
 }
+import ./recorder { Recorder }
 
 // Three adjacent writes of 10 blocks in all, and then a read of them.
 fn writes_then_read(card: Card, data: [u8]) -> List<Request> {
@@ -111,7 +112,7 @@ test "the delay that a failed tuning left isn't used, even if it has come to wor
 }
 
 test "a run gives up after 16 transfers in a row that move nothing" {
-  var worn = SimulatedCard(Model.typical(:second, 7)), slot = SimulatedSlot(), tap = Tap {}
+  var worn = SimulatedCard(Model.typical(:second, 7)), slot = SimulatedSlot()
   worn.wear_out(26)
   slot.apply(:insert(worn))
   var card = mount_in(edit slot)
@@ -120,9 +121,9 @@ test "a run gives up after 16 transfers in a row that move nothing" {
     (Command.read, card.read_request(24, 4)),
   )
 
-  var requests = [request, card.write_request(0, blocks(1))]
-  with Slot = edit slot, Slot = edit tap { expect card.run(edit requests) fails :stuck_at(26) }
-  expect tap.starts == [(command, u32(24))] + List.filled(16, (command, u32(26)))
+  var requests = [request, card.write_request(0, blocks(1))], recorder = Recorder(slot)
+  with Slot = edit slot, Slot = edit recorder { expect card.run(edit requests) fails :stuck_at(26) }
+  expect recorder.starts() == [(command, 24)] + List.filled(16, (command, 26))
 }
 
 test "a run gives up after 16 garbled replies to one command" {

@@ -1,10 +1,10 @@
 // A read that's run again sees whatever has been written since it failed.
 import ../cardhost { Card, Request }
-import ../protocol { Slot }
 import ../simulator { Eye, Model, SimulatedSlot }
 import ./helpers {
-  Tap, before_fifth_block, blocks, blocks_of, lose_17_operations, mount_in, run_in, write_in,
+  before_fifth_block, blocks, blocks_of, lose_17_operations, mount_in, run_in, write_in,
 }
+import ./recorder { record_run }
 
 // Fails a run by shutting the eye after some operations, and then opens it again.
 fn overheat(edit slot: SimulatedSlot, edit card: Card, edit requests: [Request], after: Size) {
@@ -52,11 +52,10 @@ test "it starts again even if another read ends just where it had got to, and so
 
 test "a read that starts again shares a transfer with its neighbors" {
   var (slot, card, failed) = half_read(first_block: 2)
-  var tap = Tap {}
   write_in(edit slot, edit card, 2, blocks_of([2; 8]))
   var requests = [card.read_request(0, 2), failed, card.read_request(10, 2)]
-  with Slot = edit slot, Slot = edit tap { card.run(edit requests) }
-  expect tap.starts == [(:read, 0)] and requests[1].data() == blocks_of([2; 8])[..]
+  recorded = record_run(edit slot, edit card, edit requests)
+  expect recorded.starts() == [(:read, 0)] and requests[1].data() == blocks_of([2; 8])[..]
 }
 
 test "a write that failed restarts a read too" {
@@ -72,13 +71,13 @@ test "a write that failed restarts a read too" {
 
 test "a read that starts again and fails sooner has only its new blocks, and goes on from those" {
   var (slot, card, failed) = half_read()
-  var requests = [failed], tap = Tap {}
+  var requests = [failed]
   write_in(edit slot, edit card, 0, blocks_of([2; 8]))
   overheat(edit slot, edit card, edit requests, before_fifth_block - 2)
   expect requests[0].blocks_done == 2 and requests[0].data() == blocks_of([2, 2])[..]
 
-  with Slot = edit slot, Slot = edit tap { card.run(edit requests) }
-  expect tap.starts == [(:read, 2)] and requests[0].data() == blocks_of([2; 8])[..]
+  recorded = record_run(edit slot, edit card, edit requests)
+  expect recorded.starts() == [(:read, 2)] and requests[0].data() == blocks_of([2; 8])[..]
 }
 
 test "a read keeps its blocks if the run fails before it gets there" {
@@ -93,19 +92,19 @@ test "a read keeps its blocks if the run fails before it gets there" {
 
 test "with nothing written a read goes on from where it was, and once it's done it keeps its data" {
   var (slot, card, failed) = half_read()
-  var requests = [card.write_request(0, blocks_of([2; 8])), failed], tap = Tap {}
-  with Slot = edit slot, Slot = edit tap { card.run(edit requests[1..]) }
-  expect tap.starts == [(:read, 4)] and requests[1].data() == blocks_of([1; 8])[..]
+  var requests = [card.write_request(0, blocks_of([2; 8])), failed]
+  recorded = record_run(edit slot, edit card, edit requests[1..])
+  expect recorded.starts() == [(:read, 4)] and requests[1].data() == blocks_of([1; 8])[..]
 
   run_in(edit slot, edit card, edit requests)
   expect requests[1].is_done() and requests[1].data() == blocks_of([1; 8])[..]
 }
 
 test "a write to other blocks restarts a read, and a write of no blocks doesn't" {
-  (count, first_block) = each((1, u32(0)), (0, u32(4)))
+  (count, first_block) = each((1, 0), (0, 4))
   var (slot, card, failed) = half_read()
-  var requests = [failed], tap = Tap {}
+  var requests = [failed]
   write_in(edit slot, edit card, 100, blocks(count))
-  with Slot = edit slot, Slot = edit tap { card.run(edit requests) }
-  expect tap.starts == [(:read, first_block)] and requests[0].data() == blocks_of([1; 8])[..]
+  recorded = record_run(edit slot, edit card, edit requests)
+  expect recorded.starts() == [(:read, first_block)] and requests[0].data() == blocks_of([1; 8])[..]
 }

@@ -19,7 +19,7 @@ test "a card that has cooled speeds up after 8,192 blocks, in the middle of a re
   slot.apply(:warm_to(60))
   var requests = [card.write_request(0, blocks(10_000))]
   recorded = record_run(edit slot, edit card, edit requests)
-  expect recorded.transfers == [(50_000, 8192), (100_000, 1808)]
+  expect recorded.clocks_and_blocks() == [(50_000, 8192), (100_000, 1808)]
   expect card.link.kilohertz == 100_000 and slot.delay == 49 and card.tunings() == 2
   expect stored_on(card_in(slot), 0, 10_000) == blocks(10_000) and card_in(slot).stores == 10_000
 }
@@ -39,7 +39,7 @@ test "at the top clock a transfer has no limit, even if that's below the card's 
   var slot = limited_slot(48_000, Model.typical(:second, 7))
   var card = mount_in(edit slot)
   var requests = [card.write_request(0, blocks(20_000))]
-  expect record_run(edit slot, edit card, edit requests).transfers == [(48_000, 20_000)]
+  expect record_run(edit slot, edit card, edit requests).clocks_and_blocks() == [(48_000, 20_000)]
   expect card.tunings() == 1
 }
 
@@ -54,7 +54,7 @@ test "joined requests are cut after 8,192 blocks, inside one or between two" {
   ]
 
   recorded = record_run(edit slot, edit card, edit requests)
-  expect recorded.transfers.map(transfer => transfer.1) == [8192, 8, 8184, 16]
+  expect recorded.transfers.map(transfer => transfer.blocks) == [8192, 8, 8184, 16]
   expect concat([requests[2].data(), requests[3].data()]) == data and card_in(slot).stores == 8200
 }
 
@@ -79,7 +79,7 @@ test "a block that's repeated counts twice, and a checksum error's tuning starts
   ]
   slot.schedule(3 + 99, :noise(noise))
   recorded = record_run(edit slot, edit card, edit requests)
-  expect recorded.transfers.map(transfer => transfer.1) == lengths.list()
+  expect recorded.transfers.map(transfer => transfer.blocks) == lengths.list()
 }
 
 test "a write has its count before that tuning, and goes on from there if the tuning fails" {
@@ -91,7 +91,7 @@ test "a write has its count before that tuning, and goes on from there if the tu
   expect run_in(edit slot, edit card, edit requests) fails :no_window
   expect requests[0].blocks_done == 8192 and card.tunings() == 1
 
-  expect record_run(edit slot, edit card, edit requests).transfers == [(50_000, 8)]
+  expect record_run(edit slot, edit card, edit requests).clocks_and_blocks() == [(50_000, 8)]
   expect stored_on(card_in(slot), 0, 8200) == blocks(8200) and card_in(slot).stores == 8200
   expect card.tunings() == 2
 }

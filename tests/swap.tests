@@ -4,9 +4,10 @@ import ../cardhost { Card, Request }
 import ../protocol { Abilities, Generation, Slot }
 import ../simulator { Noise, SimulatedSlot }
 import ./helpers {
-  StuckRandom, Tamper, Tap, before_fifth_block, blocks, blocks_of, card_in, insertion,
+  StuckRandom, Tamper, before_fifth_block, blocks, blocks_of, card_in, insertion,
   lose_17_operations, mount_in, read_in, run_in, slot_with, stored_on, write_in,
 }
+import ./recorder { record_run }
 
 // This slot never leaves the voltage and the width that cards wake at, so a replacement hears all
 // that's sent.
@@ -65,14 +66,14 @@ test "an empty slot is told apart from a card that lost power" {
 }
 
 test "a burst of noise looks like a swap, but the same write then goes on from where it was" {
-  var slot = slot_with(:second), tap = Tap {}
+  var slot = slot_with(:second)
   var card = mount_in(edit slot)
   var requests = [card.write_request(0, blocks(8))]
   lose_17_operations(edit slot, before_fifth_block)
   expect run_in(edit slot, edit card, edit requests) fails :card_changed
 
-  with Slot = edit slot, Slot = edit tap { card.run(edit requests) }
-  expect tap.starts == [(:write, 4)]
+  recorded = record_run(edit slot, edit card, edit requests)
+  expect recorded.starts() == [(:write, 4)]
   expect stored_on(card_in(slot), 0, 8) == blocks(8) and card_in(slot).stores == 8
 }
 

@@ -1,7 +1,8 @@
 import ../cardhost { Request }
-import ../protocol { Generation, Slot }
+import ../protocol { Generation }
 import ../simulator { Model, SimulatedSlot }
-import ./helpers { Tap, blocks, card_in, mount_in, read_in, run_in, slot_with, stored_on, write_in }
+import ./helpers { blocks, card_in, mount_in, read_in, run_in, slot_with, stored_on, write_in }
+import ./recorder { record_run }
 
 test "a block number reaches the same block on every generation, up to the largest card" {
   generation = each(Generation.all)
@@ -37,7 +38,7 @@ test "a request has to be whole blocks that are on the card" {
 }
 
 test "neighbors that are adjacent and go the same way share a transfer" {
-  var slot = slot_with(:second), tap = Tap {}
+  var slot = slot_with(:second)
   var card = mount_in(edit slot)
   data = blocks(6)
   var requests: List<Request> = [
@@ -53,8 +54,8 @@ test "neighbors that are adjacent and go the same way share a transfer" {
     card.read_request(15, 1),
   ]
 
-  with Slot = edit slot, Slot = edit tap { card.run(edit requests) }
-  expect tap.starts
+  recorded = record_run(edit slot, edit card, edit requests)
+  expect recorded.starts()
     == [(:write, 10), (:read, 16), (:write, 17), (:write, 19), (:write, 18), (:read, 10)]
   expect requests.all(request => request.is_done())
   expect concat([requests[8].data(), requests[9].data()]) == data
