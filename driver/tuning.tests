@@ -46,10 +46,10 @@ test "a tuning makes three sweeps at each of four clocks, and no more" {
   }
 }
 
-type Flaw = lost | wrong_checksum | wrong_last_byte
+type PatternFlaw = lost | wrong_checksum | wrong_last_byte
 
 // Passes everything on, but spoils one reading of the pattern at delay 21.
-type PatternSpoiler { flaw: Flaw, spoiled_trial: Int, delay: Size = 0, trials: Int = 0 }
+type PatternSpoiler { flaw: PatternFlaw, spoiled_trial: Int, delay: Size = 0, trials: Int = 0 }
 
 PatternSpoiler is Slot {
   forward abilities, has_card, power_cycle, session, set_link, pause, command, send
@@ -78,7 +78,7 @@ PatternSpoiler is Slot {
 
 test "a delay passes only if it reads the pattern and its checksum 8 times in a row" {
   var slot = configured(Eye {})
-  var spoiler = PatternSpoiler { flaw: each(Flaw.all), spoiled_trial: each(1..=9) }
+  var spoiler = PatternSpoiler { flaw: each(PatternFlaw.all), spoiled_trial: each(1..=9) }
   found = with Slot = edit slot, Slot = edit spoiler { tune(Slot.session(), top_link, 64).window }
   expect (found.start, found.width) == if spoiler.spoiled_trial <= 8 { (22, 22) } else { (21, 23) }
 }

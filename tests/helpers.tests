@@ -1,6 +1,6 @@
 import random
 import ../cardhost { Card, Request }
-import ../protocol { Abilities, ClockLimit, Command, Generation, Session, Slot }
+import ../protocol { Abilities, ClockLimit, Generation, Slot }
 import ../simulator { Event, Eye, Model, SimulatedCard, SimulatedSlot, SlowEye }
 
 // A run begins with stop, serial, and then write or read.
@@ -83,18 +83,6 @@ pub fn card_in(slot: SimulatedSlot) -> read SimulatedCard {
 // Returns what a card holds, without going through the driver.
 pub fn stored_on(card: SimulatedCard, first_block: Int, count: Size) -> List<u8> {
   List.filled_by(count, at => card.block(first_block + at)).flatten()
-}
-
-// Passes everything on, but gives its own reply to one command.
-pub data Tamper { command_to_change: Command, reply: Slot.command }
-
-pub Tamper is Slot {
-  forward abilities, has_card, power_cycle, session, set_link, set_delay, pause, receive, send
-
-  fn command(self, session: Session, command: Command, argument: u32) -> Slot.command {
-    reply = Slot.command(session, command, argument)
-    if command == @command_to_change { @reply } else { reply }
-  }
 }
 
 // A device whose random bytes are the same at every draw.

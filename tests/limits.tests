@@ -1,29 +1,10 @@
 // Tries each limit in NOTES.md on both sides.
 import ../cardhost { Problem }
-import ../protocol { Command, Session, Slot }
+import ../protocol { Command, Slot }
 import ../simulator { Eye, Model, SimulatedSlot }
 import ./helpers { blocks, card_in, mount_in, slot_with, write_in }
-
-// Passes everything on, but changes the first replies to one command. For a none, the card's
-// stands.
-type Script { command_to_change: Command, replies: List<Slot.command?>, paused: Duration = 0s }
-
-Script is Slot {
-  forward abilities, has_card, power_cycle, session, set_link, set_delay, receive, send
-
-  fn pause(edit self, time: Duration) {
-    @paused += time
-    Slot.pause(time)
-  }
-
-  fn command(edit self, session: Session, command: Command, argument: u32) -> Slot.command {
-    reply = Slot.command(session, command, argument)
-    if command != @command_to_change or @replies.is_empty() { return reply }
-    @replies.remove(0) else reply
-  }
-}
-
-fn silences(count: Size) -> List<Slot.command?> { List.filled(count, some(Slot.command.silent)) }
+import ./recorder { Recorder }
+import ./tamper { Replies, Tamper, silences }
 
 test "a mounted card counts as swapped after 16 silences in a row, with a pause after each" {
   (replies, is_swap) = each(
@@ -32,9 +13,9 @@ test "a mounted card counts as swapped after 16 silences in a row, with a pause 
     (silences(15) + [some(Slot.command.garbled)] + silences(15), false),
   )
 
-  var slot = slot_with(:second), script = Script { command_to_change: :serial, replies }
-  var card = mount_in(edit slot)
-  with Slot = edit slot, Slot = edit script {
+  var slot = slot_with(:second), tamper = Tamper.at_first(:serial, replies)
+  var card = mount_in(edit slot), recorder = Recorder(slot)
+  with Slot = edit slot, Slot = edit tamper, Slot = edit recorder {
     if is_swap {
       expect card.read(0, 1) fails :card_changed
     } else {
@@ -42,27 +23,25 @@ test "a mounted card counts as swapped after 16 silences in a row, with a pause 
     }
   }
 
-  expect script.paused == 100us * replies.count(reply => reply == :silent)
+  expect recorder.paused == 100us * replies.count(reply => reply == :silent)
 }
 
 test "a mount pauses after each silence too" {
   model = Model { ..Model.typical(:third, 7), start_up_time: 0s }
   var slot = SimulatedSlot.holding(model)
-  var script = Script { command_to_change: each(Command.wake, :probe_third), replies: silences(15) }
-  card = with Slot = edit slot, Slot = edit script { cardhost.mount() }
-  expect card.identity.generation == :third and script.paused == 1500us
+  var tamper = Tamper.at_first(each(Command.wake, :probe_third), silences(15))
+  var recorder = Recorder(slot)
+  card = with Slot = edit slot, Slot = edit tamper, Slot = edit recorder { cardhost.mount() }
+  expect card.identity.generation == :third and recorder.paused == 1500us
 }
 
 test "a mount has 3 tries to get a serial number that's still the same after the tuning" {
   wrong_tries = each(0..=3)
-  one_try: List<Slot.command?> = [none, :answered(8)]
+  one_try: Replies = [none, :answered(8)]
   var slot = slot_with(:second)
-  var script = Script {
-    command_to_change: :serial,
-    replies: List.filled(wrong_tries, one_try).flatten(),
-  }
+  var tamper = Tamper.at_first(:serial, List.filled(wrong_tries, one_try).flatten())
 
-  with Slot = edit slot, Slot = edit script {
+  with Slot = edit slot, Slot = edit tamper {
     if wrong_tries < 3 {
       expect cardhost.mount().identity.serial == 7
     } else {
@@ -90,16 +69,16 @@ test "a mount doesn't start over for a card that can't work" {
 
 test "the driver pauses for 1 second in all before a card is too slow to start up" {
   var slot = SimulatedSlot.holding(Model { ..Model.typical(:third, 7), start_up_time: 1h })
-  var script = Script { command_to_change: :wake, replies: [] }
-  with Slot = edit slot, Slot = edit script { expect cardhost.mount() fails :too_slow }
-  expect script.paused == 1s
+  var recorder = Recorder(slot)
+  with Slot = edit slot, Slot = edit recorder { expect cardhost.mount() fails :too_slow }
+  expect recorder.paused == 1s
 }
 
 test "it pauses for 2 seconds before a card is too slow to store a write" {
   var slot = SimulatedSlot.holding(Model { ..Model.typical(:third, 7), storing_time: 1h })
-  var card = mount_in(edit slot), script = Script { command_to_change: :wake, replies: [] }
-  with Slot = edit slot, Slot = edit script { expect card.write(0, blocks(1)) fails :too_slow }
-  expect script.paused == 2s
+  var card = mount_in(edit slot), recorder = Recorder(slot)
+  with Slot = edit slot, Slot = edit recorder { expect card.write(0, blocks(1)) fails :too_slow }
+  expect recorder.paused == 2s
 }
 
 test "a transfer that moves a block starts the count of 16 setbacks again" {
@@ -107,17 +86,17 @@ test "a transfer that moves a block starts the count of 16 setbacks again" {
   one_block = List.filled(15, some(Slot.command.answered(0))) + [some(Slot.command.answered(1))]
   var slot = slot_with(:second)
   var card = mount_in(edit slot)
-  var script = Script { command_to_change: :count, replies: one_block + one_block }
-  with Slot = edit slot, Slot = edit script { expect card.write(0, blocks(2)) succeeds }
-  expect script.replies.is_empty()
+  var tamper = Tamper.at_first(:count, one_block + one_block)
+  with Slot = edit slot, Slot = edit tamper { expect card.write(0, blocks(2)) succeeds }
+  expect tamper.has_run_out()
 }
 
 test "a card can't count a block that it rejected" {
   var slot = slot_with(:second)
   var card = mount_in(edit slot)
-  var script = Script { command_to_change: :count, replies: [:answered(1)] }
+  var tamper = Tamper.at_first(:count, [:answered(1)])
   slot.schedule(3, :noise(:damaged_out))
-  with Slot = edit slot, Slot = edit script { expect card.write(0, blocks(1)) fails :bad_answer }
+  with Slot = edit slot, Slot = edit tamper { expect card.write(0, blocks(1)) fails :bad_answer }
   expect card_in(slot).stores == 0
 }
 

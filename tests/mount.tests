@@ -2,7 +2,8 @@ import ../cardhost { Identity, Problem, Window }
 import ../protocol { Abilities, Command, Generation, Link, Slot }
 import ../simulation/eye
 import ../simulator { Model, Noise, SimulatedCard, SimulatedSlot }
-import ./helpers { Tamper, blocks, card_in, insertion, mount_in, slot_with, write_in }
+import ./helpers { blocks, card_in, insertion, mount_in, slot_with, write_in }
+import ./tamper { Tamper }
 
 fn operations_to_mount(generation: Generation) -> Int {
   var slot = slot_with(generation)
@@ -68,8 +69,8 @@ test "a card that never answers is given up on" {
 
 test "a card that answers nonsense isn't mounted" {
   var slot = slot_with(:third)
-  command_to_change = each(Command.start_up, Command.size_high, Command.configure)
-  with Slot = edit slot, Slot = (Tamper { command_to_change, reply: :answered(0xffff_ffff) }) {
+  command = each(Command.start_up, Command.size_high, Command.configure)
+  with Slot = edit slot, Slot = Tamper.always(command, :answered(0xffff_ffff)) {
     expect cardhost.mount() fails :bad_answer
   }
 }

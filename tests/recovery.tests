@@ -1,10 +1,9 @@
 import ../cardhost { Card, Request }
 import ../protocol { Command, Generation, Slot }
 import ../simulator { Eye, Model, Noise, SimulatedCard, SimulatedSlot }
-import ./helpers {
-  Tamper, blocks, card_in, mount_in, read_in, run_in, slot_with, stored_on, write_in,
-}
+import ./helpers { blocks, card_in, mount_in, read_in, run_in, slot_with, stored_on, write_in }
 import ./recorder { Recorder }
+import ./tamper { Tamper }
 
 // Three adjacent writes of 10 blocks in all, and then a read of them.
 fn writes_then_read(card: Card, data: [u8]) -> List<Request> {
@@ -129,7 +128,7 @@ test "a run gives up after 16 transfers in a row that move nothing" {
 test "a run gives up after 16 garbled replies to one command" {
   var slot = slot_with(:second)
   var card = mount_in(edit slot)
-  with Slot = edit slot, Slot = (Tamper { command_to_change: :stop, reply: :garbled }) {
+  with Slot = edit slot, Slot = Tamper.always(:stop, :garbled) {
     expect card.read(0, 1) fails :no_answer
   }
 
@@ -191,17 +190,15 @@ test "nothing counts as written unless the card gives a count that can be right"
   var card = mount_in(edit slot)
   var requests = [card.write_request(5, blocks(2))]
   with Slot = edit slot {
-    with Slot = (Tamper { command_to_change: :count, reply: :answered(3) }) {
+    with Slot = Tamper.always(:count, :answered(3)) {
       expect card.run(edit requests) fails :bad_answer
     }
 
-    with Slot = (Tamper { command_to_change: :count, reply: :answered(0) }) {
+    with Slot = Tamper.always(:count, :answered(0)) {
       expect card.run(edit requests) fails :stuck_at(5)
     }
 
-    with Slot = (Tamper { command_to_change: :count, reply: :garbled }) {
-      expect card.run(edit requests) fails :no_answer
-    }
+    with Slot = Tamper.always(:count, :garbled) { expect card.run(edit requests) fails :no_answer }
   }
 
   expect requests[0].blocks_done == 0

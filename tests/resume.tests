@@ -2,9 +2,8 @@
 import ../cardhost { Card, Request }
 import ../protocol { Abilities, Generation, Slot }
 import ../simulator { Eye, Model, SimulatedCard, SimulatedSlot }
-import ./helpers {
-  Tamper, blocks, card_in, insertion, mount_in, read_in, run_in, stored_on, write_in,
-}
+import ./helpers { blocks, card_in, insertion, mount_in, read_in, run_in, stored_on, write_in }
+import ./tamper { Tamper }
 
 // This eye is so narrow that at 33 °C it's far from all of the slot's 8 delays.
 fn narrow_slot(generation: Generation = :second) -> SimulatedSlot {
@@ -147,7 +146,7 @@ test "a late count that can't be right marks nothing as done, and the next run s
   var card = mount_in(edit slot)
   var requests = three_writes(card)
   interrupt(edit slot, edit card, edit requests, 8)
-  with Slot = edit slot, Slot = (Tamper { command_to_change: :count, reply: :answered(7) }) {
+  with Slot = edit slot, Slot = Tamper.always(:count, :answered(7)) {
     expect card.run(edit requests) fails :bad_answer
   }
 

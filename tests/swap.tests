@@ -4,10 +4,11 @@ import ../cardhost { Card, Request }
 import ../protocol { Abilities, Generation, Slot }
 import ../simulator { Noise, SimulatedSlot }
 import ./helpers {
-  StuckRandom, Tamper, before_fifth_block, blocks, blocks_of, card_in, insertion,
-  lose_17_operations, mount_in, read_in, run_in, slot_with, stored_on, write_in,
+  StuckRandom, before_fifth_block, blocks, blocks_of, card_in, insertion, lose_17_operations,
+  mount_in, read_in, run_in, slot_with, stored_on, write_in,
 }
 import ./recorder { record_run }
+import ./tamper { Tamper }
 
 // This slot never leaves the voltage and the width that cards wake at, so a replacement hears all
 // that's sent.
@@ -188,7 +189,7 @@ test "if the random numbers repeat, only its serial number protects the card in 
 test "a card that gives another serial number isn't written to" {
   var slot = slot_with(:second)
   var card = mount_in(edit slot)
-  with Slot = edit slot, Slot = (Tamper { command_to_change: :serial, reply: :answered(8) }) {
+  with Slot = edit slot, Slot = Tamper.always(:serial, :answered(8)) {
     expect card.write(0, blocks(1)) fails :card_changed
   }
 

@@ -1,35 +1,31 @@
 // However bad the bus is, a slow card gets all of its time, and a stuck one not much more.
 import ../cardhost
-import ../protocol { Abilities, Command, Generation, Session, Slot }
+import ../protocol { Abilities, Command, Generation, Slot }
 import ../simulator { Eye, Model, SimulatedCard, SimulatedSlot }
 import ./helpers { blocks, limited_slot, marginal, mount_in, write_in }
+import ./tamper { Replies, Tamper }
 
-// Passes everything on, but spoils the replies to one command in a pattern that repeats.
-type Flicker { command_to_change: Command, spoiled: List<Flaw>, replies: Int = 0 }
-type Flaw = lost | garbled
+type ReplyFlaw = lost | garbled
 
-Flicker is Slot {
-  forward abilities, has_card, power_cycle, session, set_link, set_delay, pause, receive, send
-
-  // After the spoiled replies, one gets through.
-  fn command(edit self, session: Session, command: Command, argument: u32) -> Slot.command {
-    reply = Slot.command(session, command, argument)
-    if command != @command_to_change { return reply }
-    flaw = @spoiled.get(@replies % (@spoiled.size + 1))
-    @replies += 1
-    match flaw {
-      none => reply
-      some(:lost) => :silent
-      some(:garbled) => :garbled
-    }
+// Spoils the replies to a command in a pattern that repeats. After the flaws, one gets through.
+fn flicker(command: Command, flaws: [ReplyFlaw]) -> Tamper {
+  var replies = Replies()
+  for flaw in flaws {
+    replies.push(match flaw {
+      :lost => :silent
+      :garbled => :garbled
+    })
   }
+
+  replies.push(none)
+  Tamper.repeating(command, replies)
 }
 
 test "a card that stays busy is given up on in seconds, even if 15 of its 16 replies are lost" {
   var slot = SimulatedSlot.holding(Model { ..Model.typical(:first, 7), storing_time: 1h })
   var card = mount_in(edit slot)
-  var flicker = Flicker { command_to_change: :stop, spoiled: List.filled(15, Flaw.lost) }
-  with Slot = edit slot, Slot = edit flicker { expect card.write(0, blocks(1)) fails :too_slow }
+  var tamper = flicker(:stop, List.filled(15, ReplyFlaw.lost))
+  with Slot = edit slot, Slot = edit tamper { expect card.write(0, blocks(1)) fails :too_slow }
   expect slot.elapsed() < 3s
 }
 
@@ -37,8 +33,8 @@ test "a card that stays busy is given up on in seconds, even if 15 of its 16 rep
 type Silences = Int where 0 <= it <= 15
 type Stretches = List<Silences> where 1 <= it.size <= 16
 
-fn flaws_of(stretches: [Silences]) -> List<Flaw> {
-  stretches.map(count => List.filled(count, Flaw.lost)).join([Flaw.garbled])
+fn flaws_of(stretches: [Silences]) -> List<ReplyFlaw> {
+  stretches.map(count => List.filled(count, ReplyFlaw.lost)).join([ReplyFlaw.garbled])
 }
 
 fn small_slot_with(take model: Model) -> SimulatedSlot {
@@ -55,8 +51,8 @@ test "on any bus, a card has 2 seconds to store a write, and is given up on with
   storing_time = if is_stuck { 1h } else { 2s }
   var slot = small_slot_with(Model { ..Model.typical(generation, 7), storing_time })
   var card = mount_in(edit slot)
-  var flicker = Flicker { command_to_change: :stop, spoiled: flaws_of(stretches) }
-  with Slot = edit slot, Slot = edit flicker {
+  var tamper = flicker(:stop, flaws_of(stretches))
+  with Slot = edit slot, Slot = edit tamper {
     if is_stuck {
       expect card.write(0, blocks(1)) fails :too_slow
     } else {
@@ -67,7 +63,7 @@ test "on any bus, a card has 2 seconds to store a write, and is given up on with
   expect slot.elapsed() < 6s
 }
 
-type FewFlaws = List<Flaw> where it.size <= 15
+type FewFlaws = List<ReplyFlaw> where it.size <= 15
 
 test "on any bus, a card has 1 second to start up, and is given up on within 2" (
   generation: Generation,
@@ -76,8 +72,8 @@ test "on any bus, a card has 1 second to start up, and is given up on within 2" 
 ) {
   start_up_time = if is_stuck { 1h } else { 1s }
   var slot = small_slot_with(Model { ..Model.typical(generation, 7), start_up_time })
-  var flicker = Flicker { command_to_change: :start_up, spoiled }
-  with Slot = edit slot, Slot = edit flicker {
+  var tamper = flicker(:start_up, spoiled)
+  with Slot = edit slot, Slot = edit tamper {
     if is_stuck {
       expect cardhost.mount() fails :too_slow
     } else {
@@ -91,17 +87,17 @@ test "on any bus, a card has 1 second to start up, and is given up on within 2" 
 test "on the worst bus, a slot with 64 delays gives up on a write within 10 seconds" {
   var slot = SimulatedSlot.holding(Model { ..Model.typical(:first, 7), storing_time: 1h })
   var card = mount_in(edit slot)
-  var flicker = Flicker { command_to_change: :stop, spoiled: flaws_of(List.filled(16, 15)) }
-  with Slot = edit slot, Slot = edit flicker { expect card.write(0, blocks(1)) fails :too_slow }
+  var tamper = flicker(:stop, flaws_of(List.filled(16, 15)))
+  with Slot = edit slot, Slot = edit tamper { expect card.write(0, blocks(1)) fails :too_slow }
   expect slot.elapsed() < 10s
 }
 
 fn time_to_give_up(fastest_kilohertz: Int, model: Model, stretches: [Silences]) -> Duration {
   var slot = limited_slot(fastest_kilohertz, Model { ..model, storing_time: 1h })
   var card = mount_in(edit slot)
-  var flicker = Flicker { command_to_change: :stop, spoiled: flaws_of(stretches) }
+  var tamper = flicker(:stop, flaws_of(stretches))
   started = slot.elapsed()
-  with Slot = edit slot, Slot = edit flicker { expect card.write(0, blocks(1)) fails :too_slow }
+  with Slot = edit slot, Slot = edit tamper { expect card.write(0, blocks(1)) fails :too_slow }
   slot.elapsed() - started
 }
 
