@@ -1,69 +1,28 @@
 // A blip of noise in a sweep doesn't split the window.
 import ../cardhost { Window }
-import ../protocol { Abilities, Command, Link, Session, Slot }
+import ../protocol { Slot }
 import ../simulator { Eye, Model, Noise, SimulatedSlot }
 import ./helpers { before_900th_block, blocks, card_in, heat_shy, mount_in, stored_on, write_in }
+import ./hooked { Hook, Hooked }
 
 // Spoils one operation, counting from 0 all those that are made at its delay and clock.
 type Blip { delay: Int, operation: Int = 0, noise: Noise = :lost_out, kilohertz: Int = 100_000 }
 
-// Passes everything on to its slot, and brings each blip in its turn.
-type Blipper { slot: SimulatedSlot, blips: List<Blip> }
+// Brings each blip in its turn.
+type Blipper { blips: List<Blip> }
 
-fn Blipper.before_operation(edit self) {
-  for edit blip in @blips {
-    if blip.delay != @slot.delay or blip.kilohertz != @slot.link.kilohertz { continue }
-    if blip.operation == 0 { @slot.apply(:noise(blip.noise)) }
-    blip.operation -= 1
+Blipper is Hook {
+  fn before_call(edit self, edit slot: SimulatedSlot, is_on_bus: Bool) {
+    if not is_on_bus { return }
+    for edit blip in @blips {
+      if blip.delay != slot.delay or blip.kilohertz != slot.link.kilohertz { continue }
+      if blip.operation == 0 { slot.apply(:noise(blip.noise)) }
+      blip.operation -= 1
+    }
   }
 }
 
 fn Blipper.has_brought_all(self) -> Bool { @blips.all(blip => blip.operation < 0) }
-
-Blipper is Slot {
-  fn abilities(self) -> Abilities {
-    with Slot = copy @slot { Slot.abilities() }
-  }
-
-  fn session(self) -> Session {
-    with Slot = copy @slot { Slot.session() }
-  }
-
-  fn has_card(edit self) -> Bool {
-    with Slot = edit @slot { Slot.has_card() }
-  }
-
-  fn pause(edit self, time: Duration) {
-    with Slot = edit @slot { Slot.pause(time) }
-  }
-
-  fn power_cycle(edit self, session: Session) {
-    with Slot = edit @slot { Slot.power_cycle(session) }
-  }
-
-  fn set_link(edit self, session: Session, link: Link) {
-    with Slot = edit @slot { Slot.set_link(session, link) }
-  }
-
-  fn set_delay(edit self, session: Session, delay: Size) {
-    with Slot = edit @slot { Slot.set_delay(session, delay) }
-  }
-
-  fn command(edit self, session: Session, command: Command, argument: u32) -> Slot.command {
-    @before_operation()
-    with Slot = edit @slot { Slot.command(session, command, argument) }
-  }
-
-  fn receive(edit self, session: Session, edit block: [u8]) -> u32? {
-    @before_operation()
-    with Slot = edit @slot { Slot.receive(session, edit block) }
-  }
-
-  fn send(edit self, session: Session, block: [u8], checksum: u32) -> Slot.send {
-    @before_operation()
-    with Slot = edit @slot { Slot.send(session, block, checksum) }
-  }
-}
 
 const usual_window: Window = Window { start: 21, width: 23, middle: 32 }
 
@@ -76,10 +35,10 @@ fn slot_with_eye(eye: Eye) -> SimulatedSlot {
 
 // Mounts a card, which has to take just one tuning.
 fn window_with(eye: Eye, take blips: List<Blip>) -> Window {
-  var blipper = Blipper { slot: slot_with_eye(eye), blips }
-  card = with Slot = edit blipper { cardhost.mount() }
+  var hooked = Hooked { slot: slot_with_eye(eye) }, blipper = Blipper { blips }
+  card = with Hook = edit blipper, Slot = edit hooked { cardhost.mount() }
   expect blipper.has_brought_all()
-  expect card.tunings() == 1 and blipper.slot.delay == card.window().middle
+  expect card.tunings() == 1 and hooked.slot.delay == card.window().middle
   card.window()
 }
 
@@ -122,11 +81,12 @@ test "a blip changes nothing in a run's tuning at a slower clock" {
   var slot = SimulatedSlot.holding(heat_shy())
   var card = mount_in(edit slot)
   slot.schedule(before_900th_block, :warm_to(70))
-  var blipper = Blipper { slot, blips: [Blip { ..any_blip_at(38), kilohertz: 50_000 }] }
-  with Slot = edit blipper { card.write(0, blocks(1000)) }
+  blip = Blip { ..any_blip_at(38), kilohertz: 50_000 }
+  var hooked = Hooked { slot }, blipper = Blipper { blips: [blip] }
+  with Hook = edit blipper, Slot = edit hooked { card.write(0, blocks(1000)) }
   expect blipper.has_brought_all()
-  expect stored_on(card_in(blipper.slot), 0, 1000) == blocks(1000)
-  expect card_in(blipper.slot).stores == 1000
+  expect stored_on(card_in(hooked.slot), 0, 1000) == blocks(1000)
+  expect card_in(hooked.slot).stores == 1000
   expect card.window() == Window { start: 27, width: 24, middle: 38 } and card.tunings() == 2
 }
 

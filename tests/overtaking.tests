@@ -6,18 +6,38 @@ import ./helpers {
   StuckRandom, blocks, card_in, heat_shy, insertion, mount_in, read_in, run_in, slot_with,
   stored_on, write_in,
 }
+import ./hooked { Hook, Hooked }
 import ./intruder { Intruder }
 
-fn mount_with(edit intruder: Intruder) -> Card {
-  with Slot = edit intruder { cardhost.mount() }
+fn mount_with(edit hooked: Hooked, edit intruder: Intruder) -> Card {
+  with Hook = edit intruder, Slot = edit hooked { cardhost.mount() }
 }
 
-fn run_with(edit intruder: Intruder, edit card: Card, edit requests: [Request]) {
-  with Slot = edit intruder { card.run(edit requests) }
+fn run_with(
+  edit hooked: Hooked,
+  edit intruder: Intruder,
+  edit card: Card,
+  edit requests: [Request],
+) {
+  with Hook = edit intruder, Slot = edit hooked { card.run(edit requests) }
 }
 
-fn write_with(edit intruder: Intruder, edit card: Card) {
-  with Slot = edit intruder { card.write(10, blocks(8)) }
+fn write_with(edit hooked: Hooked, edit intruder: Intruder, edit card: Card) {
+  with Hook = edit intruder, Slot = edit hooked { card.write(10, blocks(8)) }
+}
+
+// How many places an intruder has to come in, found by mounting in a copy of the slot.
+fn calls_to_mount(slot: SimulatedSlot) -> Int {
+  var hooked = Hooked { slot }, idle = Intruder { cue: :no_cue }
+  _ = mount_with(edit hooked, edit idle)
+  idle.calls
+}
+
+// The same for a run, which leaves the Card as it would be with no intruder.
+fn calls_to_run(slot: SimulatedSlot, edit card: Card, take requests: List<Request>) -> Int {
+  var hooked = Hooked { slot }, idle = Intruder { cue: :no_cue }
+  run_with(edit hooked, edit idle, edit card, edit requests)
+  idle.calls
 }
 
 fn card_of(edit intruder: Intruder) -> Card {
@@ -26,35 +46,33 @@ fn card_of(edit intruder: Intruder) -> Card {
 
 test "a write of 8 blocks takes 18 bus operations, and succeeds if no mount comes before the last" {
   var slot = slot_with(:second)
-  var card = mount_in(edit slot), intruder = Intruder { slot, cue: :after_operations(18) }
-  write_with(edit intruder, edit card)
+  var card = mount_in(edit slot), hooked = Hooked { slot }
+  var intruder = Intruder { cue: :after_operations(18) }
+  write_with(edit hooked, edit intruder, edit card)
   expect intruder.operations == 18
 }
 
 test "a replacement that's mounted during a write is left blank and tuned, even if it's a twin" {
   serial = each(u32(8), 7)
   var slot = slot_with(:second)
-  var card = mount_in(edit slot)
-  var intruder = Intruder {
-    slot,
-    cue: :after_operations(each(0..18)),
-    swap: insertion(:second, serial),
-  }
+  var card = mount_in(edit slot), hooked = Hooked { slot }
+  var intruder = Intruder { cue: :after_operations(each(0..18)), swap: insertion(:second, serial) }
 
-  expect write_with(edit intruder, edit card) fails :card_changed
-  expect card_in(intruder.slot).stores == 0
+  expect write_with(edit hooked, edit intruder, edit card) fails :card_changed
+  expect card_in(hooked.slot).stores == 0
 
   var newcomer = card_of(edit intruder)
-  expect newcomer.identity.serial == serial and intruder.slot.delay == 32
-  write_in(edit intruder.slot, edit newcomer, 0, blocks(1))
-  expect read_in(edit intruder.slot, edit newcomer, 0, 1) == blocks(1) and newcomer.tunings() == 1
+  expect newcomer.identity.serial == serial and hooked.slot.delay == 32
+  write_in(edit hooked.slot, edit newcomer, 0, blocks(1))
+  expect read_in(edit hooked.slot, edit newcomer, 0, 1) == blocks(1) and newcomer.tunings() == 1
 }
 
 test "a card that's mounted again during a write stores no more of it" {
   var slot = slot_with(:second)
-  var card = mount_in(edit slot), intruder = Intruder { slot, cue: :after_operations(each(0..18)) }
-  expect write_with(edit intruder, edit card) fails :card_changed
-  expect intruder.is_undisturbed()
+  var card = mount_in(edit slot), hooked = Hooked { slot }
+  var intruder = Intruder { cue: :after_operations(each(0..18)) }
+  expect write_with(edit hooked, edit intruder, edit card) fails :card_changed
+  expect intruder.finds_undisturbed(hooked.slot)
 }
 
 test "a read that's cut off by a mount has just the blocks that its own card sent" {
@@ -63,9 +81,10 @@ test "a read that's cut off by a mount has just the blocks that its own card sen
   write_in(edit slot, edit card, 10, blocks(8))
 
   // The operations are stop, serial, read and then the blocks.
-  var intruder = Intruder { slot, cue: :after_operations(3 + 3), swap: insertion(:second, 8) }
+  var hooked = Hooked { slot }
+  var intruder = Intruder { cue: :after_operations(3 + 3), swap: insertion(:second, 8) }
   var requests = [card.read_request(10, 8)]
-  expect run_with(edit intruder, edit card, edit requests) fails :card_changed
+  expect run_with(edit hooked, edit intruder, edit card, edit requests) fails :card_changed
   expect requests[0].blocks_done == 3 and requests[0].data() == blocks(8)[..3 * 512]
 }
 
@@ -75,16 +94,16 @@ test "a write doesn't take the count of the replacement's own write to the same 
   var requests = [card.write_request(10, blocks(8, 1)), card.write_request(100, blocks(8, 2))]
 
   // The first write takes 18 operations, and the second then has its command and 8 blocks.
+  var hooked = Hooked { slot }
   var intruder = Intruder {
-    slot,
     cue: :after_operations(18 + each(0..=8)),
     swap: insertion(:second, 8),
     write: (100, blocks(8, 3)),
   }
 
-  expect run_with(edit intruder, edit card, edit requests) fails :card_changed
+  expect run_with(edit hooked, edit intruder, edit card, edit requests) fails :card_changed
   expect requests.map(request => request.blocks_done) == [8, 0]
-  replacement = card_in(intruder.slot)
+  replacement = card_in(hooked.slot)
   expect replacement.stores == 8 and stored_on(replacement, 100, 8) == blocks(8, 3)
 }
 
@@ -97,18 +116,18 @@ test "a tuning that's cut off by a mount leaves the replacement's delay alone" {
 
   // This garbles the reply to the first command, so the tuning is the next thing.
   slot.schedule(0, :noise(:damaged_back))
-  var alone = Intruder { slot, cue: :no_cue }, same_card = copy first_card
-  write_with(edit alone, edit same_card)
+  var same_card = copy first_card
+  calls = calls_to_run(slot, edit same_card, [first_card.write_request(10, blocks(8))])
   expect same_card.tunings() == 2
 
-  for at in 0..alone.calls {
-    var card = copy first_card
-    var intruder = Intruder { slot, cue: :after_calls(at), swap: :insert(swap) }
-    expect write_with(edit intruder, edit card) fails :card_changed
-    expect intruder.slot.delay == 0
+  for at in 0..calls {
+    var card = copy first_card, hooked = Hooked { slot }
+    var intruder = Intruder { cue: :after_calls(at), swap: :insert(swap) }
+    expect write_with(edit hooked, edit intruder, edit card) fails :card_changed
+    expect hooked.slot.delay == 0
 
     var newcomer = card_of(edit intruder)
-    expect read_in(edit intruder.slot, edit newcomer, 10, 1) == List.filled(512, u8(0))
+    expect read_in(edit hooked.slot, edit newcomer, 10, 1) == List.filled(512, u8(0))
     expect newcomer.tunings() == 1
   }
 }
@@ -125,21 +144,19 @@ fn about_to_slow_down() -> (SimulatedSlot, Card, Request) {
 test "a tuning that's cut off as it slows the clock leaves the replacement's clock alone" {
   set_time_limit(120s)
   (slot, first_card, request) = about_to_slow_down()
-  var alone = Intruder { slot, cue: :no_cue }
   var same_card = copy first_card
-  var same_requests = [request]
-  run_with(edit alone, edit same_card, edit same_requests)
+  calls = calls_to_run(slot, edit same_card, [request])
   expect same_card.link.kilohertz == 50_000
 
-  for at in 3 + 900..alone.calls {
-    var card = copy first_card, requests = [request]
-    var intruder = Intruder { slot, cue: :after_calls(at), swap: insertion(:third, 8) }
-    expect run_with(edit intruder, edit card, edit requests) fails :card_changed
-    expect card_in(intruder.slot).stores == 0
-    expect intruder.slot.link.kilohertz == 200_000 and intruder.slot.delay == 54
+  for at in 3 + 900..calls {
+    var card = copy first_card, requests = [request], hooked = Hooked { slot }
+    var intruder = Intruder { cue: :after_calls(at), swap: insertion(:third, 8) }
+    expect run_with(edit hooked, edit intruder, edit card, edit requests) fails :card_changed
+    expect card_in(hooked.slot).stores == 0
+    expect hooked.slot.link.kilohertz == 200_000 and hooked.slot.delay == 54
 
     var newcomer = card_of(edit intruder)
-    expect read_in(edit intruder.slot, edit newcomer, 0, 1) == List.filled(512, u8(0))
+    expect read_in(edit hooked.slot, edit newcomer, 0, 1) == List.filled(512, u8(0))
     expect newcomer.tunings() == 1
   }
 }
@@ -147,30 +164,23 @@ test "a tuning that's cut off as it slows the clock leaves the replacement's clo
 test "a replacement that's put in during that tuning, and isn't mounted, is left blank" {
   set_time_limit(120s)
   (slot, first_card, request) = about_to_slow_down()
-  var alone = Intruder { slot, cue: :no_cue }
   var same_card = copy first_card
-  var same_requests = [request]
-  run_with(edit alone, edit same_card, edit same_requests)
+  calls = calls_to_run(slot, edit same_card, [request])
 
-  for at in 3 + 900..alone.calls {
-    var card = copy first_card, requests = [request]
-    var intruder = Intruder {
-      slot,
-      cue: :after_calls(at),
-      swap: insertion(:third, 8),
-      mounts: false,
-    }
+  for at in 3 + 900..calls {
+    var card = copy first_card, requests = [request], hooked = Hooked { slot }
+    var intruder = Intruder { cue: :after_calls(at), swap: insertion(:third, 8), mounts: false }
 
-    expect run_with(edit intruder, edit card, edit requests) fails :card_changed
-    expect card_in(intruder.slot).stores == 0
+    expect run_with(edit hooked, edit intruder, edit card, edit requests) fails :card_changed
+    expect card_in(hooked.slot).stores == 0
   }
 }
 
 test "a write that's cut off by a mount of the empty slot finds no card" {
   var slot = slot_with(:second)
-  var card = mount_in(edit slot)
-  var intruder = Intruder { slot, cue: :after_operations(each(0..18)), swap: :remove }
-  expect write_with(edit intruder, edit card) fails :no_card
+  var card = mount_in(edit slot), hooked = Hooked { slot }
+  var intruder = Intruder { cue: :after_operations(each(0..18)), swap: :remove }
+  expect write_with(edit hooked, edit intruder, edit card) fails :no_card
   expect intruder.problem == :no_card
 }
 
@@ -180,16 +190,15 @@ fn overtake_a_mount_everywhere() {
   var slot = slot_with(:second)
   for at in 0..each(0, 16) { slot.schedule(at, :noise(:lost_out)) }
 
-  var alone = Intruder { slot, cue: :no_cue }
-  _ = mount_with(edit alone)
-  for at in 0..alone.calls {
-    var intruder = Intruder { slot, cue: :after_calls(at), swap: insertion(:third, 9) }
+  for at in 0..calls_to_mount(slot) {
+    var hooked = Hooked { slot }
+    var intruder = Intruder { cue: :after_calls(at), swap: insertion(:third, 9) }
 
     var cards = List<Card>(), writers = List<Identity>()
-    cards.push(mount_with(edit intruder)) catch :card_changed {}
+    cards.push(mount_with(edit hooked, edit intruder)) catch :card_changed {}
     cards.push(card_of(edit intruder))
     for edit card in cards {
-      write_in(edit intruder.slot, edit card, 0, blocks(1)) catch :card_changed { continue }
+      write_in(edit hooked.slot, edit card, 0, blocks(1)) catch :card_changed { continue }
       writers.push(card.identity)
     }
 
@@ -256,23 +265,19 @@ test "wherever a mount cuts off any run, the run ends as if its card had been pu
     }
   })
 
-  var alone = Intruder { slot: mounted, cue: :no_cue }
-  var same_card = copy first_card, same_requests = copy planned
-  run_with(edit alone, edit same_card, edit same_requests)
-
-  for at in 0..alone.calls {
-    var card = copy first_card, requests = copy planned
+  var same_card = copy first_card
+  for at in 0..calls_to_run(mounted, edit same_card, planned) {
+    var card = copy first_card, requests = copy planned, hooked = Hooked { slot: mounted }
     var intruder = Intruder {
-      slot: mounted,
       cue: :after_calls(at),
       swap: swap_for(finding, generation),
       write: (0, blocks(3, 9)),
     }
 
     problem = if finding == :no_card { Problem.no_card } else { Problem.card_changed }
-    expect run_with(edit intruder, edit card, edit requests) fails problem
-    expect run_with(edit intruder, edit card, edit requests) fails problem
-    expect intruder.is_undisturbed()
+    expect run_with(edit hooked, edit intruder, edit card, edit requests) fails problem
+    expect run_with(edit hooked, edit intruder, edit card, edit requests) fails problem
+    expect intruder.finds_undisturbed(hooked.slot)
 
     var pulled = copy mounted, pulled_card = copy first_card, expected = copy planned
     pulled.schedule(intruder.operations_before_cue else panic("no cue"), :remove)
@@ -285,18 +290,13 @@ test "wherever a mount cuts off another, that one fails and leaves the slot alon
   generation: Generation,
   finding: Finding,
 ) {
-  var alone = Intruder { slot: small_slot_with(generation), cue: :no_cue }
-  _ = mount_with(edit alone)
-
-  for at in 0..alone.calls {
-    var intruder = Intruder {
-      slot: small_slot_with(generation),
-      cue: :after_calls(at),
-      swap: swap_for(finding, generation),
-    }
+  slot = small_slot_with(generation)
+  for at in 0..calls_to_mount(slot) {
+    var hooked = Hooked { slot }
+    var intruder = Intruder { cue: :after_calls(at), swap: swap_for(finding, generation) }
 
     problem = if finding == :no_card { Problem.no_card } else { Problem.card_changed }
-    expect mount_with(edit intruder) fails problem
-    expect intruder.is_undisturbed()
+    expect mount_with(edit hooked, edit intruder) fails problem
+    expect intruder.finds_undisturbed(hooked.slot)
   }
 }
