@@ -30,7 +30,12 @@ pub unique type Channel {
   }
   claim every method { @session == old @session and @top_link == old @top_link }
   claim every method {
-    before Slot.command(_, command, _) { command is not (:read | :write) }
+    before Slot.command(session, command, _) {
+      session == old @session and command is not (:wake | :read | :write)
+    }
+  }
+  claim every method {
+    before Slot.receive(session, _) { session == old @session }
   }
 
 spec fn Channel.changes_only_by_tuning(self, earlier: Channel) -> Bool {
@@ -83,9 +88,10 @@ pub fn Channel.open(session: Session, top_link: Link, delay_count: DelayCount) -
   Channel { session, top_link, delay_count, setting, tunings: 1 }
 }
 
-// Repeats a command until it's answered, so it mustn't be one that starts a transfer.
+// Repeats a command until it's answered, so it mustn't be one that wakes a card or starts a
+// transfer.
 pub fn Channel.ask(edit self, command: Command, argument: u32 = 0) -> u32 {
-  proved require command is not (:read | :write)
+  proved require command is not (:wake | :read | :write)
 
   claim if is_refused() { fails Overtaken {} }
   claim if succeeds and not old @needs_tuning { not @needs_tuning }

@@ -13,6 +13,8 @@ pub data Identity { generation: Generation, serial: u32, block_count: Size }
 // Leaves the card and the slot on the link that it returns. After a failure the card may be in any
 // state, so the only way on is to start again.
 pub fn shake_hands(slot: Abilities, session: Session) -> (Identity, Link) {
+  claim before Slot.set_link(_, link) { is_offered(slot, link) }
+
   Slot.power_cycle(session)
   if not Slot.has_card() { fail Problem.no_card }
 

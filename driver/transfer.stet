@@ -43,6 +43,11 @@ pub fn run(edit ledger: Ledger, edit channel: Channel, edit requests: [Request])
   // proofs short.
   claim channel.keeps_track_of_setting(old channel)
   claim before Slot.send(session, _, _) { session == old channel.session }
+  claim before Slot.receive(session, _) { session == old channel.session }
+  claim before Slot.command(session, command, _) {
+    session == old channel.session and command != :wake
+  }
+
   claim before Slot.send(_, _, _) { is_slot_tuned(old channel) }
   claim before Ledger.receive(_, _, _) { is_slot_tuned(old channel) }
   claim never fails :wrong_card
@@ -111,6 +116,11 @@ fn finish_first(
 
   claim channel.keeps_track_of_setting(old channel)
   claim before Slot.send(session, _, _) { session == old channel.session }
+  claim before Slot.receive(session, _) { session == old channel.session }
+  claim before Slot.command(session, command, _) {
+    session == old channel.session and command != :wake
+  }
+
   claim before Slot.send(_, _, _) { is_slot_tuned(old channel) }
   claim before Ledger.receive(_, _, _) { is_slot_tuned(old channel) }
   claim never fails :wrong_card
@@ -161,6 +171,11 @@ fn transfer_once(
 
   claim channel.keeps_track_of_setting(old channel)
   claim before Slot.send(session, _, _) { session == old channel.session }
+  claim before Slot.receive(session, _) { session == old channel.session }
+  claim before Slot.command(session, command, _) {
+    session == old channel.session and command != :wake
+  }
+
   claim before Slot.send(_, _, _) { is_slot_tuned(old channel) }
   claim before Ledger.receive(_, _, _) { is_slot_tuned(old channel) }
   claim never fails :wrong_card

@@ -56,7 +56,14 @@ pub fn tune(session: Session, top_link: Link, delay_count: DelayCount) -> Settin
   proved require top_link.kilohertz >= 4000
 
   claim if is_refused() { fails Overtaken {} }
+
+  // Stating these here saves the proofs of `mount` and `Card.run` from following every sweep.
   claim before Slot.set_link(given, _) { given == session }
+  claim before Slot.set_delay(given, _) { given == session }
+  claim before Slot.receive(given, _) { given == session }
+  claim before Slot.command(given, command, _) {
+    given == session and command is :pattern | :serial
+  }
 
   // It makes three sweeps at each clock, from the top one down, and none after one with a window.
   claim before Slot.set_link(_, link) { is_within(link, top_link) }
