@@ -3,8 +3,8 @@ import random
 import ../cardhost { Card, Request }
 import ../protocol { Command, Generation, Session, Slot }
 import ../simulation/card { block_at }
-import ../simulator { Model, SimulatedCard, SimulatedSlot }
-import ./helpers { blocks, card_in, mount_in, run_in, slot_with, stored_on }
+import ../simulator { Model, SimulatedSlot }
+import ./helpers { blocks, card_in, mount_in, run_in, slot_with, slot_with_worn, stored_on }
 import ./recorder { Recorder, record_run }
 
 // Passes everything on, but spoils the checksums of some blocks as they're sent.
@@ -177,9 +177,7 @@ test "on any card, a run stops at the list's first bad block, with all before it
 }
 
 test "a worn block just past the start of a page is named by its whole number" {
-  var worn = SimulatedCard(Model.typical(:third, 7)), slot = SimulatedSlot()
-  worn.wear_out(4_294_967_297)
-  slot.apply(:insert(worn))
+  var slot = slot_with_worn(4_294_967_297, Model.typical(:third, 7))
   var card = mount_in(edit slot)
   var requests = [card.write_request(4_294_967_294, blocks(6)), card.read_request(4_294_967_294, 6)]
   expect run_in(edit slot, edit card, edit requests[..1]) fails :stuck_at(4_294_967_297)

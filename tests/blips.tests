@@ -1,8 +1,10 @@
 // A blip of noise in a sweep doesn't split the window.
 import ../cardhost { Window }
 import ../protocol { Slot }
-import ../simulator { Eye, Model, Noise, SimulatedSlot }
-import ./helpers { before_900th_block, blocks, card_in, heat_shy, mount_in, stored_on, write_in }
+import ../simulator { Eye, Noise, SimulatedSlot }
+import ./helpers {
+  before_900th_block, blocks, card_in, heat_shy, mount_in, slot_with_eye, stored_on, write_in,
+}
 import ./hooked { Hook, Hooked }
 
 // Spoils one operation, counting from 0 all those that are made at its delay and clock.
@@ -28,10 +30,6 @@ const usual_window: Window = Window { start: 21, width: 23, middle: 32 }
 
 // At a delay that passes, a sweep makes 8 commands and reads 8 patterns.
 const operations_per_delay = 16
-
-fn slot_with_eye(eye: Eye) -> SimulatedSlot {
-  SimulatedSlot.holding(Model { ..Model.typical(:second, 7), eye })
-}
 
 // Mounts a card, which has to take just one tuning.
 fn window_with(eye: Eye, take blips: List<Blip>) -> Window {

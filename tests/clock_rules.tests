@@ -3,8 +3,8 @@ import crc
 import random
 import ../cardhost
 import ../protocol { Abilities, Generation, Link, Session, Slot, block_size }
-import ../simulator { Eye, Model, Noise, SimulatedCard, SimulatedSlot, SlowEye }
-import ./helpers { blocks, card_in, stored_on }
+import ../simulator { Eye, Model, Noise, SimulatedSlot, SlowEye }
+import ./helpers { blocks, card_in, custom_slot, stored_on }
 
 const delay_count = 8
 
@@ -132,9 +132,8 @@ test "in any weather, blocks move at the tuned clock and delay, and each is stor
   var rng = random.new(seed)
   (generation, fastest_kilohertz) = (Generation.all[rng.below(3)], rng.between(4000, 250_000))
   var referee = Referee { top: min(generation.kilohertz, fastest_kilohertz) }
-  var slot =
-    SimulatedSlot(Abilities { voltages: [:v3_3], widths: [:four], delay_count, fastest_kilohertz })
-  slot.apply(:insert(SimulatedCard(fading(generation, referee.top, edit rng))))
+  abilities = Abilities { voltages: [:v3_3], widths: [:four], delay_count, fastest_kilohertz }
+  var slot = custom_slot(abilities, fading(generation, referee.top, edit rng))
   var card = with Slot = edit slot, Slot = edit referee { cardhost.mount() }
 
   count = rng.below(10_000)

@@ -1,10 +1,10 @@
 // A card runs at the fastest of four clocks at which it has a window.
 import ../cardhost { Window }
 import ../protocol { Generation, Link, Slot }
-import ../simulator { Eye, Model, SimulatedCard, SimulatedSlot }
+import ../simulator { Eye, Model, SimulatedSlot }
 import ./helpers {
   before_900th_block, blocks, card_in, heat_shy, limited_slot, marginal, mount_in, read_in, run_in,
-  slot_with, stored_on, write_in,
+  slot_with, slot_with_worn, stored_on, write_in,
 }
 import ./recorder { Recorder, record_mount, record_run }
 
@@ -83,9 +83,7 @@ test "a card that works at its full clock takes 453 operations to mount, and 18 
 test "a worn block doesn't slow the clock, and a run that fails still tells me if warmth did" {
   (model, celsius, kilohertz) =
     each((Model.typical(:second, 7), i16(25), 100_000), (heat_shy(), i16(70), 50_000))
-  var worn = SimulatedCard(model), slot = SimulatedSlot()
-  worn.wear_out(5)
-  slot.apply(:insert(worn))
+  var slot = slot_with_worn(5, model)
   var card = mount_in(edit slot)
   var requests = [card.write_request(0, blocks(8))]
   slot.apply(:warm_to(celsius))

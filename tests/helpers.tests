@@ -1,6 +1,6 @@
 import random
 import ../cardhost { Card, Request }
-import ../protocol { Abilities, ClockLimit, Generation, Slot }
+import ../protocol { Abilities, ClockLimit, DelayCount, Generation, Slot, Width }
 import ../simulator { Event, Eye, Model, SimulatedCard, SimulatedSlot, SlowEye }
 
 // A run begins with stop, serial, and then write or read.
@@ -11,10 +11,35 @@ pub fn slot_with(generation: Generation) -> SimulatedSlot {
   SimulatedSlot.holding(Model.typical(generation, 7))
 }
 
+pub fn slot_with_eye(eye: Eye) -> SimulatedSlot {
+  SimulatedSlot.holding(Model { ..Model.typical(:second, 7), eye })
+}
+
+pub fn slot_with_worn(block: Int, take model: Model = Model.typical(:second, 7)) -> SimulatedSlot {
+  var worn = SimulatedCard(model), slot = SimulatedSlot()
+  worn.wear_out(block)
+  slot.apply(:insert(worn))
+  slot
+}
+
 // The simulator's default slot, but for its fastest clock.
 pub fn limited_slot(fastest_kilohertz: ClockLimit, take model: Model) -> SimulatedSlot {
   usual = with Slot = SimulatedSlot() { Slot.abilities() }
-  var slot = SimulatedSlot(Abilities { ..usual, fastest_kilohertz })
+  custom_slot(Abilities { ..usual, fastest_kilohertz }, model)
+}
+
+// A slot with few delays, which is quick to tune. It has one voltage and one width, so any two
+// cards hear each other's commands. If that's one lane, so does a card that's still asleep.
+pub fn small_slot(
+  take model: Model,
+  width: Width = :four,
+  delay_count: DelayCount = 8,
+) -> SimulatedSlot {
+  custom_slot(Abilities { voltages: [:v3_3], widths: [width], delay_count }, model)
+}
+
+pub fn custom_slot(take abilities: Abilities, take model: Model) -> SimulatedSlot {
+  var slot = SimulatedSlot(abilities)
   slot.apply(:insert(SimulatedCard(model)))
   slot
 }
@@ -65,6 +90,14 @@ pub fn read_in(
   count: Int,
 ) -> List<u8> {
   with Slot = edit slot { card.read(first_block, count) }
+}
+
+// Fails a run by warming the slot after some operations, and then cools it again. The card's eye
+// has to shut above 60 °C.
+pub fn overheat(edit slot: SimulatedSlot, edit card: Card, edit requests: [Request], after: Size) {
+  slot.schedule(after, :warm_to(70))
+  expect run_in(edit slot, edit card, edit requests) fails :no_window
+  slot.apply(:warm_to(25))
 }
 
 // Returns blocks that differ from each other, and from those of another seed.

@@ -1,9 +1,9 @@
 // Compares the driver with a plain array of blocks, on generated requests and troubles.
 import random
 import ../cardhost { Card, Request }
-import ../protocol { Abilities, Generation, Slot }
-import ../simulator { Event, Noise, SimulatedSlot }
-import ./helpers { blocks, card_in, insertion, mount_in, run_in, slot_with, stored_on }
+import ../protocol { Generation, Slot }
+import ../simulator { Event, Model, Noise, SimulatedSlot }
+import ./helpers { blocks, card_in, mount_in, run_in, slot_with, small_slot, stored_on }
 
 // With so few blocks, requests often overlap and are often adjacent.
 type Start = Int where 0 <= it < 8
@@ -62,6 +62,8 @@ test "a card with a few troubles acts as a plain array" (generation: Generation,
   }
 }
 
+fn random_model(edit rng: random.Rng) -> Model { Model.typical(Generation.all[rng.below(3)], 7) }
+
 // Spoils about one operation in `rarity`, for the next 1,000.
 fn schedule_storm(edit slot: SimulatedSlot, edit rng: random.Rng, rarity: Int) {
   for at in 0..1000 {
@@ -79,8 +81,7 @@ test "a storm can fail a run, but running it again and again gives a plain array
   seed: u32,
 ) {
   var rng = random.new(seed)
-  var slot = SimulatedSlot(Abilities { voltages: [:v3_3], widths: [:four], delay_count: 8 })
-  slot.apply(insertion(Generation.all[rng.below(3)], 7))
+  var slot = small_slot(random_model(edit rng))
   var card = mount_in(edit slot)
   plans = List.filled_by(12, _ => Plan {
     is_write: rng.chance(0.5),
@@ -134,8 +135,7 @@ test "in a storm, with runs taken in any order, what's done is on the card and w
   seed: u32,
 ) {
   var rng = random.new(seed)
-  var slot = SimulatedSlot(Abilities { voltages: [:v3_3], widths: [:four], delay_count: 8 })
-  slot.apply(insertion(Generation.all[rng.below(3)], 7))
+  var slot = small_slot(random_model(edit rng))
   var card = mount_in(edit slot)
 
   // No two of these overlap, and most are adjacent.
@@ -160,8 +160,7 @@ test "in a storm, with runs taken in any order, what's done is on the card and w
 
 test "however many runs a read takes, it holds what the card held when it finished" (seed: u32) {
   var rng = random.new(seed)
-  var slot = SimulatedSlot(Abilities { voltages: [:v3_3], widths: [:four], delay_count: 8 })
-  slot.apply(insertion(Generation.all[rng.below(3)], 7))
+  var slot = small_slot(random_model(edit rng))
   var card = mount_in(edit slot), unfinished = List<Request>()
   for round in 0..30 {
     plans = List.filled_by(2, _ => Plan {

@@ -1,8 +1,8 @@
 import ../cardhost { Identity, Problem, Window }
 import ../protocol { Abilities, Command, Generation, Link, Slot }
 import ../simulation/eye
-import ../simulator { Model, Noise, SimulatedCard, SimulatedSlot }
-import ./helpers { blocks, card_in, insertion, mount_in, slot_with, write_in }
+import ../simulator { Model, Noise, SimulatedSlot }
+import ./helpers { blocks, card_in, custom_slot, insertion, mount_in, slot_with, write_in }
 import ./tamper { Tamper }
 
 fn operations_to_mount(generation: Generation) -> Int {
@@ -76,8 +76,8 @@ test "a card that answers nonsense isn't mounted" {
 }
 
 test "a mount that finds no common voltage leaves the slot as it was for waking the card" {
-  var slot = SimulatedSlot(Abilities { voltages: [:v1_8], widths: [:four], delay_count: 64 })
-  slot.apply(insertion(:first, 7))
+  abilities = Abilities { voltages: [:v1_8], widths: [:four], delay_count: 64 }
+  var slot = custom_slot(abilities, Model.typical(:first, 7))
   expect mount_in(edit slot) fails :no_common_voltage
   expect slot.link == Link { voltage: :v3_3, width: :one, kilohertz: 400 }
 }
@@ -114,8 +114,7 @@ test "any card works in any slot, or fails with what's wrong with it" (
   // The bus's own time gives a card a little longer than the limits.
   if 1s < model.start_up_time < 1100ms or 2s < model.storing_time < 2100ms { return }
 
-  var slot = SimulatedSlot(abilities)
-  slot.apply(:insert(SimulatedCard(model)))
+  var slot = custom_slot(abilities, model)
   if obstacle(model, abilities) is some(problem) {
     expect write_last_block(edit slot) fails problem
   } else {

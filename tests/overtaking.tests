@@ -1,10 +1,10 @@
 // A mount can come between any two operations of a run, or of another mount.
 import ../cardhost { Card, Identity, Problem, Request }
-import ../protocol { Abilities, Generation, Slot }
+import ../protocol { Generation, Slot }
 import ../simulator { Event, Eye, Model, Noise, SimulatedCard, SimulatedSlot }
 import ./helpers {
   StuckRandom, blocks, card_in, heat_shy, insertion, mount_in, read_in, run_in, slot_with,
-  stored_on, write_in,
+  slot_with_eye, small_slot, stored_on, write_in,
 }
 import ./hooked { Hook, Hooked }
 import ./intruder { Intruder }
@@ -110,7 +110,7 @@ test "a write doesn't take the count of the replacement's own write to the same 
 test "a tuning that's cut off by a mount leaves the replacement's delay alone" {
   // The second eye has a gap on each side, so the mount can also come during a second try.
   eye = each(Eye {}, Eye { width: 204, echo_width: 44 })
-  var slot = SimulatedSlot.holding(Model { ..Model.typical(:second, 7), eye })
+  var slot = slot_with_eye(eye)
   first_card = mount_in(edit slot)
   swap = SimulatedCard(Model { ..Model.typical(:third, 8), eye: Eye { center: 0 } })
 
@@ -234,14 +234,6 @@ fn swap_for(finding: Finding, generation: Generation) -> Event? {
   }
 }
 
-// Whatever the two cards are, they share this slot's only voltage and width, and hear each other's
-// commands.
-fn small_slot_with(generation: Generation) -> SimulatedSlot {
-  var slot = SimulatedSlot(Abilities { voltages: [:v3_3], widths: [:one], delay_count: 4 })
-  slot.apply(insertion(generation, 7))
-  slot
-}
-
 fn progress_of(requests: [Request]) -> List<(Int, List<u8>)> {
   requests.map(request => (Int(request.blocks_done), copy request.data()))
 }
@@ -252,7 +244,7 @@ test "wherever a mount cuts off any run, the run ends as if its card had been pu
   noises: Noises,
   finding: Finding,
 ) {
-  var mounted = small_slot_with(generation)
+  var mounted = small_slot(Model.typical(generation, 7), width: :one, delay_count: 4)
   var first_card = mount_in(edit mounted)
   write_in(edit mounted, edit first_card, 0, blocks(14))
   for (at, noise) in noises { mounted.schedule(at, :noise(noise)) }
@@ -290,7 +282,7 @@ test "wherever a mount cuts off another, that one fails and leaves the slot alon
   generation: Generation,
   finding: Finding,
 ) {
-  slot = small_slot_with(generation)
+  slot = small_slot(Model.typical(generation, 7), width: :one, delay_count: 4)
   for at in 0..calls_to_mount(slot) {
     var hooked = Hooked { slot }
     var intruder = Intruder { cue: :after_calls(at), swap: swap_for(finding, generation) }

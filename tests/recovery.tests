@@ -1,7 +1,10 @@
 import ../cardhost { Card, Request }
 import ../protocol { Command, Generation, Slot }
-import ../simulator { Eye, Model, Noise, SimulatedCard, SimulatedSlot }
-import ./helpers { blocks, card_in, mount_in, read_in, run_in, slot_with, stored_on, write_in }
+import ../simulator { Eye, Model, Noise, SimulatedSlot }
+import ./helpers {
+  blocks, card_in, mount_in, read_in, run_in, slot_with, slot_with_eye, slot_with_worn, stored_on,
+  write_in,
+}
 import ./recorder { Recorder }
 import ./tamper { Tamper }
 
@@ -111,9 +114,7 @@ test "the delay that a failed tuning left isn't used, even if it has come to wor
 }
 
 test "a run gives up after 16 transfers in a row that move nothing" {
-  var worn = SimulatedCard(Model.typical(:second, 7)), slot = SimulatedSlot()
-  worn.wear_out(26)
-  slot.apply(:insert(worn))
+  var slot = slot_with_worn(26)
   var card = mount_in(edit slot)
   (command, request) = each(
     (Command.write, card.write_request(24, blocks(4))),
@@ -147,9 +148,7 @@ test "a long write gets through any number of interruptions, as long as it's mov
 }
 
 test "a worn block is named, and all that comes before it is done" {
-  var worn = SimulatedCard(Model.typical(:second, 7)), slot = SimulatedSlot()
-  worn.wear_out(26)
-  slot.apply(:insert(worn))
+  var slot = slot_with_worn(26)
   var card = mount_in(edit slot)
   data = blocks(10)
   var requests = writes_then_read(card, data)
@@ -162,7 +161,7 @@ test "a worn block is named, and all that comes before it is done" {
 
 test "a run that failed goes on from where it was, once the card can be read again" {
   // This eye is so narrow that at 26 °C it falls between two delays.
-  var slot = SimulatedSlot.holding(Model { ..Model.typical(:second, 7), eye: Eye { width: 1 } })
+  var slot = slot_with_eye(Eye { width: 1 })
   var card = mount_in(edit slot)
   data = blocks(10)
   var requests = writes_then_read(card, data)

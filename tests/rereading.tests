@@ -1,22 +1,15 @@
 // A read that's run again sees whatever has been written since it failed.
 import ../cardhost { Card, Request }
-import ../simulator { Eye, Model, SimulatedSlot }
+import ../simulator { Eye, SimulatedSlot }
 import ./helpers {
-  before_fifth_block, blocks, blocks_of, lose_17_operations, mount_in, run_in, write_in,
+  before_fifth_block, blocks, blocks_of, lose_17_operations, mount_in, overheat, run_in,
+  slot_with_eye, write_in,
 }
 import ./recorder { record_run }
 
-// Fails a run by shutting the eye after some operations, and then opens it again.
-fn overheat(edit slot: SimulatedSlot, edit card: Card, edit requests: [Request], after: Size) {
-  slot.schedule(after, :warm_to(70))
-  expect run_in(edit slot, edit card, edit requests) fails :no_window
-  slot.apply(:warm_to(25))
-}
-
 // Eight blocks hold 1s, and a read of them has failed after four.
 fn half_read(first_block: Int = 0) -> (SimulatedSlot, Card, Request) {
-  model = Model { ..Model.typical(:second, 7), eye: Eye { shut_above: 60 } }
-  var slot = SimulatedSlot.holding(model)
+  var slot = slot_with_eye(Eye { shut_above: 60 })
   var card = mount_in(edit slot)
   write_in(edit slot, edit card, first_block, blocks_of([1; 8]))
   var requests = [card.read_request(first_block, 8)]

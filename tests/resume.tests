@@ -1,26 +1,16 @@
 // A run can fail before it has asked for the card's count. A later run then has to.
 import ../cardhost { Card, Request }
-import ../protocol { Abilities, Generation, Slot }
-import ../simulator { Eye, Model, SimulatedCard, SimulatedSlot }
-import ./helpers { blocks, card_in, insertion, mount_in, read_in, run_in, stored_on, write_in }
+import ../protocol { Generation, Slot }
+import ../simulator { Eye, Model, SimulatedSlot }
+import ./helpers {
+  blocks, card_in, insertion, mount_in, overheat, read_in, run_in, slot_with_eye, small_slot,
+  stored_on, write_in,
+}
 import ./tamper { Tamper }
 
-// This eye is so narrow that at 33 °C it's far from all of the slot's 8 delays.
-fn narrow_slot(generation: Generation = :second) -> SimulatedSlot {
-  var slot = SimulatedSlot(Abilities { voltages: [:v3_3], widths: [:four], delay_count: 8 })
-  slot.apply(:insert(SimulatedCard(Model {
-    ..Model.typical(generation, 7),
-    eye: Eye { width: 1 },
-  })))
-
-  slot
-}
-
-// Fails a run by closing the window after some operations, and then opens it again.
-fn interrupt(edit slot: SimulatedSlot, edit card: Card, edit requests: [Request], after: Size) {
-  slot.schedule(after, :warm_to(33))
-  expect run_in(edit slot, edit card, edit requests) fails :no_window
-  slot.apply(:warm_to(25))
+// Only one of a small slot's delays can read this card, so a tuning has few operations to fail at.
+fn narrow_eyed(generation: Generation = :second) -> Model {
+  Model { ..Model.typical(generation, 7), eye: Eye { width: 1, shut_above: 60 } }
 }
 
 // Three adjacent writes, of blocks 20 to 29.
@@ -31,7 +21,7 @@ fn three_writes(card: Card) -> List<Request> {
 }
 
 test "a write that failed after 903 of its 1,000 blocks only sends the other 97" {
-  var slot = SimulatedSlot.holding(Model { ..Model.typical(:second, 7), eye: Eye { width: 1 } })
+  var slot = slot_with_eye(Eye { width: 1 })
   var card = mount_in(edit slot)
   var requests = [card.write_request(0, blocks(1000))]
   slot.schedule(903, :warm_to(26))
@@ -52,14 +42,14 @@ fn operations_to_run(slot: SimulatedSlot, card: Card, requests: [Request]) -> In
 }
 
 test "wherever a run fails, and the next one too, each block is stored exactly once" {
-  var mounted = narrow_slot(each(Generation.all))
+  var mounted = small_slot(narrow_eyed(each(Generation.all)))
   first_card = mount_in(edit mounted)
   for after in 0..operations_to_run(mounted, first_card, three_writes(first_card)) {
     var failed = copy mounted, failed_card = copy first_card, left = three_writes(first_card)
-    interrupt(edit failed, edit failed_card, edit left, after)
+    overheat(edit failed, edit failed_card, edit left, after)
     for later in 0..operations_to_run(failed, failed_card, left) {
       var slot = copy failed, card = copy failed_card, requests = copy left
-      interrupt(edit slot, edit card, edit requests, later)
+      overheat(edit slot, edit card, edit requests, later)
       run_in(edit slot, edit card, edit requests)
       expect stored_on(card_in(slot), 20, 10) == blocks(10) and card_in(slot).stores == 10
     }
@@ -67,15 +57,15 @@ test "wherever a run fails, and the next one too, each block is stored exactly o
 }
 
 test "a write goes on from its own count, whatever was run in between" {
-  var slot = narrow_slot()
+  var slot = small_slot(narrow_eyed())
   var card = mount_in(edit slot)
   var first = three_writes(card), second = [card.write_request(22, blocks(8, 1))]
-  interrupt(edit slot, edit card, edit first, 8)
+  overheat(edit slot, edit card, edit first, 8)
   expect card_in(slot).stores == 6
 
   // Each of these leaves another count on the card.
   write_in(edit slot, edit card, 100, blocks(9))
-  interrupt(edit slot, edit card, edit second, 4)
+  overheat(edit slot, edit card, edit second, 4)
   expect read_in(edit slot, edit card, 100, 9) == blocks(9)
   write_in(edit slot, edit card, 200, blocks(1))
 
@@ -87,10 +77,10 @@ test "a write goes on from its own count, whatever was run in between" {
 }
 
 test "a write's counted blocks aren't sent again, even if they've been overwritten since" {
-  var slot = narrow_slot()
+  var slot = small_slot(narrow_eyed())
   var card = mount_in(edit slot)
   var failed = [card.write_request(20, blocks(10))]
-  interrupt(edit slot, edit card, edit failed, 8)
+  overheat(edit slot, edit card, edit failed, 8)
   expect card_in(slot).stores == 6 and failed[0].blocks_done == 0
 
   write_in(edit slot, edit card, 20, blocks(10, 1))
@@ -101,31 +91,31 @@ test "a write's counted blocks aren't sent again, even if they've been overwritt
 }
 
 test "requests that shared a transfer can be run again apart, and in any order" {
-  var slot = narrow_slot()
+  var slot = small_slot(narrow_eyed())
   var card = mount_in(edit slot)
   var requests = three_writes(card)
-  interrupt(edit slot, edit card, edit requests, each(0..20))
+  overheat(edit slot, edit card, edit requests, each(0..20))
   for at in each([2, 1, 0], [1, 0, 2]) { run_in(edit slot, edit card, edit requests[at..at + 1]) }
   expect stored_on(card_in(slot), 20, 10) == blocks(10) and card_in(slot).stores == 10
 }
 
 test "a new request for the same blocks gets nothing from a failed write's count" {
-  var slot = narrow_slot()
+  var slot = small_slot(narrow_eyed())
   var card = mount_in(edit slot)
   var abandoned = three_writes(card)
-  interrupt(edit slot, edit card, edit abandoned, 10)
+  overheat(edit slot, edit card, edit abandoned, 10)
   write_in(edit slot, edit card, 20, blocks(10, 1))
   expect stored_on(card_in(slot), 20, 10) == blocks(10, 1)
 }
 
 test "blocks that the card acknowledged and then lost are sent again by the next run" {
-  var slot = narrow_slot()
+  var slot = small_slot(narrow_eyed())
   var card = mount_in(edit slot)
   var requests = three_writes(card)
 
   // The seventh block is rejected, which costs the card the two in its buffer.
   slot.schedule(9, :noise(:damaged_out))
-  interrupt(edit slot, edit card, edit requests, 10)
+  overheat(edit slot, edit card, edit requests, 10)
   expect card_in(slot).stores == 4
 
   run_in(edit slot, edit card, edit requests)
@@ -142,10 +132,10 @@ test "a write that the card was slow to store isn't sent again" {
 }
 
 test "a late count that can't be right marks nothing as done, and the next run starts over" {
-  var slot = narrow_slot()
+  var slot = small_slot(narrow_eyed())
   var card = mount_in(edit slot)
   var requests = three_writes(card)
-  interrupt(edit slot, edit card, edit requests, 8)
+  overheat(edit slot, edit card, edit requests, 8)
   with Slot = edit slot, Slot = Tamper.always(:count, :answered(7)) {
     expect card.run(edit requests) fails :bad_answer
   }
@@ -156,10 +146,10 @@ test "a late count that can't be right marks nothing as done, and the next run s
 }
 
 test "a replacement isn't asked for the count that the last card owed" {
-  var slot = narrow_slot()
+  var slot = small_slot(narrow_eyed())
   var card = mount_in(edit slot)
   var requests = three_writes(card)
-  interrupt(edit slot, edit card, edit requests, 8)
+  overheat(edit slot, edit card, edit requests, 8)
   slot.apply(insertion(:second, 7))
   expect run_in(edit slot, edit card, edit requests) fails :card_changed
   expect requests.all(request => request.blocks_done == 0)

@@ -1,22 +1,14 @@
 import clock { FakeRandom }
 import random
 import ../cardhost { Card, Request }
-import ../protocol { Abilities, Generation, Slot }
-import ../simulator { Noise, SimulatedSlot }
+import ../protocol { Generation, Slot }
+import ../simulator { Model, Noise, SimulatedSlot }
 import ./helpers {
   StuckRandom, before_fifth_block, blocks, blocks_of, card_in, insertion, lose_17_operations,
-  mount_in, read_in, run_in, slot_with, stored_on, write_in,
+  mount_in, read_in, run_in, slot_with, small_slot, stored_on, write_in,
 }
 import ./recorder { record_run }
 import ./tamper { Tamper }
-
-// This slot never leaves the voltage and the width that cards wake at, so a replacement hears all
-// that's sent.
-fn plain_slot_with(generation: Generation) -> SimulatedSlot {
-  var slot = SimulatedSlot(Abilities { voltages: [:v3_3], widths: [:one], delay_count: 8 })
-  slot.apply(insertion(generation, 7))
-  slot
-}
 
 fn two_writes_and_a_read(card: Card) -> List<Request> {
   [
@@ -32,7 +24,7 @@ test "a swap at any point of a run is noticed, and even a twin of the card is le
 
   // With noise early on, the swap also comes at each point of a recovery and its tuning.
   noise = each(none, some(Noise.damaged_out), some(Noise.lost_back))
-  var mounted = plain_slot_with(generation)
+  var mounted = small_slot(Model.typical(generation, 7), width: :one)
   first_card = mount_in(edit mounted)
   if noise is some(kind) { mounted.schedule(8, :noise(kind)) }
 
@@ -100,7 +92,7 @@ test "after a brown-out, no joined write counts as done, though the card has sto
 }
 
 test "once a twin is mounted, neither the old Card nor its requests reach it" {
-  var slot = plain_slot_with(:first)
+  var slot = small_slot(Model.typical(:first, 7), width: :one)
   var old_card = mount_in(edit slot)
   var old_requests = two_writes_and_a_read(old_card)
   slot.apply(insertion(:first, 7))
@@ -216,7 +208,9 @@ fn schedule_trouble(edit rng: random.Rng, edit slot: SimulatedSlot) {
 test "through swaps, mounts that fail and Cards that are stale, a write only reaches its card" (
   seed: u32,
 ) {
-  var rng = random.new(seed), slot = plain_slot_with(:third), errands = List<Errand>()
+  var rng = random.new(seed)
+  var slot = small_slot(Model.typical(:third, 7), width: :one)
+  var errands = List<Errand>()
   var mounts: List<Mounted> = [Mounted { card: mount_in(edit slot), card_number: 0 }]
   for step in 0..60 {
     if rng.chance(0.3) { schedule_trouble(edit rng, edit slot) }

@@ -1,8 +1,8 @@
 // However bad the bus is, a slow card gets all of its time, and a stuck one not much more.
 import ../cardhost
-import ../protocol { Abilities, Command, Generation, Slot }
-import ../simulator { Eye, Model, SimulatedCard, SimulatedSlot }
-import ./helpers { blocks, limited_slot, marginal, mount_in, write_in }
+import ../protocol { Command, Generation, Slot }
+import ../simulator { Eye, Model, SimulatedSlot }
+import ./helpers { blocks, limited_slot, marginal, mount_in, small_slot, write_in }
 import ./tamper { Replies, Tamper }
 
 type ReplyFlaw = lost | garbled
@@ -37,19 +37,13 @@ fn flaws_of(stretches: [Silences]) -> List<ReplyFlaw> {
   stretches.map(count => List.filled(count, ReplyFlaw.lost)).join([ReplyFlaw.garbled])
 }
 
-fn small_slot_with(take model: Model) -> SimulatedSlot {
-  var slot = SimulatedSlot(Abilities { voltages: [:v3_3], widths: [:four], delay_count: 4 })
-  slot.apply(:insert(SimulatedCard(model)))
-  slot
-}
-
 test "on any bus, a card has 2 seconds to store a write, and is given up on within 6" (
   generation: Generation,
   stretches: Stretches,
   is_stuck: Bool,
 ) {
   storing_time = if is_stuck { 1h } else { 2s }
-  var slot = small_slot_with(Model { ..Model.typical(generation, 7), storing_time })
+  var slot = small_slot(Model { ..Model.typical(generation, 7), storing_time }, delay_count: 4)
   var card = mount_in(edit slot)
   var tamper = flicker(:stop, flaws_of(stretches))
   with Slot = edit slot, Slot = edit tamper {
@@ -71,7 +65,7 @@ test "on any bus, a card has 1 second to start up, and is given up on within 2" 
   is_stuck: Bool,
 ) {
   start_up_time = if is_stuck { 1h } else { 1s }
-  var slot = small_slot_with(Model { ..Model.typical(generation, 7), start_up_time })
+  var slot = small_slot(Model { ..Model.typical(generation, 7), start_up_time }, delay_count: 4)
   var tamper = flicker(:start_up, spoiled)
   with Slot = edit slot, Slot = edit tamper {
     if is_stuck {
