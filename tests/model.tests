@@ -4,30 +4,14 @@ import ../cardhost { Card, Request }
 import ../protocol { Generation, Slot }
 import ../simulator { Event, Model, Noise, SimulatedSlot }
 import ./helpers { blocks, card_in, mount_in, run_in, slot_with, small_slot, stored_on }
+import ./plans { Plan, blocks_used, random_plans, requests_for }
 
-// With so few blocks, requests often overlap and are often adjacent.
-type Start = Int where 0 <= it < 8
-type Count = Int where 0 <= it <= 6
-const blocks_used = 14
-
-data Plan { is_write: Bool, start: Start, count: Count }
 type Plans = List<Plan> where it.size <= 8
 
 type Trouble = noise(Noise) | warm_to(i8)
 type Delay = Int where 0 <= it < 50
 type Troubles = List<(Delay, Trouble)> where it.size <= 2
 type Rounds = List<(Plans, Troubles)> where it.size <= 4
-
-fn requests_for(card: Card, plans: [Plan], seed: Int) -> List<Request> {
-  List.filled_by(plans.size, at => {
-    plan = plans[at]
-    if plan.is_write {
-      card.write_request(plan.start, blocks(plan.count, seed * 100 + at))
-    } else {
-      card.read_request(plan.start, plan.count)
-    }
-  })
-}
 
 // Applies the writes to the array, and expects each read to have found what it held by then. Only
 // the blocks that are reported as done count.
@@ -83,11 +67,7 @@ test "a storm can fail a run, but running it again and again gives a plain array
   var rng = random.new(seed)
   var slot = small_slot(random_model(edit rng))
   var card = mount_in(edit slot)
-  plans = List.filled_by(12, _ => Plan {
-    is_write: rng.chance(0.5),
-    start: rng.below(8),
-    count: rng.below(7),
-  })
+  plans = random_plans(edit rng, 12, write_chance: 0.5)
 
   var requests = requests_for(card, plans, 0)
   rarity = rng.between(1, 30)
@@ -163,11 +143,7 @@ test "however many runs a read takes, it holds what the card held when it finish
   var slot = small_slot(random_model(edit rng))
   var card = mount_in(edit slot), unfinished = List<Request>()
   for round in 0..30 {
-    plans = List.filled_by(2, _ => Plan {
-      is_write: rng.chance(0.3),
-      start: rng.below(8),
-      count: rng.below(7),
-    })
+    plans = random_plans(edit rng, 2, write_chance: 0.3)
 
     unfinished.append(requests_for(card, plans, round))
     rng.shuffle(edit unfinished)

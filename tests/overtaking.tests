@@ -8,6 +8,7 @@ import ./helpers {
 }
 import ./hooked { Hook, Hooked }
 import ./intruder { Intruder }
+import ./plans { Plan, blocks_used, requests_for }
 
 fn mount_with(edit hooked: Hooked, edit intruder: Intruder) -> Card {
   with Hook = edit intruder, Slot = edit hooked { cardhost.mount() }
@@ -214,9 +215,6 @@ test "two mounts that overlap are told apart even if every draw of random bytes 
   with Random = StuckRandom {} { overtake_a_mount_everywhere() }
 }
 
-type Start = Int where 0 <= it < 8
-type Count = Int where 1 <= it <= 6
-data Plan { is_write: Bool, start: Start, count: Count }
 type Plans = List<Plan> where it.size <= 3
 
 type Operation = Int where 0 <= it < 30
@@ -246,16 +244,9 @@ test "wherever a mount cuts off any run, the run ends as if its card had been pu
 ) {
   var mounted = small_slot(Model.typical(generation, 7), width: :one, delay_count: 4)
   var first_card = mount_in(edit mounted)
-  write_in(edit mounted, edit first_card, 0, blocks(14))
+  write_in(edit mounted, edit first_card, 0, blocks(blocks_used))
   for (at, noise) in noises { mounted.schedule(at, :noise(noise)) }
-  planned = List.filled_by(plans.size, at => {
-    Plan { is_write, start, count } = plans[at]
-    if is_write {
-      first_card.write_request(start, blocks(count, 1 + at))
-    } else {
-      first_card.read_request(start, count)
-    }
-  })
+  planned = requests_for(first_card, plans, seed: 1)
 
   var same_card = copy first_card
   for at in 0..calls_to_run(mounted, edit same_card, planned) {

@@ -1,9 +1,9 @@
 // Threads share a slot that has a lock on each of its operations.
 import cores
-import ../cardhost { Mount }
+import ../cardhost { Card, Mount }
 import ../protocol { Abilities, Command, Link, Overtaken, Session, Slot }
-import ../simulator { Event, Eye, Model, SimulatedCard, SimulatedSlot }
-import ./helpers { StuckRandom, blocks, card_in, stored_on }
+import ../simulator { Eye, Model, SimulatedCard, SimulatedSlot }
+import ./helpers { StuckRandom, blocks, card_in, small_slot, stored_on }
 
 port Owner {
   look() -> SimulatedSlot
@@ -59,91 +59,77 @@ SharedSlot is Slot {
 }
 
 // This card takes few operations to mount, which leaves few orders of the threads to search.
-fn quick_card(serial: u32) -> Event {
+fn quick_card(serial: u32) -> Model {
   typical = Model.typical(:third, serial)
-  :insert(SimulatedCard(Model {
-    ..typical,
-    start_up_time: 0s,
-    storing_time: 0s,
-    eye: Eye { center: 0 },
-  }))
+  Model { ..typical, start_up_time: 0s, storing_time: 0s, eye: Eye { center: 0 } }
 }
 
-// Mounts, and writes 8 blocks that are this thread's own. Returns the serial number of the card
-// that they were meant for, and whether they were written.
-fn mount_and_write(thread: Int) -> (u32, Bool) {
-  var card = atomic Slot { cardhost.mount() }
-  atomic Slot {
-    card.write(8 * thread, blocks(8, thread)) catch :card_changed {
-      return (card.identity.serial, false)
-    }
-  }
+data Outcome { mounted: Mount, is_written: Bool }
 
-  (card.identity.serial, true)
+// Writes 8 blocks that are this thread's own.
+fn write_own_blocks(edit card: Card, thread: Int) -> Outcome {
+  var is_written = true
+  card.write(8 * thread, blocks(8, thread)) catch :card_changed { is_written = false }
+  Outcome { mounted: card.mount(), is_written }
 }
 
-test "threads that hold the slot for each call only write to the cards that they mounted" {
-  var slot = SimulatedSlot(Abilities { voltages: [:v3_3], widths: [:one], delay_count: 1 })
-  slot.apply(quick_card(0))
-  slot.schedule(each(10, 32, 60), quick_card(1))
-  with Slot, Owner = SharedSlot { slot } {
-    outcomes = simulate(only: [], () => cores.map([0, 1, 2], thread => mount_and_write(thread)))
-    after = Owner.look()
-    for thread, (serial, is_written) in outcomes {
-      for card in after.removed + [card_in(after)] {
-        stored = stored_on(card, 8 * thread, 8)
-        if card.model.serial != serial {
-          expect stored == List.filled(8 * 512, u8(0))
-        } else if is_written {
-          expect stored == blocks(8, thread)
-        }
-      }
-    }
-
-    // Nothing gets in the way of the last mount's write, unless it's the swap.
-    expect outcomes.any(((_, is_written)) => is_written)
-      or outcomes.all(((serial, _)) => serial == 0)
+// Returns none if another mount overtook this one, which it can't while this one holds the slot.
+fn mount_and_write(thread: Int, holds_slot: Bool) -> Outcome? {
+  if holds_slot {
+    var card = atomic Slot { cardhost.mount() }
+    atomic Slot { write_own_blocks(edit card, thread) }
+  } else {
+    var card = cardhost.mount() catch :card_changed { return none }
+    write_own_blocks(edit card, thread)
   }
 }
 
-// The same, without holding the slot. Returns none if another mount overtook this one.
-fn race_to_write(thread: Int) -> (Mount, Bool)? {
-  var card = cardhost.mount() catch :card_changed { return none }
-  card.write(8 * thread, blocks(8, thread)) catch :card_changed { return (card.mount(), false) }
-  (card.mount(), true)
-}
-
-fn race_three_threads() {
-  var slot = SimulatedSlot(Abilities { voltages: [:v3_3], widths: [:one], delay_count: 1 })
-  slot.apply(quick_card(0))
-  slot.schedule(each(10, 32, 60), quick_card(1))
+// Races three threads while card 0 is swapped for card 1, and expects each to write only to the
+// card that it mounted. Returns the outcomes of those that got a Card, and the slot's last session.
+fn race(holds_slot: Bool) -> (List<Outcome>, Session) {
+  var slot = small_slot(quick_card(0), width: :one, delay_count: 1)
+  slot.schedule(each(10, 32, 60), :insert(SimulatedCard(quick_card(1))))
   with Slot, Owner = SharedSlot { slot } {
-    outcomes = simulate(only: [], () => cores.map([0, 1, 2], thread => race_to_write(thread)))
+    outcomes = simulate(only: [], () => {
+      cores.map([0, 1, 2], thread => mount_and_write(thread, holds_slot))
+    })
+
     after = Owner.look()
     for thread, outcome in outcomes {
       for card in after.removed + [card_in(after)] {
         stored = stored_on(card, 8 * thread, 8)
-        if outcome is some((mounted, is_written)) and mounted.identity.serial == card.model.serial {
-          expect not is_written or stored == blocks(8, thread)
+        if outcome is some(own) and own.mounted.identity.serial == card.model.serial {
+          expect not own.is_written or stored == blocks(8, thread)
         } else {
           expect stored == List.filled(8 * 512, u8(0))
         }
       }
     }
 
-    // Nothing gets in the way of the mount that restarted the card last, or of its write, unless
-    // it's the swap.
-    latest = Slot.session()
-    [(last_mount, is_written)] = outcomes.filter_map(it => it).filter(it => it.0.session == latest)
-      else panic("there isn't exactly one Card with the slot's session")
-    expect is_written or last_mount.identity.serial == 0
+    (outcomes.filter_map(it => it), Slot.session())
   }
 }
 
+test "threads that hold the slot for each call only write to the cards that they mounted" {
+  (outcomes, _) = race(holds_slot: true)
+
+  // Nothing gets in the way of the last mount's write, unless it's the swap.
+  expect outcomes.any(it => it.is_written) or outcomes.all(it => it.mounted.identity.serial == 0)
+}
+
+// Nothing gets in the way of the mount that restarted the card last, or of its write, unless it's
+// the swap.
+fn expect_last_mount_to_win() {
+  (outcomes, latest) = race(holds_slot: false)
+  [winner] = outcomes.filter(it => it.mounted.session == latest)
+    else panic("there isn't exactly one Card with the slot's session")
+  expect winner.is_written or winner.mounted.identity.serial == 0
+}
+
 test "in any order, threads that don't hold the slot only write to the cards that they mounted" {
-  race_three_threads()
+  expect_last_mount_to_win()
 }
 
 test "threads that race are told apart even if every draw of random bytes is alike" {
-  with Random = StuckRandom {} { race_three_threads() }
+  with Random = StuckRandom {} { expect_last_mount_to_win() }
 }
