@@ -9,6 +9,9 @@ const request_count = 200_000
 // The writes cross from one page into the next.
 const first_block = (1 << 32) - 1000
 
+// This garbles one reply, and then each of the 64 delays in all 12 sweeps of the tuning.
+const burst_length = 1 + 12 * 64
+
 fn main() {
   for stride in [1, 2] { write_and_check(stride) }
 }
@@ -21,8 +24,7 @@ fn write_and_check(stride: Int) {
     at => card.write_request(first_block + at * stride, block_for(at)),
   )
 
-  // This is enough noise to defeat a tuning.
-  for at in 0..1 + 12 * 64 { slot.schedule(request_count / 2 + at, :noise(:damaged_back)) }
+  for at in 0..burst_length { slot.schedule(request_count / 2 + at, :noise(:damaged_back)) }
   var failures = 0
   while not requests.all(request => request.is_done()) {
     with Slot = edit slot { card.run(edit requests) } catch :no_window { failures += 1 }

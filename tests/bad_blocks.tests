@@ -5,6 +5,7 @@ import ../protocol { Command, Generation, Session, Slot }
 import ../simulation/card { block_at }
 import ../simulator { Model, SimulatedSlot }
 import ./helpers { blocks, card_in, mount_in, run_in, slot_with, slot_with_worn, stored_on }
+import ./operations { before_nth_block }
 import ./recorder { Recorder, record_run }
 
 // Passes everything on, but spoils the checksums of some blocks as they're sent.
@@ -117,7 +118,7 @@ test "a bad block is soon found in a card that buffers a whole long write" {
 test "a read has no buffer to lose, so a setback doesn't cut it short" {
   var slot = slot_with(:second)
   var mounted = mount_in(edit slot)
-  slot.schedule(3, :noise(:lost_back))
+  slot.schedule(before_nth_block(1), :noise(:lost_back))
   var requests = [mounted.read_request(0, 100)]
   expect record_run(edit slot, edit mounted, edit requests).starts() == [(:read, 0), (:read, 0)]
 }

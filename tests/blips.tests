@@ -2,10 +2,9 @@
 import ../cardhost { Window }
 import ../protocol { Slot }
 import ../simulator { Eye, Noise, SimulatedSlot }
-import ./helpers {
-  before_900th_block, blocks, card_in, heat_shy, mount_in, slot_with_eye, stored_on, write_in,
-}
+import ./helpers { blocks, card_in, heat_shy, mount_in, slot_with_eye, stored_on }
 import ./hooked { Hook, Hooked }
+import ./operations { before_nth_block }
 
 // Spoils one operation, counting from 0 all those that are made at its delay and clock.
 type Blip { delay: Int, operation: Int = 0, noise: Noise = :lost_out, kilohertz: Int = 100_000 }
@@ -78,7 +77,7 @@ test "a window of every delay still starts at 0" {
 test "a blip changes nothing in a run's tuning at a slower clock" {
   var slot = SimulatedSlot.holding(heat_shy())
   var card = mount_in(edit slot)
-  slot.schedule(before_900th_block, :warm_to(70))
+  slot.schedule(before_nth_block(900), :warm_to(70))
   blip = Blip { ..any_blip_at(38), kilohertz: 50_000 }
   var hooked = Hooked { slot }, blipper = Blipper { blips: [blip] }
   with Hook = edit blipper, Slot = edit hooked { card.write(0, blocks(1000)) }
@@ -86,15 +85,6 @@ test "a blip changes nothing in a run's tuning at a slower clock" {
   expect stored_on(card_in(hooked.slot), 0, 1000) == blocks(1000)
   expect card_in(hooked.slot).stores == 1000
   expect card.window() == Window { start: 27, width: 24, middle: 38 } and card.tunings() == 2
-}
-
-test "with no noise, a mount and a write take as many operations as before there were retries" {
-  (echo_width, operations) = each((u8(0), 453), (u8(60), 678))
-  var slot = slot_with_eye(Eye { echo_width })
-  var card = mount_in(edit slot)
-  expect slot.operations == operations
-  write_in(edit slot, edit card, 0, blocks(8))
-  expect slot.operations == operations + 18
 }
 
 test "a gap whose second try is spoiled too splits the window" {

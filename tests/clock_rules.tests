@@ -5,6 +5,7 @@ import ../cardhost
 import ../protocol { Abilities, Generation, Link, Session, Slot, block_size }
 import ../simulator { Eye, Model, Noise, SimulatedSlot, SlowEye }
 import ./helpers { blocks, card_in, custom_slot, stored_on }
+import ./operations { schedule_burst }
 
 const delay_count = 8
 
@@ -121,7 +122,7 @@ fn schedule_weather(edit slot: SimulatedSlot, edit rng: random.Rng) {
   for _ in 0..rng.below(4) {
     (start, noise) = (rng.below(1 << rng.below(15)), Noise.all[rng.below(4)])
     slot.schedule(start + rng.below(100), :warm_to(i16(rng.between(20, 110))))
-    for at in 0..rng.below(1 << rng.below(8)) { slot.schedule(start + at, :noise(noise)) }
+    schedule_burst(edit slot, noise, after: start, length: rng.below(1 << rng.below(8)))
   }
 }
 

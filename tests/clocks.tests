@@ -3,9 +3,10 @@ import ../cardhost { Window }
 import ../protocol { Generation, Link, Slot }
 import ../simulator { Eye, Model, SimulatedSlot }
 import ./helpers {
-  before_900th_block, blocks, card_in, heat_shy, limited_slot, marginal, mount_in, read_in, run_in,
-  slot_with, slot_with_worn, stored_on, write_in,
+  blocks, card_in, heat_shy, limited_slot, marginal, mount_in, read_in, run_in, slot_with_worn,
+  stored_on, write_in,
 }
+import ./operations { before_nth_block, mount_operations }
 import ./recorder { Recorder, record_mount, record_run }
 
 fn three_sweeps_at(clocks: [Int]) -> List<Int> { clocks.flat_map(clock => List.filled(3, clock)) }
@@ -46,7 +47,7 @@ test "a write goes on at half the clock when warmth shuts the card's eye" {
   expect card.link.kilohertz == 100_000 and slot.delay == 32
 
   var requests = [card.write_request(0, blocks(1000))]
-  slot.schedule(before_900th_block, :warm_to(70))
+  slot.schedule(before_nth_block(900), :warm_to(70))
   expect record_run(edit slot, edit card, edit requests).clocks_and_blocks()
     == [(100_000, 900), (50_000, 100)]
   expect stored_on(card_in(slot), 0, 1000) == blocks(1000) and card_in(slot).stores == 1000
@@ -58,7 +59,7 @@ test "after a tuning that fails I'm told the last good one, and no block moves u
   var slot = SimulatedSlot.holding(Model { ..heat_shy(), slow_eyes: [] })
   var card = mount_in(edit slot)
   var requests = [card.write_request(0, blocks(1000))]
-  slot.schedule(before_900th_block, :warm_to(70))
+  slot.schedule(before_nth_block(900), :warm_to(70))
   expect run_in(edit slot, edit card, edit requests) fails :no_window
   expect (card.link.kilohertz, card.window().middle, card.tunings()) == (100_000, 32, 1)
 
@@ -70,14 +71,6 @@ test "after a tuning that fails I'm told the last good one, and no block moves u
   expect record_run(edit slot, edit card, edit requests).clocks_and_blocks() == [(100_000, 100)]
   expect card.link.kilohertz == 100_000 and slot.delay == 32
   expect stored_on(card_in(slot), 0, 1000) == blocks(1000) and card_in(slot).stores == 1000
-}
-
-test "a card that works at its full clock takes 453 operations to mount, and 18 to write 8 blocks" {
-  var slot = slot_with(:second)
-  var card = mount_in(edit slot)
-  expect slot.operations == 453
-  write_in(edit slot, edit card, 0, blocks(8))
-  expect slot.operations == 453 + 18
 }
 
 test "a worn block doesn't slow the clock, and a run that fails still tells me if warmth did" {
@@ -93,7 +86,7 @@ test "a worn block doesn't slow the clock, and a run that fails still tells me i
 
 test "a mount that has to tune again at its last command tells me the second tuning's clock" {
   var slot = SimulatedSlot.holding(heat_shy())
-  slot.schedule(452, :warm_to(70))
+  slot.schedule(mount_operations - 1, :warm_to(70))
   card = mount_in(edit slot)
   expect (card.link.kilohertz, card.window().middle, card.tunings()) == (50_000, 38, 2)
 }

@@ -3,10 +3,6 @@ import ../cardhost { Card, Request }
 import ../protocol { Abilities, ClockLimit, DelayCount, Generation, Slot, Width }
 import ../simulator { Event, Eye, Model, SimulatedCard, SimulatedSlot, SlowEye }
 
-// A run begins with stop, serial, and then write or read.
-pub const before_fifth_block = 3 + 4
-pub const before_900th_block = 3 + 899
-
 pub fn slot_with(generation: Generation) -> SimulatedSlot {
   SimulatedSlot.holding(Model.typical(generation, 7))
 }
@@ -64,11 +60,6 @@ pub fn heat_shy() -> Model {
 
 pub fn insertion(generation: Generation, serial: u32) -> Event {
   :insert(SimulatedCard(Model.typical(generation, serial)))
-}
-
-// Loses a block on its way out, and then all 16 tries at the next command.
-pub fn lose_17_operations(edit slot: SimulatedSlot, after: Size) {
-  for at in 0..17 { slot.schedule(after + at, :noise(:lost_out)) }
 }
 
 pub fn mount_in(edit slot: SimulatedSlot) -> Card {

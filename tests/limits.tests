@@ -3,6 +3,7 @@ import ../cardhost { Problem }
 import ../protocol { Command, Slot }
 import ../simulator { Eye, Model, SimulatedSlot }
 import ./helpers { blocks, card_in, mount_in, slot_with, write_in }
+import ./operations { before_nth_block }
 import ./recorder { Recorder }
 import ./tamper { Replies, Tamper, silences }
 
@@ -95,7 +96,7 @@ test "a card can't count a block that it rejected" {
   var slot = slot_with(:second)
   var card = mount_in(edit slot)
   var tamper = Tamper.at_first(:count, [:answered(1)])
-  slot.schedule(3, :noise(:damaged_out))
+  slot.schedule(before_nth_block(1), :noise(:damaged_out))
   with Slot = edit slot, Slot = edit tamper { expect card.write(0, blocks(1)) fails :bad_answer }
   expect card_in(slot).stores == 0
 }

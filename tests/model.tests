@@ -4,6 +4,7 @@ import ../cardhost { Card, Request }
 import ../protocol { Generation, Slot }
 import ../simulator { Event, Model, Noise, SimulatedSlot }
 import ./helpers { blocks, card_in, mount_in, run_in, slot_with, small_slot, stored_on }
+import ./operations { schedule_burst }
 import ./plans { Plan, blocks_used, random_plans, requests_for }
 
 type Plans = List<Plan> where it.size <= 8
@@ -100,7 +101,7 @@ fn run_into_burst(
 ) {
   start = rng.below(60)
   noise = Noise.all[rng.below(4)]
-  for at in start..start + 40 { slot.schedule(at, :noise(noise)) }
+  schedule_burst(edit slot, noise, after: start, length: 40)
   run_in(edit slot, edit card, edit requests) catch e {
     expect e is :card_changed | :no_answer | :no_window | :stuck_at(_)
   }

@@ -3,6 +3,7 @@ import ../protocol { Abilities, Command, Generation, Link, Slot }
 import ../simulation/eye
 import ../simulator { Model, Noise, SimulatedSlot }
 import ./helpers { blocks, card_in, custom_slot, insertion, mount_in, slot_with, write_in }
+import ./operations { schedule_burst }
 import ./tamper { Tamper }
 
 fn operations_to_mount(generation: Generation) -> Int {
@@ -62,7 +63,7 @@ test "a card that's taken out at any point of a mount is reported missing" {
 
 test "a card that never answers is given up on" {
   var slot = slot_with(:first)
-  for at in 0..100 { slot.schedule(at, :noise(:lost_out)) }
+  schedule_burst(edit slot, :lost_out, after: 0, length: 100)
   expect mount_in(edit slot) fails :no_answer
   expect slot.operations == 3 * 16
 }

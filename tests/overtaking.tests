@@ -7,7 +7,8 @@ import ./helpers {
   slot_with_eye, small_slot, stored_on, write_in,
 }
 import ./hooked { Hook, Hooked }
-import ./intruder { Intruder }
+import ./intruder { Cue, Intruder }
+import ./operations { before_nth_block, eight_block_write_operations, schedule_burst }
 import ./plans { Plan, blocks_used, requests_for }
 
 fn mount_with(edit hooked: Hooked, edit intruder: Intruder) -> Card {
@@ -27,6 +28,8 @@ fn write_with(edit hooked: Hooked, edit intruder: Intruder, edit card: Card) {
   with Hook = edit intruder, Slot = edit hooked { card.write(10, blocks(8)) }
 }
 
+fn during_the_write() -> Cue { :after_operations(each(0..eight_block_write_operations)) }
+
 // How many places an intruder has to come in, found by mounting in a copy of the slot.
 fn calls_to_mount(slot: SimulatedSlot) -> Int {
   var hooked = Hooked { slot }, idle = Intruder { cue: :no_cue }
@@ -45,19 +48,19 @@ fn card_of(edit intruder: Intruder) -> Card {
   intruder.card.take() else panic("the intruder has no Card")
 }
 
-test "a write of 8 blocks takes 18 bus operations, and succeeds if no mount comes before the last" {
+test "a write succeeds if no mount comes before its last operation" {
   var slot = slot_with(:second)
   var card = mount_in(edit slot), hooked = Hooked { slot }
-  var intruder = Intruder { cue: :after_operations(18) }
+  var intruder = Intruder { cue: :after_operations(eight_block_write_operations) }
   write_with(edit hooked, edit intruder, edit card)
-  expect intruder.operations == 18
+  expect intruder.operations == eight_block_write_operations
 }
 
 test "a replacement that's mounted during a write is left blank and tuned, even if it's a twin" {
   serial = each(u32(8), 7)
   var slot = slot_with(:second)
   var card = mount_in(edit slot), hooked = Hooked { slot }
-  var intruder = Intruder { cue: :after_operations(each(0..18)), swap: insertion(:second, serial) }
+  var intruder = Intruder { cue: during_the_write(), swap: insertion(:second, serial) }
 
   expect write_with(edit hooked, edit intruder, edit card) fails :card_changed
   expect card_in(hooked.slot).stores == 0
@@ -71,7 +74,7 @@ test "a replacement that's mounted during a write is left blank and tuned, even 
 test "a card that's mounted again during a write stores no more of it" {
   var slot = slot_with(:second)
   var card = mount_in(edit slot), hooked = Hooked { slot }
-  var intruder = Intruder { cue: :after_operations(each(0..18)) }
+  var intruder = Intruder { cue: during_the_write() }
   expect write_with(edit hooked, edit intruder, edit card) fails :card_changed
   expect intruder.finds_undisturbed(hooked.slot)
 }
@@ -81,9 +84,12 @@ test "a read that's cut off by a mount has just the blocks that its own card sen
   var card = mount_in(edit slot)
   write_in(edit slot, edit card, 10, blocks(8))
 
-  // The operations are stop, serial, read and then the blocks.
   var hooked = Hooked { slot }
-  var intruder = Intruder { cue: :after_operations(3 + 3), swap: insertion(:second, 8) }
+  var intruder = Intruder {
+    cue: :after_operations(before_nth_block(4)),
+    swap: insertion(:second, 8),
+  }
+
   var requests = [card.read_request(10, 8)]
   expect run_with(edit hooked, edit intruder, edit card, edit requests) fails :card_changed
   expect requests[0].blocks_done == 3 and requests[0].data() == blocks(8)[..3 * 512]
@@ -94,10 +100,10 @@ test "a write doesn't take the count of the replacement's own write to the same 
   var card = mount_in(edit slot)
   var requests = [card.write_request(10, blocks(8, 1)), card.write_request(100, blocks(8, 2))]
 
-  // The first write takes 18 operations, and the second then has its command and 8 blocks.
+  // After the first write, the second has its command and 8 blocks.
   var hooked = Hooked { slot }
   var intruder = Intruder {
-    cue: :after_operations(18 + each(0..=8)),
+    cue: :after_operations(eight_block_write_operations + each(0..=8)),
     swap: insertion(:second, 8),
     write: (100, blocks(8, 3)),
   }
@@ -137,7 +143,7 @@ test "a tuning that's cut off by a mount leaves the replacement's delay alone" {
 fn about_to_slow_down() -> (SimulatedSlot, Card, Request) {
   var slot = SimulatedSlot.holding(heat_shy())
   card = mount_in(edit slot)
-  slot.schedule(3 + 899, :warm_to(70))
+  slot.schedule(before_nth_block(900), :warm_to(70))
   request = card.write_request(0, blocks(1000))
   (slot, card, request)
 }
@@ -149,7 +155,7 @@ test "a tuning that's cut off as it slows the clock leaves the replacement's clo
   calls = calls_to_run(slot, edit same_card, [request])
   expect same_card.link.kilohertz == 50_000
 
-  for at in 3 + 900..calls {
+  for at in before_nth_block(901)..calls {
     var card = copy first_card, requests = [request], hooked = Hooked { slot }
     var intruder = Intruder { cue: :after_calls(at), swap: insertion(:third, 8) }
     expect run_with(edit hooked, edit intruder, edit card, edit requests) fails :card_changed
@@ -168,7 +174,7 @@ test "a replacement that's put in during that tuning, and isn't mounted, is left
   var same_card = copy first_card
   calls = calls_to_run(slot, edit same_card, [request])
 
-  for at in 3 + 900..calls {
+  for at in before_nth_block(901)..calls {
     var card = copy first_card, requests = [request], hooked = Hooked { slot }
     var intruder = Intruder { cue: :after_calls(at), swap: insertion(:third, 8), mounts: false }
 
@@ -180,7 +186,7 @@ test "a replacement that's put in during that tuning, and isn't mounted, is left
 test "a write that's cut off by a mount of the empty slot finds no card" {
   var slot = slot_with(:second)
   var card = mount_in(edit slot), hooked = Hooked { slot }
-  var intruder = Intruder { cue: :after_operations(each(0..18)), swap: :remove }
+  var intruder = Intruder { cue: during_the_write(), swap: :remove }
   expect write_with(edit hooked, edit intruder, edit card) fails :no_card
   expect intruder.problem == :no_card
 }
@@ -189,7 +195,7 @@ test "a write that's cut off by a mount of the empty slot finds no card" {
 fn overtake_a_mount_everywhere() {
   // 16 lost commands make it start over, so it's also overtaken between two of its tries.
   var slot = slot_with(:second)
-  for at in 0..each(0, 16) { slot.schedule(at, :noise(:lost_out)) }
+  schedule_burst(edit slot, :lost_out, after: 0, length: each(0, 16))
 
   for at in 0..calls_to_mount(slot) {
     var hooked = Hooked { slot }

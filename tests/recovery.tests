@@ -5,6 +5,7 @@ import ./helpers {
   blocks, card_in, mount_in, read_in, run_in, slot_with, slot_with_eye, slot_with_worn, stored_on,
   write_in,
 }
+import ./operations { schedule_burst, spoiled_tuning_operations }
 import ./recorder { Recorder }
 import ./tamper { Tamper }
 
@@ -42,7 +43,7 @@ test "a burst of noise isn't taken for a swap, or for a worn block" {
   data = blocks(10)
   for start in 0..36 {
     var slot = copy mounted, card = copy first_card, requests = writes_then_read(card, data)
-    for at in start..start + length { slot.schedule(at, :noise(noise)) }
+    schedule_burst(edit slot, noise, start, length)
     run_in(edit slot, edit card, edit requests)
     expect requests[3].data() == data[..] and card_in(slot).stores == 10
   }
@@ -103,7 +104,7 @@ test "the delay that a failed tuning left isn't used, even if it has come to wor
   var card = mount_in(edit slot)
 
   // This garbles one reply, and then all twelve sweeps.
-  for at in 0..1 + 12 * 64 { slot.schedule(at, :noise(:damaged_back)) }
+  schedule_burst(edit slot, :damaged_back, after: 0, length: 1 + spoiled_tuning_operations)
   expect write_in(edit slot, edit card, 0, blocks(1)) fails :no_window
   expect slot.delay == 63
 

@@ -1,10 +1,8 @@
 // A read that's run again sees whatever has been written since it failed.
 import ../cardhost { Card, Request }
 import ../simulator { Eye, SimulatedSlot }
-import ./helpers {
-  before_fifth_block, blocks, blocks_of, lose_17_operations, mount_in, overheat, run_in,
-  slot_with_eye, write_in,
-}
+import ./helpers { blocks, blocks_of, mount_in, overheat, run_in, slot_with_eye, write_in }
+import ./operations { before_nth_block, lose_17_operations }
 import ./recorder { record_run }
 
 // Eight blocks hold 1s, and a read of them has failed after four.
@@ -13,7 +11,7 @@ fn half_read(first_block: Int = 0) -> (SimulatedSlot, Card, Request) {
   var card = mount_in(edit slot)
   write_in(edit slot, edit card, first_block, blocks_of([1; 8]))
   var requests = [card.read_request(first_block, 8)]
-  overheat(edit slot, edit card, edit requests, before_fifth_block)
+  overheat(edit slot, edit card, edit requests, before_nth_block(5))
   expect requests[0].blocks_done == 4
   (slot, card, requests[0])
 }
@@ -55,7 +53,7 @@ test "a write that failed restarts a read too" {
   var (slot, card, failed) = half_read()
   var requests = [card.write_request(0, blocks_of([2; 8])), failed]
   run_in(edit slot, edit card, edit requests[..0])  // This makes the tuning that's due.
-  lose_17_operations(edit slot, before_fifth_block)
+  lose_17_operations(edit slot, before_nth_block(5))
   expect run_in(edit slot, edit card, edit requests[..1]) fails :card_changed
 
   run_in(edit slot, edit card, edit requests[1..])
@@ -66,7 +64,7 @@ test "a read that starts again and fails sooner has only its new blocks, and goe
   var (slot, card, failed) = half_read()
   var requests = [failed]
   write_in(edit slot, edit card, 0, blocks_of([2; 8]))
-  overheat(edit slot, edit card, edit requests, before_fifth_block - 2)
+  overheat(edit slot, edit card, edit requests, before_nth_block(3))
   expect requests[0].blocks_done == 2 and requests[0].data() == blocks_of([2, 2])[..]
 
   recorded = record_run(edit slot, edit card, edit requests)
@@ -79,7 +77,7 @@ test "a read keeps its blocks if the run fails before it gets there" {
   run_in(edit slot, edit card, edit requests[..0])  // This makes the tuning that's due.
 
   // All of the write has been sent, but it hasn't been counted.
-  overheat(edit slot, edit card, edit requests, before_fifth_block)
+  overheat(edit slot, edit card, edit requests, before_nth_block(5))
   expect requests.map(request => request.blocks_done) == [0, 4]
 }
 

@@ -6,6 +6,7 @@ import ./helpers {
   blocks, card_in, insertion, mount_in, overheat, read_in, run_in, slot_with_eye, small_slot,
   stored_on, write_in,
 }
+import ./operations { before_nth_block }
 import ./tamper { Tamper }
 
 // Only one of a small slot's delays can read this card, so a tuning has few operations to fail at.
@@ -24,7 +25,7 @@ test "a write that failed after 903 of its 1,000 blocks only sends the other 97"
   var slot = slot_with_eye(Eye { width: 1 })
   var card = mount_in(edit slot)
   var requests = [card.write_request(0, blocks(1000))]
-  slot.schedule(903, :warm_to(26))
+  slot.schedule(before_nth_block(901), :warm_to(26))
   expect run_in(edit slot, edit card, edit requests) fails :no_window
   expect card_in(slot).stores == 903
 
@@ -60,12 +61,12 @@ test "a write goes on from its own count, whatever was run in between" {
   var slot = small_slot(narrow_eyed())
   var card = mount_in(edit slot)
   var first = three_writes(card), second = [card.write_request(22, blocks(8, 1))]
-  overheat(edit slot, edit card, edit first, 8)
+  overheat(edit slot, edit card, edit first, before_nth_block(6))
   expect card_in(slot).stores == 6
 
   // Each of these leaves another count on the card.
   write_in(edit slot, edit card, 100, blocks(9))
-  overheat(edit slot, edit card, edit second, 4)
+  overheat(edit slot, edit card, edit second, before_nth_block(2))
   expect read_in(edit slot, edit card, 100, 9) == blocks(9)
   write_in(edit slot, edit card, 200, blocks(1))
 
@@ -80,7 +81,7 @@ test "a write's counted blocks aren't sent again, even if they've been overwritt
   var slot = small_slot(narrow_eyed())
   var card = mount_in(edit slot)
   var failed = [card.write_request(20, blocks(10))]
-  overheat(edit slot, edit card, edit failed, 8)
+  overheat(edit slot, edit card, edit failed, before_nth_block(6))
   expect card_in(slot).stores == 6 and failed[0].blocks_done == 0
 
   write_in(edit slot, edit card, 20, blocks(10, 1))
@@ -103,7 +104,7 @@ test "a new request for the same blocks gets nothing from a failed write's count
   var slot = small_slot(narrow_eyed())
   var card = mount_in(edit slot)
   var abandoned = three_writes(card)
-  overheat(edit slot, edit card, edit abandoned, 10)
+  overheat(edit slot, edit card, edit abandoned, before_nth_block(8))
   write_in(edit slot, edit card, 20, blocks(10, 1))
   expect stored_on(card_in(slot), 20, 10) == blocks(10, 1)
 }
@@ -114,8 +115,8 @@ test "blocks that the card acknowledged and then lost are sent again by the next
   var requests = three_writes(card)
 
   // The seventh block is rejected, which costs the card the two in its buffer.
-  slot.schedule(9, :noise(:damaged_out))
-  overheat(edit slot, edit card, edit requests, 10)
+  slot.schedule(before_nth_block(7), :noise(:damaged_out))
+  overheat(edit slot, edit card, edit requests, before_nth_block(7) + 1)
   expect card_in(slot).stores == 4
 
   run_in(edit slot, edit card, edit requests)
@@ -135,7 +136,7 @@ test "a late count that can't be right marks nothing as done, and the next run s
   var slot = small_slot(narrow_eyed())
   var card = mount_in(edit slot)
   var requests = three_writes(card)
-  overheat(edit slot, edit card, edit requests, 8)
+  overheat(edit slot, edit card, edit requests, before_nth_block(6))
   with Slot = edit slot, Slot = Tamper.always(:count, :answered(7)) {
     expect card.run(edit requests) fails :bad_answer
   }
@@ -149,7 +150,7 @@ test "a replacement isn't asked for the count that the last card owed" {
   var slot = small_slot(narrow_eyed())
   var card = mount_in(edit slot)
   var requests = three_writes(card)
-  overheat(edit slot, edit card, edit requests, 8)
+  overheat(edit slot, edit card, edit requests, before_nth_block(6))
   slot.apply(insertion(:second, 7))
   expect run_in(edit slot, edit card, edit requests) fails :card_changed
   expect requests.all(request => request.blocks_done == 0)

@@ -4,6 +4,9 @@ import ../simulator { Model, Noise, SimulatedSlot }
 import ./helpers {
   blocks, card_in, heat_shy, limited_slot, mount_in, read_in, run_in, stored_on, write_in,
 }
+import ./operations {
+  before_nth_block, schedule_burst, spoiled_tuning_operations, write_ending_operations,
+}
 import ./recorder { record_run }
 
 fn mounted_hot() -> (SimulatedSlot, Card) {
@@ -77,7 +80,7 @@ test "a block that's repeated counts twice, and a checksum error's tuning starts
   var requests = [
     if is_write { card.write_request(0, blocks(8400)) } else { card.read_request(0, 8400) },
   ]
-  slot.schedule(3 + 99, :noise(noise))
+  slot.schedule(before_nth_block(100), :noise(noise))
   recorded = record_run(edit slot, edit card, edit requests)
   expect recorded.transfers.map(transfer => transfer.blocks) == lengths.list()
 }
@@ -86,8 +89,8 @@ test "a write has its count before that tuning, and goes on from there if the tu
   var (slot, card) = mounted_hot()
   var requests = [card.write_request(0, blocks(8200))]
 
-  // After the blocks come 6 stops and the count.
-  for at in 0..12 * 64 { slot.schedule(3 + 8192 + 7 + at, :noise(:damaged_back)) }
+  before_tuning = before_nth_block(8193) + write_ending_operations
+  schedule_burst(edit slot, :damaged_back, before_tuning, spoiled_tuning_operations)
   expect run_in(edit slot, edit card, edit requests) fails :no_window
   expect requests[0].blocks_done == 8192 and card.tunings() == 1
 

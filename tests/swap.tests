@@ -4,9 +4,10 @@ import ../cardhost { Card, Request }
 import ../protocol { Generation, Slot }
 import ../simulator { Model, Noise, SimulatedSlot }
 import ./helpers {
-  StuckRandom, before_fifth_block, blocks, blocks_of, card_in, insertion, lose_17_operations,
-  mount_in, read_in, run_in, slot_with, small_slot, stored_on, write_in,
+  StuckRandom, blocks, blocks_of, card_in, insertion, mount_in, read_in, run_in, slot_with,
+  small_slot, stored_on, write_in,
 }
+import ./operations { before_nth_block, lose_17_operations }
 import ./recorder { record_run }
 import ./tamper { Tamper }
 
@@ -50,11 +51,11 @@ test "a swap at any point of a run is noticed, and even a twin of the card is le
 test "an empty slot is told apart from a card that lost power" {
   var slot = slot_with(:second)
   var card = mount_in(edit slot)
-  slot.schedule(5, :brown_out)
+  slot.schedule(before_nth_block(3), :brown_out)
   expect write_in(edit slot, edit card, 0, blocks(8)) fails :card_changed
 
   card = mount_in(edit slot)
-  slot.schedule(5, :remove)
+  slot.schedule(before_nth_block(3), :remove)
   expect read_in(edit slot, edit card, 0, 8) fails :no_card
 }
 
@@ -62,7 +63,7 @@ test "a burst of noise looks like a swap, but the same write then goes on from w
   var slot = slot_with(:second)
   var card = mount_in(edit slot)
   var requests = [card.write_request(0, blocks(8))]
-  lose_17_operations(edit slot, before_fifth_block)
+  lose_17_operations(edit slot, before_nth_block(5))
   expect run_in(edit slot, edit card, edit requests) fails :card_changed
 
   recorded = record_run(edit slot, edit card, edit requests)
@@ -74,7 +75,7 @@ test "if it really was a swap, running the same write again does no harm" {
   var slot = slot_with(:second)
   var card = mount_in(edit slot)
   var requests = [card.write_request(0, blocks(8))]
-  slot.schedule(before_fifth_block, insertion(:second, 7))
+  slot.schedule(before_nth_block(5), insertion(:second, 7))
   for _ in 0..2 {
     expect run_in(edit slot, edit card, edit requests) fails :card_changed
   }
@@ -86,7 +87,7 @@ test "after a brown-out, no joined write counts as done, though the card has sto
   var slot = slot_with(:second)
   var card = mount_in(edit slot)
   var requests = List.filled_by(100, at => card.write_request(10 * at, blocks(10, at)))
-  slot.schedule(3 + 999, :brown_out)
+  slot.schedule(before_nth_block(1000), :brown_out)
   expect run_in(edit slot, edit card, edit requests) fails :card_changed
   expect card_in(slot).stores == 996 and requests.all(request => request.blocks_done == 0)
 }

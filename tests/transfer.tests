@@ -74,21 +74,3 @@ test "a read sees the writes before it, and not those after it" {
   expect requests[1].data() == blocks(1, 1)[..]
   expect stored_on(card_in(slot), 4, 1) == blocks(1, 2)
 }
-
-test "a run with nothing to do only checks the card, in 2 operations" {
-  var slot = slot_with(:second)
-  var card = mount_in(edit slot)
-  var requests = [card.write_request(0, blocks(8))]
-  mounted_at = slot.operations
-  run_in(edit slot, edit card, edit requests[..0])
-  expect slot.operations == mounted_at + 2
-
-  run_in(edit slot, edit card, edit requests)
-  written_at = slot.operations
-  run_in(edit slot, edit card, edit requests)
-  expect slot.operations == written_at + 2 and card_in(slot).stores == 8
-
-  slot.apply(:remove)
-  expect run_in(edit slot, edit card, edit requests) fails :no_card
-  expect requests[0].blocks_done == 8
-}
