@@ -1,12 +1,16 @@
-// A card that rejects a block loses its buffer too, but only that block is to blame.
+// A run stops at a worn or bad block and blames only that one, even if the card loses its buffer.
 import random
 import ../cardhost { Card, Request }
 import ../protocol { Command, Generation, Session, Slot }
 import ../simulation/card { block_at }
 import ../simulator { Model, SimulatedSlot }
-import ./helpers { blocks, card_in, mount_in, run_in, slot_with, slot_with_worn, stored_on }
+import ./helpers {
+  blocks, card_in, heat_shy, mount_in, run_in, slot_with, slot_with_worn, stored_on,
+  writes_then_read,
+}
 import ./operations { before_nth_block }
 import ./recorder { Recorder, record_run }
+import ./tamper { Tamper }
 
 // Passes everything on, but spoils the checksums of some blocks as they're sent.
 data BlockSpoiler {
@@ -177,6 +181,18 @@ test "on any card, a run stops at the list's first bad block, with all before it
   expect stored_on(card_in(rig.slot), 0, 250) == array and card_in(rig.slot).stores == done.sum()
 }
 
+test "a worn block is named, and all that comes before it is done" {
+  var slot = slot_with_worn(26)
+  var card = mount_in(edit slot)
+  data = blocks(10)
+  var requests = writes_then_read(card)
+  expect run_in(edit slot, edit card, edit requests) fails :stuck_at(26)
+  expect requests.map(request => request.blocks_done) == [3, 1, 2, 0]
+  expect run_in(edit slot, edit card, edit requests[3..]) fails :stuck_at(26)
+  expect requests[3].data() == data[..6 * 512]
+  expect requests.remove(3).into_data() == copy data[..6 * 512]
+}
+
 test "a worn block just past the start of a page is named by its whole number" {
   var slot = slot_with_worn(4_294_967_297, Model.typical(:third, 7))
   var card = mount_in(edit slot)
@@ -186,4 +202,38 @@ test "a worn block just past the start of a page is named by its whole number" {
 
   expect run_in(edit slot, edit card, edit requests[1..]) fails :stuck_at(4_294_967_297)
   expect requests[1].blocks_done == 3 and requests[1].data() == blocks(6)[..3 * 512]
+}
+
+test "a worn block doesn't slow the clock, and a run that fails still tells me if warmth did" {
+  (model, celsius, kilohertz) =
+    each((Model.typical(:second, 7), i16(25), 100_000), (heat_shy(), i16(70), 50_000))
+  var slot = slot_with_worn(5, model)
+  var card = mount_in(edit slot)
+  var requests = [card.write_request(0, blocks(8))]
+  slot.apply(:warm_to(celsius))
+  expect run_in(edit slot, edit card, edit requests) fails :stuck_at(5)
+  expect requests[0].blocks_done == 5 and card.link.kilohertz == kilohertz
+}
+
+test "a run gives up after 16 transfers in a row that move nothing" {
+  var slot = slot_with_worn(26)
+  var card = mount_in(edit slot)
+  (command, request) = each(
+    (Command.write, card.write_request(24, blocks(4))),
+    (Command.read, card.read_request(24, 4)),
+  )
+
+  var requests = [request, card.write_request(0, blocks(1))], recorder = Recorder(slot)
+  with Slot = edit slot, Slot = edit recorder { expect card.run(edit requests) fails :stuck_at(26) }
+  expect recorder.starts() == [(command, 24)] + List.filled(16, (command, 26))
+}
+
+test "a transfer that moves a block starts the count of 16 setbacks again" {
+  // Each of the first 15 counts is 0, the next is 1, and so on.
+  one_block = List.filled(15, some(Slot.command.answered(0))) + [some(Slot.command.answered(1))]
+  var slot = slot_with(:second)
+  var card = mount_in(edit slot)
+  var tamper = Tamper.at_first(:count, one_block + one_block)
+  with Slot = edit slot, Slot = edit tamper { expect card.write(0, blocks(2)) succeeds }
+  expect tamper.has_run_out()
 }

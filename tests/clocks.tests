@@ -3,8 +3,7 @@ import ../cardhost { Window }
 import ../protocol { Generation, Link, Slot }
 import ../simulator { Eye, Model, SimulatedSlot }
 import ./helpers {
-  blocks, card_in, heat_shy, limited_slot, marginal, mount_in, read_in, run_in, slot_with_worn,
-  stored_on, write_in,
+  blocks, card_in, heat_shy, limited_slot, marginal, mount_in, read_in, run_in, stored_on, write_in,
 }
 import ./operations { before_nth_block, mount_operations }
 import ./recorder { Recorder, record_mount, record_run }
@@ -71,17 +70,6 @@ test "after a tuning that fails I'm told the last good one, and no block moves u
   expect record_run(edit slot, edit card, edit requests).clocks_and_blocks() == [(100_000, 100)]
   expect card.link.kilohertz == 100_000 and slot.delay == 32
   expect stored_on(card_in(slot), 0, 1000) == blocks(1000) and card_in(slot).stores == 1000
-}
-
-test "a worn block doesn't slow the clock, and a run that fails still tells me if warmth did" {
-  (model, celsius, kilohertz) =
-    each((Model.typical(:second, 7), i16(25), 100_000), (heat_shy(), i16(70), 50_000))
-  var slot = slot_with_worn(5, model)
-  var card = mount_in(edit slot)
-  var requests = [card.write_request(0, blocks(8))]
-  slot.apply(:warm_to(celsius))
-  expect run_in(edit slot, edit card, edit requests) fails :stuck_at(5)
-  expect requests[0].blocks_done == 5 and card.link.kilohertz == kilohertz
 }
 
 test "a mount that has to tune again at its last command tells me the second tuning's clock" {

@@ -1,3 +1,4 @@
+// The slots, cards, data and calls that the tests in this folder share.
 import random
 import ../cardhost { Card, Request }
 import ../protocol { Abilities, ClockLimit, DelayCount, Generation, Slot, Width }
@@ -99,6 +100,17 @@ pub fn blocks(count: Size, seed: Int = 0) -> List<u8> {
 
 // Returns a block that's full of each byte.
 pub fn blocks_of(bytes: [u8]) -> List<u8> { bytes.flat_map(byte => List.filled(512, byte)) }
+
+// Three adjacent writes, which put `blocks(10)` at blocks 20 to 29.
+pub fn three_writes(card: Card) -> List<Request> {
+  [(0, 3), (3, 4), (4, 10)].map(((from, to)) => {
+    card.write_request(20 + from, copy blocks(10)[from * 512..to * 512])
+  })
+}
+
+pub fn writes_then_read(card: Card) -> List<Request> {
+  three_writes(card) + [card.read_request(20, 10)]
+}
 
 pub fn card_in(slot: SimulatedSlot) -> read SimulatedCard {
   slot.card else panic("the slot is empty")

@@ -1,10 +1,12 @@
+// A mount gives the card that ends up in the slot, or says what is wrong with it.
 import ../cardhost { Identity, Problem, Window }
 import ../protocol { Abilities, Command, Generation, Link, Slot }
 import ../simulation/eye
-import ../simulator { Model, Noise, SimulatedSlot }
+import ../simulator { Eye, Model, Noise, SimulatedSlot }
 import ./helpers { blocks, card_in, custom_slot, insertion, mount_in, slot_with, write_in }
 import ./operations { schedule_burst }
-import ./tamper { Tamper }
+import ./recorder { Recorder }
+import ./tamper { Replies, Tamper, silences }
 
 fn operations_to_mount(generation: Generation) -> Int {
   var slot = slot_with(generation)
@@ -73,6 +75,47 @@ test "a card that answers nonsense isn't mounted" {
   command = each(Command.start_up, Command.size_high, Command.configure)
   with Slot = edit slot, Slot = Tamper.always(command, :answered(0xffff_ffff)) {
     expect cardhost.mount() fails :bad_answer
+  }
+}
+
+test "a mount pauses after each silence too" {
+  model = Model { ..Model.typical(:third, 7), start_up_time: 0s }
+  var slot = SimulatedSlot.holding(model)
+  var tamper = Tamper.at_first(each(Command.wake, :probe_third), silences(15))
+  var recorder = Recorder(slot)
+  card = with Slot = edit slot, Slot = edit tamper, Slot = edit recorder { cardhost.mount() }
+  expect card.identity.generation == :third and recorder.paused == 1500us
+}
+
+test "a mount has 3 tries to get a serial number that's still the same after the tuning" {
+  wrong_tries = each(0..=3)
+  one_try: Replies = [none, :answered(8)]
+  var slot = slot_with(:second)
+  var tamper = Tamper.at_first(:serial, List.filled(wrong_tries, one_try).flatten())
+
+  with Slot = edit slot, Slot = edit tamper {
+    if wrong_tries < 3 {
+      expect cardhost.mount().identity.serial == 7
+    } else {
+      expect cardhost.mount() fails :bad_answer
+    }
+
+    expect Slot.session().number == min(wrong_tries + 1, 3)
+  }
+}
+
+test "a mount doesn't start over for a card that can't work" {
+  typical = Model.typical(:second, 7)
+  (model, problem) = each(
+    (Model { ..typical, start_up_time: 2s }, Problem.too_slow),
+    (Model { ..typical, eye: Eye { width: 0 } }, Problem.no_window),
+    (Model { ..typical, voltages: [] }, Problem.no_common_voltage),
+  )
+
+  var slot = SimulatedSlot.holding(model)
+  with Slot = edit slot {
+    expect cardhost.mount() fails problem
+    expect Slot.session().number == 1
   }
 }
 

@@ -1,10 +1,10 @@
-// A run can fail before it has asked for the card's count. A later run then has to.
+// A write goes on from the card's own count, even if its run failed before it had asked for that.
 import ../cardhost { Card, Request }
 import ../protocol { Generation, Slot }
 import ../simulator { Eye, Model, SimulatedSlot }
 import ./helpers {
-  blocks, card_in, insertion, mount_in, overheat, read_in, run_in, slot_with_eye, small_slot,
-  stored_on, write_in,
+  blocks, card_in, insertion, mount_in, overheat, read_in, run_in, slot_with, slot_with_eye,
+  small_slot, stored_on, three_writes, write_in, writes_then_read,
 }
 import ./operations { before_nth_block }
 import ./tamper { Tamper }
@@ -14,11 +14,17 @@ fn narrow_eyed(generation: Generation = :second) -> Model {
   Model { ..Model.typical(generation, 7), eye: Eye { width: 1, shut_above: 60 } }
 }
 
-// Three adjacent writes, of blocks 20 to 29.
-fn three_writes(card: Card) -> List<Request> {
-  [(0, 3), (3, 4), (4, 10)].map(((from, to)) => {
-    card.write_request(20 + from, copy blocks(10)[from * 512..to * 512])
-  })
+test "a run that failed goes on from where it was, once the card can be read again" {
+  // This eye is so narrow that at 26 °C it falls between two delays.
+  var slot = slot_with_eye(Eye { width: 1 })
+  var card = mount_in(edit slot)
+  data = blocks(10)
+  var requests = writes_then_read(card)
+  slot.schedule(each(0..24), :warm_to(26))
+  expect run_in(edit slot, edit card, edit requests) fails :no_window
+  slot.apply(:warm_to(27))
+  run_in(edit slot, edit card, edit requests)
+  expect requests[3].data() == data[..] and slot.delay == 33
 }
 
 test "a write that failed after 903 of its 1,000 blocks only sends the other 97" {
@@ -130,6 +136,34 @@ test "a write that the card was slow to store isn't sent again" {
   expect run_in(edit slot, edit card, edit requests) fails :too_slow
   run_in(edit slot, edit card, edit requests)
   expect requests.all(request => request.is_done()) and card_in(slot).stores == 10
+}
+
+test "nothing counts as written unless the card gives a count that can be right" {
+  var slot = slot_with(:second)
+  var card = mount_in(edit slot)
+  var requests = [card.write_request(5, blocks(2))]
+  with Slot = edit slot {
+    with Slot = Tamper.always(:count, :answered(3)) {
+      expect card.run(edit requests) fails :bad_answer
+    }
+
+    with Slot = Tamper.always(:count, :answered(0)) {
+      expect card.run(edit requests) fails :stuck_at(5)
+    }
+
+    with Slot = Tamper.always(:count, :garbled) { expect card.run(edit requests) fails :no_answer }
+  }
+
+  expect requests[0].blocks_done == 0
+}
+
+test "a card can't count a block that it rejected" {
+  var slot = slot_with(:second)
+  var card = mount_in(edit slot)
+  var tamper = Tamper.at_first(:count, [:answered(1)])
+  slot.schedule(before_nth_block(1), :noise(:damaged_out))
+  with Slot = edit slot, Slot = edit tamper { expect card.write(0, blocks(1)) fails :bad_answer }
+  expect card_in(slot).stores == 0
 }
 
 test "a late count that can't be right marks nothing as done, and the next run starts over" {

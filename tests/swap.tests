@@ -1,3 +1,4 @@
+// A write meant for one card never reaches another.
 import clock { FakeRandom }
 import random
 import ../cardhost { Card, Request }
@@ -8,8 +9,8 @@ import ./helpers {
   small_slot, stored_on, write_in,
 }
 import ./operations { before_nth_block, lose_17_operations }
-import ./recorder { record_run }
-import ./tamper { Tamper }
+import ./recorder { Recorder, record_run }
+import ./tamper { Tamper, silences }
 
 fn two_writes_and_a_read(card: Card) -> List<Request> {
   [
@@ -57,6 +58,26 @@ test "an empty slot is told apart from a card that lost power" {
   card = mount_in(edit slot)
   slot.schedule(before_nth_block(3), :remove)
   expect read_in(edit slot, edit card, 0, 8) fails :no_card
+}
+
+test "a mounted card counts as swapped after 16 silences in a row, with a pause after each" {
+  (replies, is_swap) = each(
+    (silences(15), false),
+    (silences(16), true),
+    (silences(15) + [some(Slot.command.garbled)] + silences(15), false),
+  )
+
+  var slot = slot_with(:second), tamper = Tamper.at_first(:serial, replies)
+  var card = mount_in(edit slot), recorder = Recorder(slot)
+  with Slot = edit slot, Slot = edit tamper, Slot = edit recorder {
+    if is_swap {
+      expect card.read(0, 1) fails :card_changed
+    } else {
+      expect card.read(0, 1) succeeds
+    }
+  }
+
+  expect recorder.paused == 100us * replies.count(reply => reply == :silent)
 }
 
 test "a burst of noise looks like a swap, but the same write then goes on from where it was" {

@@ -1,3 +1,4 @@
+// On a quiet bus, requests reach the right blocks, in order, and adjacent ones are joined.
 import ../cardhost { Request }
 import ../protocol { Generation }
 import ../simulator { Model, SimulatedSlot }

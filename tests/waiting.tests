@@ -2,7 +2,8 @@
 import ../cardhost
 import ../protocol { Command, Generation, Slot }
 import ../simulator { Eye, Model, SimulatedSlot }
-import ./helpers { blocks, limited_slot, marginal, mount_in, small_slot, write_in }
+import ./helpers { blocks, limited_slot, marginal, mount_in, read_in, small_slot, write_in }
+import ./recorder { Recorder }
 import ./tamper { Replies, Tamper }
 
 type ReplyFlaw = lost | garbled
@@ -19,6 +20,43 @@ fn flicker(command: Command, flaws: [ReplyFlaw]) -> Tamper {
 
   replies.push(none)
   Tamper.repeating(command, replies)
+}
+
+test "the driver pauses for 1 second in all before a card is too slow to start up" {
+  var slot = SimulatedSlot.holding(Model { ..Model.typical(:third, 7), start_up_time: 1h })
+  var recorder = Recorder(slot)
+  with Slot = edit slot, Slot = edit recorder { expect cardhost.mount() fails :too_slow }
+  expect recorder.paused == 1s
+}
+
+test "it pauses for 2 seconds before a card is too slow to store a write" {
+  var slot = SimulatedSlot.holding(Model { ..Model.typical(:third, 7), storing_time: 1h })
+  var card = mount_in(edit slot), recorder = Recorder(slot)
+  with Slot = edit slot, Slot = edit recorder { expect card.write(0, blocks(1)) fails :too_slow }
+  expect recorder.paused == 2s
+}
+
+test "a card has two seconds to store a write" {
+  storing_time = each(2s, 3s)
+  var slot = SimulatedSlot.holding(Model { ..Model.typical(:first, 7), storing_time })
+  var card = mount_in(edit slot)
+  if storing_time == 2s {
+    expect write_in(edit slot, edit card, 0, blocks(1)) succeeds
+  } else {
+    expect write_in(edit slot, edit card, 0, blocks(1)) fails :too_slow
+    expect read_in(edit slot, edit card, 0, 1) == blocks(1)
+  }
+}
+
+test "a simulated card can take forever to start up, or to store a write" {
+  endless = Duration.from_seconds(Int.max_value())
+  typical = Model.typical(:second, 7)
+  var slot = SimulatedSlot.holding(Model { ..typical, start_up_time: endless })
+  expect mount_in(edit slot) fails :too_slow
+
+  slot = SimulatedSlot.holding(Model { ..typical, storing_time: endless })
+  var card = mount_in(edit slot)
+  expect write_in(edit slot, edit card, 0, blocks(1)) fails :too_slow
 }
 
 test "a card that stays busy is given up on in seconds, even if 15 of its 16 replies are lost" {
