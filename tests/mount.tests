@@ -70,6 +70,13 @@ test "a card that never answers is given up on" {
   expect slot.operations == 3 * 16
 }
 
+test "48 lost replies in a row can fail the mount of a good card, and the next mount works" {
+  var slot = slot_with(:second)
+  schedule_burst(edit slot, :lost_back, after: 0, length: 48)
+  expect mount_in(edit slot) fails :no_answer
+  expect mount_in(edit slot) succeeds
+}
+
 test "a card that answers nonsense isn't mounted" {
   var slot = slot_with(:third)
   command = each(Command.start_up, Command.size_high, Command.configure)

@@ -4,7 +4,7 @@ import ../protocol { Command, Generation, Slot }
 import ../simulator { Eye, Model, SimulatedSlot }
 import ./helpers { blocks, limited_slot, marginal, mount_in, read_in, small_slot, write_in }
 import ./recorder { Recorder }
-import ./tamper { Replies, Tamper }
+import ./tamper { Replies, Tamper, silences }
 
 type ReplyFlaw = lost | garbled
 
@@ -122,6 +122,19 @@ test "on the worst bus, a slot with 64 delays gives up on a write within 10 seco
   var tamper = flicker(:stop, flaws_of(List.filled(16, 15)))
   with Slot = edit slot, Slot = edit tamper { expect card.write(0, blocks(1)) fails :too_slow }
   expect slot.elapsed() < 10s
+}
+
+test "if every 16th tuning pattern is lost as well, that takes over 10 seconds" {
+  var slot = SimulatedSlot.holding(Model { ..Model.typical(:first, 7), storing_time: 1h })
+  var card = mount_in(edit slot)
+  var polls = flicker(:stop, flaws_of(List.filled(16, 15)))
+  untouched: Replies = List.filled(15, none)
+  var patterns = Tamper.repeating(:pattern, untouched + silences(1))
+  with Slot = edit slot, Slot = edit polls, Slot = edit patterns {
+    expect card.write(0, blocks(1)) fails :too_slow
+  }
+
+  expect 10s < slot.elapsed() < 12s
 }
 
 fn time_to_give_up(fastest_kilohertz: Int, model: Model, stretches: [Silences]) -> Duration {
