@@ -92,11 +92,7 @@ fn credit_late_counts(ledger: Ledger, edit requests: [Request]) {
     requests[at].next_block() == earlier.resumes_at(ledger.late_count(earlier.sent_in_write))
   }
 
-  for at in 0..requests.size {
-    invariant all_continue(requests, old requests, ledger, ledger)
-
-    requests[at].credit_late_count(ledger)
-  }
+  for at in 0..requests.size { requests[at].credit_late_count(ledger) }
 }
 
 // Makes transfers until the first request is done, each from its first block that isn't. They may
@@ -262,11 +258,7 @@ fn move_blocks(edit ledger: Ledger, edit channel: Channel, edit requests: [Reque
 
   for at in 0..requests.size {
     invariant are_counted(requests[at..])
-    invariant all_continue(requests, old requests, ledger, old ledger)
-    invariant await_latest_count(requests, ledger)
     invariant ledger.flow is none or channel.may_move_block()
-    invariant ledger.keeps_block_alone()
-    invariant not requests[0].is_stale(ledger)
 
     if ledger.flow is none { return at }
     edit request = requests[at]
