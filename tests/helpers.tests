@@ -25,6 +25,12 @@ pub fn limited_slot(fastest_kilohertz: ClockLimit, take model: Model) -> Simulat
   custom_slot(Abilities { ..usual, fastest_kilohertz }, model)
 }
 
+// The simulator's default slot, but for its number of delays.
+pub fn slot_with_delays(delay_count: DelayCount, take model: Model) -> SimulatedSlot {
+  usual = with Slot = SimulatedSlot() { Slot.abilities() }
+  custom_slot(Abilities { ..usual, delay_count }, model)
+}
+
 // A slot with few delays, which is quick to tune. It has one voltage and one width, so any two
 // cards hear each other's commands. If that's one lane, so does a card that's still asleep.
 pub fn small_slot(

@@ -2,7 +2,9 @@
 import ../cardhost
 import ../protocol { Command, Generation, Slot }
 import ../simulator { Eye, Model, SimulatedSlot }
-import ./helpers { blocks, limited_slot, marginal, mount_in, read_in, small_slot, write_in }
+import ./helpers {
+  blocks, limited_slot, marginal, mount_in, read_in, slot_with_delays, small_slot, write_in,
+}
 import ./recorder { Recorder }
 import ./tamper { Replies, Tamper, silences }
 
@@ -71,6 +73,9 @@ test "a card that stays busy is given up on in seconds, even if 15 of its 16 rep
 type Silences = Int where 0 <= it <= 15
 type Stretches = List<Silences> where 1 <= it.size <= 16
 
+const clean_bus: Stretches = [0]
+const worst_bus: Stretches = List.filled(16, 15)
+
 fn flaws_of(stretches: [Silences]) -> List<ReplyFlaw> {
   stretches.map(count => List.filled(count, ReplyFlaw.lost)).join([ReplyFlaw.garbled])
 }
@@ -119,7 +124,7 @@ test "on any bus, a card has 1 second to start up, and is given up on within 2" 
 test "on the worst bus, a slot with 64 delays gives up on a write within 10 seconds" {
   var slot = SimulatedSlot.holding(Model { ..Model.typical(:first, 7), storing_time: 1h })
   var card = mount_in(edit slot)
-  var tamper = flicker(:stop, flaws_of(List.filled(16, 15)))
+  var tamper = flicker(:stop, flaws_of(worst_bus))
   with Slot = edit slot, Slot = edit tamper { expect card.write(0, blocks(1)) fails :too_slow }
   expect slot.elapsed() < 10s
 }
@@ -127,7 +132,7 @@ test "on the worst bus, a slot with 64 delays gives up on a write within 10 seco
 test "if every 16th tuning pattern is lost as well, that takes over 10 seconds" {
   var slot = SimulatedSlot.holding(Model { ..Model.typical(:first, 7), storing_time: 1h })
   var card = mount_in(edit slot)
-  var polls = flicker(:stop, flaws_of(List.filled(16, 15)))
+  var polls = flicker(:stop, flaws_of(worst_bus))
   untouched: Replies = List.filled(15, none)
   var patterns = Tamper.repeating(:pattern, untouched + silences(1))
   with Slot = edit slot, Slot = edit polls, Slot = edit patterns {
@@ -137,8 +142,10 @@ test "if every 16th tuning pattern is lost as well, that takes over 10 seconds" 
   expect 10s < slot.elapsed() < 12s
 }
 
-fn time_to_give_up(fastest_kilohertz: Int, model: Model, stretches: [Silences]) -> Duration {
-  var slot = limited_slot(fastest_kilohertz, Model { ..model, storing_time: 1h })
+fn stuck(model: Model) -> Model { Model { ..model, storing_time: 1h } }
+
+// Times a write of one block to a stuck card, after a quiet mount.
+fn time_to_give_up(take slot: SimulatedSlot, stretches: [Silences]) -> Duration {
   var card = mount_in(edit slot)
   var tamper = flicker(:stop, flaws_of(stretches))
   started = slot.elapsed()
@@ -146,10 +153,27 @@ fn time_to_give_up(fastest_kilohertz: Int, model: Model, stretches: [Silences]) 
   slot.elapsed() - started
 }
 
+test "more delays make giving up take longer on the worst bus, but not on a clean one" {
+  (delay_count, shortest, longest) =
+    each((8, 5.9s, 6s), (64, 9.8s, 9.9s), (128, 14.4s, 14.5s), (256, 23.6s, 23.7s))
+
+  slot = slot_with_delays(delay_count, stuck(Model.typical(:first, 7)))
+  expect shortest < time_to_give_up(slot, worst_bus) < longest
+  expect 2s < time_to_give_up(slot, clean_bus) < 2.1s
+}
+
+const notes: Str = embed "../NOTES.md"
+
+// People set watchdogs by its table, so a condition that's dropped from it does harm.
+test "NOTES.md gives the conditions under which its waits are tested" {
+  usual = with Slot = SimulatedSlot() { Slot.abilities() }
+  expect notes.contains("a slot with {usual.delay_count} delays")
+}
+
 test "on one lane at the full clock, giving up takes as long as NOTES.md says" {
   (eye, limit) = each((Eye {}, 16s), (Eye { width: 255, echo_width: 255 }, 33s))
   model = Model { ..Model.typical(:first, 7), eye, widths: [:one] }
-  expect time_to_give_up(25_000, model, List.filled(16, 15)) < limit
+  expect time_to_give_up(limited_slot(25_000, stuck(model)), worst_bus) < limit
 }
 
 test "at slower clocks, giving up takes as long as NOTES.md says" {
@@ -167,8 +191,9 @@ test "at slower clocks, giving up takes as long as NOTES.md says" {
     ),
   )
 
-  expect time_to_give_up(fastest_kilohertz, model, [0]) < 2100ms
-  expect time_to_give_up(fastest_kilohertz, model, List.filled(16, 15)) < limit
+  slot = limited_slot(fastest_kilohertz, stuck(model))
+  expect time_to_give_up(slot, clean_bus) < 2100ms
+  expect time_to_give_up(slot, worst_bus) < limit
 }
 
 test "a write returns within a 16th of its storing time, plus 200 µs, of being stored" {
