@@ -164,36 +164,48 @@ test "more delays make giving up take longer on the worst bus, but not on a clea
 
 const notes: Str = embed "../NOTES.md"
 
-// People set watchdogs by its table, so a condition that's dropped from it does harm.
-test "NOTES.md gives the conditions under which its waits are tested" {
-  usual = with Slot = SimulatedSlot() { Slot.abilities() }
-  expect notes.contains("a slot with {usual.delay_count} delays")
-}
+// How much another temperature can add to the times in its table.
+const percent_for_temperature = 4
 
-test "on one lane at the full clock, giving up takes as long as NOTES.md says" {
-  (eye, limit) = each((Eye {}, 16s), (Eye { width: 255, echo_width: 255 }, 33s))
-  model = Model { ..Model.typical(:first, 7), eye, widths: [:one] }
-  expect time_to_give_up(limited_slot(25_000, stuck(model)), worst_bus) < limit
-}
-
-test "at slower clocks, giving up takes as long as NOTES.md says" {
+// With 64 delays, two degrees move the eye by one delay. So each temperature is like 25 °C, where
+// 23 delays pass, or like 26 °C, where 24 do.
+test "giving up takes as long as the table in NOTES.md says, at any temperature" {
   set_time_limit(120s)
+  typical = Model.typical(:first, 7)
+  wide_open = Eye { width: 255, echo_width: 255 }
   (fastest_kilohertz, model, limit) = each(
+    (25_000, typical, 10s),
+    (25_000, Model { ..typical, widths: [:one] }, 16s),
+    (25_000, Model { ..typical, eye: wide_open, widths: [:one] }, 33s),
     (25_000, marginal(:first, 12_500), 17s),
     (25_000, marginal(:first, 6250), 30s),
     (25_000, marginal(:first, 3125), 56s),
     (4000, marginal(:first, 4000), 34s),
     (4000, marginal(:first, 500), 320s),
-    (
-      4000,
-      Model { ..marginal(:first, 500, Eye { width: 255, echo_width: 255 }), widths: [:one] },
-      25m,
-    ),
+    (4000, Model { ..marginal(:first, 500, wide_open), widths: [:one] }, 25m),
   )
 
-  slot = limited_slot(fastest_kilohertz, stuck(model))
+  var slot = limited_slot(fastest_kilohertz, stuck(model))
   expect time_to_give_up(slot, clean_bus) < 2100ms
   expect time_to_give_up(slot, worst_bus) < limit
+
+  slot.apply(:warm_to(26))
+  expect time_to_give_up(slot, clean_bus) < 2100ms
+  expect time_to_give_up(slot, worst_bus) < limit + limit * percent_for_temperature / 100
+}
+
+// People set watchdogs by the table, so a condition that's dropped from it does harm.
+test "NOTES.md gives the conditions under which its waits are tested" {
+  usual = with Slot = SimulatedSlot() { Slot.abilities() }
+  condition = each(
+    "a slot with {usual.delay_count} delays",
+    "a write of one block",
+    "at 25 °C",
+    "up to {percent_for_temperature}%",
+    "the simulator's default eye",
+  )
+
+  expect notes.contains(condition)
 }
 
 test "a write returns within a 16th of its storing time, plus 200 µs, of being stored" {
