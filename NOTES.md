@@ -42,7 +42,9 @@ None.
 ### Giving up
 - After 16 transfers in a row that move nothing, a run fails with `:stuck_at`, and the requests after that block aren't started. After 16 garbled replies to one command, it fails with `:no_answer`.
 - A card ignores a command if it's silent 16 times in a row. If it was mounted, it then counts as swapped, or as missing if the slot is empty.
-- A card has 1 second to start up and 2 seconds to store a write, and then it's `:too_slow`. The driver has no clock and only counts its pauses, so retries and tunings come on top. On a clean bus, it gives up on a busy card in under 2.1 seconds at any clock. The worst bus spoils all the replies to polls that it can, and no sweeps, and so brings about 2,000 tunings. On that bus, giving up on a typical first-generation card, which is the slowest, takes under these times:
+- A card has 1 second to start up and 2 seconds to store a write, and then it's `:too_slow`. The driver has no clock and only counts its pauses, so retries and tunings come on top. The times below are for a write of one block, just after a mount. Whatever else a run does adds to them, such as sending more blocks, or waiting for another transfer.
+- On a clean bus, the driver gives up on a busy card in under 2.1 seconds, at any clock and with any number of delays.
+- The worst bus spoils all the replies to polls that it can, and no sweeps, and so brings about 2,000 tunings. On that bus, in a slot with 64 delays and at 25 °C, giving up on a typical first-generation card, which is the slowest, takes under these times:
 
   | Clock | Four lanes | One lane | One lane, and every delay passes |
   |-|-|-|-|
@@ -50,3 +52,7 @@ None.
   | A half, a quarter and an eighth | 17, 30 and 56 s | | |
   | A slot's fastest of 4 MHz | 34 s | | |
   | An eighth of that | 320 s | | 25 minutes |
+
+  More delays make the wait on that bus longer. For example, at the full clock on four lanes, it's about 14.4 seconds with 128 delays, and about 23.6 with 256.
+
+  Another temperature can add up to 4% to the table's times. The card has the simulator's default eye, except in the last column, and an eye of no width at any clock that's too fast for it. A wider eye makes the wait longer too.

@@ -89,7 +89,7 @@ Model {
 ## Limits
 - Noise on two operations in a row can make an echo win a sweep.
 - 48 lost replies in a row can fail the mount of a good card.
-- Noise in sweeps can take the wait for a busy card past 10 seconds, even at the full clock.
+- On a noisy bus, the wait for a busy card can go past 10 seconds, even at the full clock. A slot with more than 64 delays can cause that, and so can noise in sweeps. NOTES.md gives the waits, and what else they depend on.
 - A mount that finds no common voltage leaves the card at 3.3 V.
 - A counterfeit's size is believed, so a write to one can overwrite another block.
 - A read takes the memory for all of its blocks at once, and stops the program if they don't fit. So read a large card in pieces.
